@@ -1,0 +1,52 @@
+// The names of items. A style has colors and a color has sizes, and all three are items.
+
+// The name of a style, a color, a size, a field or a holder. There's one way to spell each, so
+// "Acme" and "acme" can't be two holders.
+pub type Code = Text
+  where is_code(it),
+    "must be 1 to 32 of a-z, 0-9, '_', '-' and '.', and begin with a letter or a digit"
+
+fn is_code(text: Str) -> Bool {
+  text.size <= 32
+    and text.bytes.first() is some('a'..='z' | '0'..='9')
+    and text.bytes.all(byte => byte is 'a'..='z' | '0'..='9' | '_' | '-' | '.')
+}
+
+// It's written as a path: "runner", "runner/red" or "runner/red/38".
+pub type ItemId = style(Code) | color(Code, Code) | size(Code, Code, Code)
+
+pub ItemId is Shown {
+  fn text(self) -> Text {
+    match self {
+      :style(style) => style
+      :color(style, color) => "{style}/{color}"
+      :size(style, color, size) => "{style}/{color}/{size}"
+    }
+  }
+}
+
+pub ItemId is FromText {
+  misfit = "must be style, style/color or style/color/size"
+  fn read(text: Str) -> ItemId? {
+    match text.split('/').list() {
+      [style] => :style(try Code.of(style))
+      [style, color] => :color(try Code.of(style), try Code.of(color))
+      [style, color, size] => :size(try Code.of(style), try Code.of(color), try Code.of(size))
+      else => none
+    }
+  }
+}
+
+pub fn ItemId.style_code(self) -> Code {
+  match self {
+    :style(style) | :color(style, _) | :size(style, _, _) => style
+  }
+}
+
+pub fn ItemId.parent(self) -> ItemId? {
+  match self {
+    :style(_) => none
+    :color(style, _) => :style(style)
+    :size(style, color, _) => :color(style, color)
+  }
+}

@@ -1,0 +1,25 @@
+// The errors that more than one route gives.
+import error
+import ./catalog { Problem }
+import ./ids { Code, ItemId }
+
+pub fn to_error(problem: Problem) -> error.Error {
+  match problem {
+    :item_exists => error.conflict("an item has that id already", code: "item_exists")
+    :no_parent => error.conflict("add an item's parent before it", code: "no_parent")
+    :item_too_large =>
+      error.new(422, "an item has at most 50 fields and 16 KiB of its own", code: "item_too_large")
+    :style_too_large => error.new(422, "a style has at most 1,000 items", code: "style_too_large")
+  }
+}
+
+// Returns the style that all of these items belong to.
+pub fn only_style(items: [ItemId]) -> Code {
+  first = items.first() else fail error.bad_request("name at least one item", code: "no_items")
+  code = first.style_code()
+  if items.any(id => id.style_code() != code) {
+    fail error.bad_request("name items of one style only", code: "several_styles")
+  }
+
+  code
+}
