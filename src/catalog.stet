@@ -1,6 +1,6 @@
 // A style with its colors and sizes. Inheritance never leaves a style, so that's the unit which is
 // stored, edited and judged.
-import ./ids { Code, ItemId }
+import ./ids { Code, ItemId, Level }
 
 const max_items_per_style = 1_000
 const max_own_fields = 50
@@ -10,6 +10,12 @@ const max_own_bytes = 16_384
 pub type Fields = Map<Code, Text>
 
 pub data Style { items: Map<ItemId, Fields> = Map() }
+
+// A field's value, and which of the item, its color and its style sets it.
+pub data Setting { value: Text, from: Level }
+
+// All of an item's fields, including those that it inherits.
+pub type Sheet = Map<Code, Setting>
 
 pub type Problem = item_exists | no_parent | item_too_large | style_too_large
 
@@ -25,4 +31,44 @@ pub fn Style.add(edit self, id: ItemId, take fields: Fields) {
   if not fits(fields) { fail Problem.item_too_large }
   if @items.size >= max_items_per_style { fail Problem.style_too_large }
   @items[id] = fields
+}
+
+// Removes an item, and its colors and sizes.
+pub fn Style.remove(edit self, id: ItemId) { @items.retain((other, _) => not other.is_within(id)) }
+
+pub spec fn Style.own_setting(self, id: ItemId, field: Code) -> Setting? {
+  Setting { value: try (try @items.get(id)).get(field), from: id.level() }
+}
+
+// Inheritance, as the spec has it: a size's own value, or else its color's, or else its style's.
+pub spec fn Style.setting(self, id: ItemId, field: Code) -> Setting? {
+  match id {
+    :style(_) => @own_setting(id, field)
+    :color(style, _) => @own_setting(id, field) else @own_setting(:style(style), field)
+    :size(style, color, _) => @own_setting(id, field)
+      else @own_setting(:color(style, color), field)
+      else @own_setting(:style(style), field)
+  }
+}
+
+pub fn Style.sheet(self, id: ItemId) -> Sheet {
+  claim every field: Code { result.get(field) == @setting(id, field) }
+
+  var sheet: Sheet = Map()
+  if id.parent() is some(parent) {
+    if parent.parent() is some(grandparent) { @overlay(grandparent, edit sheet) }
+    @overlay(parent, edit sheet)
+  }
+
+  @overlay(id, edit sheet)
+  sheet
+}
+
+fn Style.overlay(self, id: ItemId, edit sheet: Sheet) {
+  claim every field: Code {
+    sheet.get(field) == (@own_setting(id, field) else (old sheet).get(field))
+  }
+
+  own = @items.get(id) else return
+  for field, value in own { sheet[field] = Setting { value, from: id.level() } }
 }

@@ -50,3 +50,27 @@ pub fn ItemId.parent(self) -> ItemId? {
     :size(style, color, _) => :color(style, color)
   }
 }
+
+pub type Level = style | color | size
+
+pub fn ItemId.level(self) -> Level {
+  match self {
+    :style(_) => :style
+    :color(_, _) => :color
+    :size(_, _, _) => :size
+  }
+}
+
+// Whether this is the other item, or one of its colors or sizes.
+pub fn ItemId.is_within(self, other: ItemId) -> Bool {
+  self == other or @parent() == other or @parent()?.parent() == other
+}
+
+// Sorts each item just before those within it.
+pub fn ItemId.sort_key(self) -> (Text, Text, Text) {
+  match self {
+    :style(style) => (style, "", "")
+    :color(style, color) => (style, color, "")
+    :size(style, color, size) => (style, color, size)
+  }
+}

@@ -38,3 +38,61 @@ test "if one new item is refused, none is added" {
     expect add_items(`{"id":"boot"}`).status() == 201
   })
 }
+
+// A style of next spring's shoes, one of whose colors is held back for the autumn.
+fn add_runner() {
+  added = add_items(`
+    {"id":"runner","fields":{"category":"shoes","season":"spring","description":"Light","price":"90"}},
+    {"id":"runner/red","fields":{"color":"red"}},
+    {"id":"runner/red/38"},
+    {"id":"runner/red/39","fields":{"description":"Wide"}},
+    {"id":"runner/moss","fields":{"color":"moss","season":"autumn"}},
+    {"id":"runner/moss/38"}
+    `)
+  expect added.status() == 201
+}
+
+// Returns a field's value and where it comes from, as in "Light from style".
+fn setting(id: Str, field: Str) -> Text {
+  item = manager().get("/items/{id}")
+  value = item.text_at("fields.{field}.value")
+  from = item.text_at("fields.{field}.from")
+  "{value} from {from}"
+}
+
+fn ids_in(page: Reply) -> List<Text> {
+  List.filled_by(page.int_at("items.size"), at => page.text_at("items.{at}.id"))
+}
+
+test "a size inherits from its color, and then from its style" {
+  with_server(() => {
+    add_runner()
+    expect setting("runner/red/38", "season") == "spring from style"
+    expect setting("runner/moss/38", "season") == "autumn from color"
+    expect setting("runner/red/39", "description") == "Wide from size"
+    expect manager().get("/items/runner/red/40").status() == 404
+  })
+}
+
+test "items are listed in pages, each before those within it" {
+  with_server(() => {
+    add_runner()
+    _ = add_items(`{"id":"runner-2"}`)
+    first = manager().get("/items?limit=4")
+    expect ids_in(first) == ["runner", "runner/moss", "runner/moss/38", "runner/red"]
+    second = manager().get("/items?limit=3&after={first.text_at("next")}")
+    expect ids_in(second) == ["runner/red/38", "runner/red/39", "runner-2"]
+    expect second.json_at("next") == "null"
+  })
+}
+
+test "removing an item removes those within it" {
+  with_server(() => {
+    add_runner()
+    expect manager().delete("/items/runner/red").status() == 204
+    expect ids_in(manager().get("/items")) == ["runner", "runner/moss", "runner/moss/38"]
+    expect manager().delete("/items/runner/red").status() == 404
+    expect manager().delete("/items/runner").status() == 204
+    expect ids_in(manager().get("/items")).is_empty()
+  })
+}

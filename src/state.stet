@@ -14,6 +14,10 @@ pub const database = saved_state.Database<State>.new()
 // A style that doesn't exist is one with no items.
 pub fn State.style(self, code: Code) -> Style { @styles.get(code) else Style {} }
 
+pub fn State.put_style(edit self, code: Code, take style: Style) {
+  if style.items.is_empty() { @styles.remove(code) } else { @styles.put(code, style) }
+}
+
 pub State is saved_state.Stored {
   fn rules(before: State, after: State, edit tx: Tx) {
     State { styles } = after  // A new table won't compile until it's listed here.

@@ -1,7 +1,9 @@
-// The errors that more than one route gives.
+// The inputs and errors that several routes share.
 import error
 import ./catalog { Problem }
 import ./ids { Code, ItemId }
+
+pub type PageSize = Int where 1 <= it <= 100
 
 pub fn to_error(problem: Problem) -> error.Error {
   match problem {
