@@ -72,3 +72,14 @@ fn Style.overlay(self, id: ItemId, edit sheet: Sheet) {
   own = @items.get(id) else return
   for field, value in own { sheet[field] = Setting { value, from: id.level() } }
 }
+
+pub fn Style.sheets(self) -> Map<ItemId, Sheet> {
+  claim every id: ItemId { result.has(id) == @items.has(id) }
+  claim every id, sheet in result {
+    every field: Code { sheet.get(field) == @setting(id, field) }
+  }
+
+  var sheets = Map<ItemId, Sheet>()
+  for id, _ in @items { sheets[id] = @sheet(id) }
+  sheets
+}
