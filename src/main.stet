@@ -1,6 +1,7 @@
 // A catalog service whose editing keys are scoped by product attributes. NOTES.md lists the rules
 // that must always hold, and README.md says what checks each.
 
+import codec
 import cores
 import settings
 import system
@@ -9,15 +10,25 @@ import server/config
 import server/http
 import server/saved_state
 import ./item_routes
-import ./state { database, manager_role }
+import ./key_routes
+import ./state { database, holder_role, manager_role }
 
 fn add_routes(edit router: http.Router<Text>) {
   item_routes.add_routes(edit router)
+  key_routes.add_routes(edit router)
   router.health("/healthz", () => true)
 }
 
 fn sign_in(managers: config.Tokens, request: http.SignInRequest) -> auth.SignIn<Text> {
-  auth.by_proof(auth.verify_token(request.bearer(), managers), manager_role)
+  if auth.verify_token(request.bearer(), managers) is some(proof) {
+    return auth.by_proof(proof, manager_role)
+  }
+
+  auth.by_hash(request.bearer(), hash => {
+    (id, key) =
+      database.state().keys.find(it => it.token_hash, codec.hex(hash)) else return :unknown
+    if key.is_live(Clock.now()) { :found(id, holder_role) } else { :unknown }
+  })
 }
 
 fn main() {

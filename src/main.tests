@@ -1,5 +1,6 @@
 // These tests run the real server on a simulated network, disk and clock.
-import server/scenarios { Reply, TestClient, anonymous, as_user, kill, start }
+import json
+import server/scenarios { Reply, TestClient, anonymous, as_user, kill, start, wait }
 
 with scenarios
 
@@ -94,5 +95,69 @@ test "removing an item removes those within it" {
     expect manager().delete("/items/runner/red").status() == 404
     expect manager().delete("/items/runner").status() == 204
     expect ids_in(manager().get("/items")).is_empty()
+  })
+}
+
+const spring_shoes = `{"field":"category","op":"one_of","values":["shoes"]},{"field":"season","op":"one_of","values":["spring"]}`
+
+// The scenes begin on 1 March 2027, so this is a month off.
+fn ask_for_key(
+  holder: Str,
+  fields: [Text],
+  scope: Str,
+  expires_at: Str = "2027-04-01T00:00:00Z",
+) -> Reply {
+  terms = json.object().put("holder", holder).put("fields", fields).put("expires_at", expires_at)
+  manager().post("/keys", terms.put("scope", json.decode<json.RawJson>("[{scope}]")).finish())
+}
+
+data Issued { id: Text, client: TestClient }
+
+fn issue(holder: Str, fields: [Text], scope: Str) -> Issued {
+  reply = ask_for_key(holder, fields, scope)
+  Issued { id: reply.text_at("id"), client: bearer(holder, reply.text_at("token")) }
+}
+
+test "a key works until it expires or is revoked" {
+  with_server(() => {
+    first = issue("agency", ["description"], spring_shoes)
+    second = issue("mill", ["price"], spring_shoes)
+    expect first.client.get("/my-key").text_at("fields.0") == "description"
+    expect manager().delete("/keys/{first.id}").status() == 204
+    kill()
+    start([])
+    expect first.client.get("/my-key").status() == 401
+    expect second.client.get("/my-key").text_at("status") == "live"
+    wait(24h * 31)
+    expect second.client.get("/my-key").status() == 401
+    expect manager().get("/keys").text_at("keys.0.status") == "revoked"
+    expect manager().get("/keys/{second.id}").text_at("status") == "expired"
+  })
+}
+
+test "a key needs a holder, fields, a scope and a future expiry" {
+  with_server(() => {
+    expect ask_for_key("Agency", ["price"], spring_shoes).status() == 400
+    expect ask_for_key("agency", [], spring_shoes).status() == 400
+    expect ask_for_key("agency", ["price"], "").status() == 400
+    late = ask_for_key("agency", ["price"], spring_shoes, "2027-02-01T00:00:00Z")
+    expect late.text_at("error") == "already_expired"
+  })
+}
+
+test "a holder can't use a manager's routes" {
+  with_server(() => {
+    add_runner()
+    key = issue("agency", ["description"], spring_shoes)
+    (method, path) = each(
+      ("POST", "/items"),
+      ("DELETE", "/items/runner/red"),
+      ("POST", "/keys"),
+      ("GET", "/keys"),
+      ("GET", "/keys/{key.id}"),
+      ("DELETE", "/keys/{key.id}"),
+    )
+
+    expect key.client.call(method, path, "").status() == 403
   })
 }

@@ -1,12 +1,43 @@
 // The stored data, and the rules that every change has to follow, whichever route makes it.
+import error
 import server/saved_state { Tx }
 import server/store
 import ./catalog { Style }
 import ./ids { Code }
+import ./scope { Scope }
 
+// A manager signs in under their name, and a holder under the id of their key.
+pub const holder_role = 0
 pub const manager_role = 1
 
-pub type State { pub styles: store.Table<Code, Style> = store.Table() }
+pub type EditableFields = Set<Code> where 1 <= it.size <= 100
+
+pub data Key {
+  holder: Code,
+  fields: EditableFields,
+  scope: Scope,
+  expires_at: Moment,
+  is_revoked: Bool = false,
+  issued_by: Text,
+  token_hash: Text,
+}
+
+pub fn Key.is_live(self, now: Moment) -> Bool { not @is_revoked and now < @expires_at }
+
+pub data KeyIndexes { token_hash: store.Index<Text>, expiry: store.Index<Moment> }
+
+KeyIndexes is store.Indexes<Text, Key> {
+  fn add_keys(edit self, _id: Text, key: Key) {
+    @token_hash.add_unique(key.token_hash)
+    if not key.is_revoked { @expiry.add(key.expires_at) }
+  }
+}
+
+pub type State {
+  pub styles: store.Table<Code, Style> = store.Table(),
+  pub keys: store.Table<Text, Key, store.InMemory, KeyIndexes> = store.Table(),
+}
+
 pub State is store.Tables
 
 pub const database = saved_state.Database<State>.new()
@@ -18,11 +49,33 @@ pub fn State.put_style(edit self, code: Code, take style: Style) {
   if style.items.is_empty() { @styles.remove(code) } else { @styles.put(code, style) }
 }
 
+// Fails with 401 if the key has ended since its holder signed in.
+pub fn State.live_key(self, id: Str, now: Moment) -> Key {
+  if @keys.get(id) is some(key) and key.is_live(now) { return key }
+  fail error.new(401, "this key has expired or been revoked", code: "key_ended")
+}
+
+pub fn State.live_key_ids(self, now: Moment) -> List<Text> {
+  @keys.all_by(it => it.expiry).after(now).keys()
+}
+
 pub State is saved_state.Stored {
+  fn check_caller(self, user: saved_state.AppUser, now: Moment) {
+    if user.role != manager_role { _ = @live_key(user.id, now) }
+  }
+
   fn rules(before: State, after: State, edit tx: Tx) {
-    State { styles } = after  // A new table won't compile until it's listed here.
+    State { styles, keys } = after  // A new table won't compile until it's listed here.
+
+    only_revoked = keys.all_changes(before.keys, (_, old_key, new_key) => {
+      was = old_key else return true
+      new_key == Key { ..was, is_revoked: true }
+    })
+
+    tx.guard_rule("a key is only ever revoked, and never altered or restored", only_revoked)
     if tx.role == manager_role { return }
 
+    tx.guard_rule("only a manager changes keys", keys.all_changes(before.keys, (_, _, _) => false))
     tx.guard_rule(
       "only a manager changes items",
       styles.all_changes(before.styles, (_, _, _) => false),

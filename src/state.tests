@@ -1,0 +1,38 @@
+// Each test breaks a rule in `State.rules` on purpose, as a route with a bug might.
+import ./scope { Condition }
+
+fn red_key() -> Key {
+  Key {
+    holder: "agency",
+    fields: Set.of(["description", "color"]),
+    scope: [Condition { field: "color", op: :one_of, values: Set.of(["red"]) }],
+    expires_at: Moment.epoch() + 1h,
+    issued_by: "mia",
+    token_hash: "hash",
+  }
+}
+
+fn shop() -> State {
+  var state = State {}
+  state.keys.insert("red-key", red_key())
+  state
+}
+
+fn is_allowed(before: State, role: Int, change: fn(edit State)) -> Bool {
+  var after = copy before, tx = saved_state.fake_tx("red-key", Moment.epoch(), role)
+  change(edit after)
+  saved_state.run_rules(before, after, edit tx)
+  tx.broken_rule is none
+}
+
+test "a key can be revoked by a manager, and not otherwise changed" {
+  revoked = Key { ..red_key(), is_revoked: true }
+  longer = Key { ..red_key(), expires_at: Moment.epoch() + 2h }
+  expect is_allowed(shop(), manager_role, state => state.keys.put("red-key", revoked))
+  expect not is_allowed(shop(), holder_role, state => state.keys.put("red-key", revoked))
+  expect not is_allowed(shop(), manager_role, state => state.keys.put("red-key", longer))
+}
+
+test "a holder can't issue a key" {
+  expect not is_allowed(State {}, holder_role, state => state.keys.put("new", red_key()))
+}
