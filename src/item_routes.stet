@@ -1,12 +1,13 @@
 // The routes for items.
 import error
 import json { Json }
-import server/http { Request, Response, Staff }
+import server/http { Request, Response, SignedIn, Staff }
 import server/verbs { Verbs }
-import ./catalog { Fields, Sheet }
+import ./catalog { Fields, Sheet, Style }
 import ./ids { ItemId }
 import ./api { PageSize }
-import ./state { State, database }
+import ./scope { Scope, visible }
+import ./state { State, database, manager_role }
 
 pub fn add_routes(edit router: http.Router<Text>) {
   router.read("GET /items", list)
@@ -17,36 +18,56 @@ pub fn add_routes(edit router: http.Router<Text>) {
 
 data Item is Json { id: ItemId, fields: Sheet }
 
-data Wanted is http.Query { after: ItemId?, limit: PageSize = 50 }
+// Returns the scope that limits what a caller is shown, or none for all of the catalog. A manager
+// may ask to look through any key.
+fn lens(state: State, caller: SignedIn<Text>, key_id: Text?, now: Moment) -> Scope? {
+  if caller.role == manager_role { return error.found(state.keys.get(try key_id)).scope }
+  if key_id is not none {
+    fail error.forbidden("only a manager may look through another key")
+  }
+
+  state.live_key(caller.id, now).scope
+}
+
+fn shown(lens: Scope?, style: Style) -> Map<ItemId, Sheet> {
+  if lens is some(scope) { visible(scope, style) } else { style.sheets() }
+}
+
+data Wanted { key: Text?, after: ItemId?, limit: PageSize = 50 }
+Wanted is http.Query { null_is_none = false }
 
 data Page { items: List<Item>, next: ItemId? }
 Page is Json { writes_null = true }
 
-fn list(_: Staff<Text>, request: Request, wanted: Wanted) -> Page {
-  database.read(request, state => page_of(state, wanted))
+fn list(caller: SignedIn<Text>, request: Request, wanted: Wanted) -> Page {
+  now = Clock.now()
+  database.read(request, state => page_of(state, lens(state, caller, wanted.key, now), wanted))
 }
 
-fn page_of(state: State, wanted: Wanted) -> Page {
+// The cursor is the last item that was shown. The store's own would name a style that was skipped,
+// and a short page would show how many were.
+fn page_of(state: State, lens: Scope?, wanted: Wanted) -> Page {
   var items = List<Item>()
   styles = state.styles.all()
   for row in if wanted.after is some(after) { styles.from(after.style_code()) } else { styles } {
-    style = row.value()
-    for id in style.items.keys().sorted_by(id => id.sort_key()) {
+    sheets = shown(lens, row.value())
+    for id in sheets.keys().sorted_by(id => id.sort_key()) {
       if wanted.after is some(after) and id.sort_key() <= after.sort_key() { continue }
       if items.size == wanted.limit { return Page { next: items.last()?.id, items } }
-      items.push(Item { id, fields: style.sheet(id) })
+      items.push(Item { id, fields: sheets[id] })
     }
   }
 
   Page { items, next: none }
 }
 
-fn show(_: Staff<Text>, request: Request, path: http.Rest) -> Item {
+// An item outside the caller's key gets the same 404 as one that doesn't exist.
+fn show(caller: SignedIn<Text>, request: Request, path: http.Rest) -> Item {
   id = error.found(ItemId.read(path.text))
+  now = Clock.now()
   database.read(request, state => {
-    style = state.style(id.style_code())
-    if not style.items.has(id) { fail error.not_found() }
-    Item { id, fields: style.sheet(id) }
+    sheets = shown(lens(state, caller, none, now), state.style(id.style_code()))
+    Item { id, fields: error.found(sheets.get(id)) }
   })
 }
 

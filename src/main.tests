@@ -161,3 +161,28 @@ test "a holder can't use a manager's routes" {
     expect key.client.call(method, path, "").status() == 403
   })
 }
+
+test "a holder sees only the items in scope" {
+  with_server(() => {
+    add_runner()
+    key = issue("agency", ["description"], spring_shoes)
+    in_scope: List<Text> = ["runner", "runner/red", "runner/red/38", "runner/red/39"]
+    expect ids_in(key.client.get("/items")) == in_scope
+    expect ids_in(manager().get("/items?key={key.id}")) == in_scope
+    expect key.client.get("/items?key={key.id}").status() == 403
+    expect key.client.get("/items/runner/red/38").text_at("fields.price.value") == "90"
+
+    hidden = key.client.get("/items/runner/moss")
+    expect hidden.status() == 404 and hidden.body == key.client.get("/items/runner/blue").body
+  })
+}
+
+test "a holder's pages don't show what was skipped" {
+  with_server(() => {
+    add_runner()
+    _ = add_items(`{"id":"secret"}`)
+    key = issue("agency", ["description"], spring_shoes)
+    expect key.client.get("/items?limit=1").text_at("next") == "runner"
+    expect key.client.get("/items?limit=3&after=runner").json_at("next") == "null"
+  })
+}
