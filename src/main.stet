@@ -9,12 +9,14 @@ import server/auth
 import server/config
 import server/http
 import server/saved_state
+import ./edit_routes
 import ./item_routes
 import ./key_routes
 import ./state { database, holder_role, manager_role }
 
 fn add_routes(edit router: http.Router<Text>) {
   item_routes.add_routes(edit router)
+  edit_routes.add_routes(edit router)
   key_routes.add_routes(edit router)
   router.health("/healthz", () => true)
 }

@@ -186,3 +186,48 @@ test "a holder's pages don't show what was skipped" {
     expect key.client.get("/items?limit=3&after=runner").json_at("next") == "null"
   })
 }
+
+// One member of an edit's "changes". A value of none clears the field.
+fn change(field: Str, value: Str?, items: [Text]) -> Text {
+  value_json = if value is some(text) { json.quote(text) } else { "null" }
+  "\"{field}\":\{\"value\":{value_json},\"items\":{json.encode(items)}}"
+}
+
+fn edit_of(changes: [Text]) -> Text { "\{\"changes\":\{{changes.join(",")}}}" }
+
+fn send_change(client: TestClient, field: Str, value: Str?, item: Str) -> Reply {
+  client.post("/edits", edit_of([change(field, value, [item])]))
+}
+
+test "an edit reaches the items that inherit the field" {
+  with_server(() => {
+    add_runner()
+    edited = send_change(manager(), "description", "Soft", "runner/red")
+    expect edited.json_at("changed") == `["runner/red","runner/red/38"]`
+    expect setting("runner/red/38", "description") == "Soft from color"
+    expect setting("runner/red/39", "description") == "Wide from size"
+
+    cleared = send_change(manager(), "description", none, "runner/red/39")
+    expect cleared.json_at("changed") == `["runner/red/39"]`
+    expect setting("runner/red/39", "description") == "Soft from color"
+  })
+}
+
+test "a bad edit is refused as a whole" {
+  with_server(() => {
+    add_runner()
+    before = manager().get("/items").body
+    (bad, status) = each(
+      (change("description", "Soft", ["runner/blue"]), 404),
+      (change("description", "x".repeat(16_384), ["runner"]), 422),
+      (change("description", "Soft", ["boot"]), 400),
+      (change("description", "Soft", []), 400),
+      (change("price", "70", ["runner/red"]), 400),
+      (`"description":{"items":["runner"]}`, 400),
+    )
+
+    expect manager().post("/edits", edit_of([change("price", "80", ["runner"]), bad])).status()
+      == status
+    expect manager().get("/items").body == before
+  })
+}
