@@ -1,13 +1,14 @@
 // The route that edits fields.
 import error
 import json { Json }
-import server/http { Request, Response, Staff }
+import server/http { Request, Response, SignedIn }
+import server/saved_state { Tx }
 import server/verbs { Verbs }
 import ./api
 import ./edits { Change, Edit }
 import ./effects
 import ./ids { Code, ItemId }
-import ./state { database }
+import ./state { State, database, manager_role }
 
 pub fn add_routes(edit router: http.Router<Text>) { router.write("POST /edits", submit) }
 
@@ -29,15 +30,33 @@ fn SentEdit.to_edit(self) -> Edit {
 
 data Edited is Json { changed: List<ItemId> }
 
-fn submit(manager: Staff<Text>, request: Request, sent: SentEdit) -> Response {
+fn submit(caller: SignedIn<Text>, request: Request, sent: SentEdit) -> Response {
   proposed = sent.to_edit()
-  targets = edits.targets(proposed)
-  code = api.only_style(targets.keys())
-  database.write(request, manager, (state, _) => {
-    before = state.style(code)
-    if not targets.all(id => before.items.has(id)) { fail error.not_found("an item wasn't found") }
-    after = edits.apply(proposed, before) else fail api.to_error(:item_too_large)
-    state.put_style(code, after)
-    http.json_of(200, Edited { changed: effects.changed_items(before, after) })
+  code = api.only_style(edits.targets(proposed).keys())
+  database.write(request, caller, (state, tx) => {
+    if tx.role == manager_role {
+      edit_as_manager(edit state, code, proposed)
+    } else {
+      edit_as_holder(edit state, tx, code, proposed)
+    }
   })
+}
+
+fn edit_as_manager(edit state: State, code: Code, proposed: Edit) -> Response {
+  before = state.style(code)
+  if not edits.targets(proposed).all(id => before.items.has(id)) {
+    fail error.not_found("an item wasn't found")
+  }
+
+  after = edits.apply(proposed, before) else fail api.to_error(:item_too_large)
+  state.put_style(code, after)
+  http.json_of(200, Edited { changed: effects.changed_items(before, after) })
+}
+
+fn edit_as_holder(edit state: State, tx: Tx, code: Code, proposed: Edit) -> Response {
+  access = state.access(tx.user_id, tx.now) else panic("check_caller found the key live")
+  before = state.style(code)
+  after = access.try_edit(proposed, before) else fail error.forbidden(code: "out_of_scope")
+  state.put_style(code, after)
+  http.json_of(200, Edited { changed: effects.changed_items(before, after) })
 }

@@ -1,5 +1,6 @@
 // These tests run the real server on a simulated network, disk and clock.
 import json
+import tasks
 import server/scenarios { Reply, TestClient, anonymous, as_user, kill, start, wait }
 
 with scenarios
@@ -229,5 +230,110 @@ test "a bad edit is refused as a whole" {
     expect manager().post("/edits", edit_of([change("price", "80", ["runner"]), bad])).status()
       == status
     expect manager().get("/items").body == before
+  })
+}
+
+// Sends an edit that has to be refused, and to leave the catalog as it was.
+fn refused(key: Issued, changes: [Text]) -> Reply {
+  before = manager().get("/items").body
+  reply = key.client.post("/edits", edit_of(changes))
+  expect reply.status() == 403
+  expect manager().get("/items").body == before
+  reply
+}
+
+test "an edit is judged by every item that it would reach" {
+  with_server(() => {
+    add_runner()
+    key = issue("agency", ["description"], spring_shoes)
+    _ = refused(key, [change("description", "Soft", ["runner"])])
+    expect send_change(key.client, "description", "Soft", "runner/red").status() == 200
+
+    // Once the autumn color has its own description, the style's no longer reaches it.
+    _ = send_change(manager(), "description", "Warm", "runner/moss")
+    expect send_change(key.client, "description", "Airy", "runner").json_at("changed")
+      == `["runner"]`
+  })
+}
+
+test "cutting a hidden item off from its style counts as changing it" {
+  with_server(() => {
+    add_runner()
+    _ = send_change(manager(), "season", "autumn", "runner/red/38")
+    key = issue("agency", ["description"], spring_shoes)
+    _ = refused(key, [change("description", "Light", ["runner/red"])])
+  })
+}
+
+test "a holder can't change another field, or move an item in or out of scope" {
+  with_server(() => {
+    add_runner()
+    key = issue("agency", ["season"], spring_shoes)
+    _ = refused(key, [change("price", "1", ["runner/red/38"])])
+    _ = refused(key, [change("season", "autumn", ["runner/red/38"])])
+    _ = refused(key, [change("season", "spring", ["runner/moss"])])
+    _ = refused(key, [change("season", none, ["runner/moss"])])
+    _ = refused(key, [change("season", none, ["runner"])])
+  })
+}
+
+const all_shoes = `{"field":"category","op":"one_of","values":["shoes"]}`
+
+test "a holder can't use one key to widen another of theirs, while that's live" {
+  with_server(() => {
+    add_runner()
+    seasons = issue("agency", ["season"], all_shoes)
+    prices = issue("agency", ["price"], spring_shoes)
+    _ = issue("mill", ["price"], spring_shoes)
+    _ = refused(seasons, [change("season", "spring", ["runner/moss"])])
+    _ = manager().delete("/keys/{prices.id}")
+    expect send_change(seasons.client, "season", "spring", "runner/moss").status() == 200
+  })
+}
+
+const red_things = `{"field":"color","op":"one_of","values":["red"]}`
+
+test "a holder can't test a guess at a hidden value, or inherit one" {
+  with_server(() => {
+    add_runner()
+    _ = send_change(manager(), "description", "Bright", "runner/red")
+    key = issue("mill", ["description"], red_things)
+    right = refused(key, [change("description", "Light", ["runner"])])
+    expect right.body == refused(key, [change("description", "Heavy", ["runner"])]).body
+    _ = refused(key, [change("description", none, ["runner/red"])])
+    expect send_change(key.client, "description", none, "runner/red/39").status() == 200
+  })
+}
+
+test "two edits at once can't add up to one that's forbidden" {
+  with_server(() => {
+    add_runner()
+    key = issue("agency", ["season", "color"], all_shoes)
+    summer = `{"field":"season","op":"one_of","values":["summer"]}`
+    _ = issue("agency", ["price"], "{summer},{red_things}")
+    steps: List<(Text, Text)> = [("season", "summer"), ("color", "red")]
+    statuses = simulate(only: [], () => tasks.map_index(2, at => {
+      send_change(key.client, steps[at].0, steps[at].1, "runner/moss/38").status()
+    }))
+
+    expect statuses.sorted() == [200, 403]
+  })
+}
+
+test "an edit that races with a revocation lands before it or not at all" {
+  with_server(() => {
+    add_runner()
+    key = issue("agency", ["description"], spring_shoes)
+    seen = simulate(only: [], () => tasks.map_index(2, at => {
+      if at == 0 {
+        return "{send_change(key.client, "description", "Soft", "runner/red").status()}"
+      }
+
+      expect manager().delete("/keys/{key.id}").status() == 204
+      setting("runner/red", "description")
+    }))
+
+    expect seen == ["200", "Soft from color"] or seen == ["401", "Light from style"]
+    expect setting("runner/red", "description") == seen[1]
   })
 }

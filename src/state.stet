@@ -2,6 +2,7 @@
 import error
 import server/saved_state { Tx }
 import server/store
+import ./access { Access }
 import ./catalog { Style }
 import ./ids { Code }
 import ./scope { Scope }
@@ -24,12 +25,18 @@ pub data Key {
 
 pub fn Key.is_live(self, now: Moment) -> Bool { not @is_revoked and now < @expires_at }
 
-pub data KeyIndexes { token_hash: store.Index<Text>, expiry: store.Index<Moment> }
+pub data KeyIndexes {
+  token_hash: store.Index<Text>,
+  expiry: store.Index<Moment>,
+  holder_and_expiry: store.Index<(Text, Moment)>,
+}
 
 KeyIndexes is store.Indexes<Text, Key> {
   fn add_keys(edit self, _id: Text, key: Key) {
     @token_hash.add_unique(key.token_hash)
-    if not key.is_revoked { @expiry.add(key.expires_at) }
+    if key.is_revoked { return }
+    @expiry.add(key.expires_at)
+    @holder_and_expiry.add((key.holder, key.expires_at))
   }
 }
 
@@ -59,6 +66,21 @@ pub fn State.live_key_ids(self, now: Moment) -> List<Text> {
   @keys.all_by(it => it.expiry).after(now).keys()
 }
 
+pub fn State.live_keys_of(self, holder: Code, now: Moment) -> List<Key> {
+  @keys.all_by(it => it.holder_and_expiry).under(holder).after((holder, now)).values()
+}
+
+// Returns none unless the key is live.
+pub fn State.access(self, key_id: Str, now: Moment) -> Access? {
+  key = try @keys.get(key_id)
+  if not key.is_live(now) { return none }
+  Access {
+    fields: key.fields,
+    scope: key.scope,
+    held: @live_keys_of(key.holder, now).map(held => held.scope),
+  }
+}
+
 pub State is saved_state.Stored {
   fn check_caller(self, user: saved_state.AppUser, now: Moment) {
     if user.role != manager_role { _ = @live_key(user.id, now) }
@@ -76,9 +98,16 @@ pub State is saved_state.Stored {
     if tx.role == manager_role { return }
 
     tx.guard_rule("only a manager changes keys", keys.all_changes(before.keys, (_, _, _) => false))
-    tx.guard_rule(
-      "only a manager changes items",
-      styles.all_changes(before.styles, (_, _, _) => false),
-    )
+
+    // The edit's route has judged it already. This is for whatever route comes next.
+    granted = before.access(tx.user_id, tx.now)
+    within_key = styles.all_changes(before.styles, (_, old_style, new_style) => {
+      granted is some(terms)
+        and old_style is some(was)
+        and new_style is some(now)
+        and terms.allows(was, now)
+    })
+
+    tx.guard_rule("a holder changes only what their key allows", within_key)
   }
 }

@@ -1,4 +1,5 @@
 // Each test breaks a rule in `State.rules` on purpose, as a route with a bug might.
+import ./ids { ItemId }
 import ./scope { Condition }
 
 fn red_key() -> Key {
@@ -12,8 +13,13 @@ fn red_key() -> Key {
   }
 }
 
+fn boot_with(fields: List<(Code, Text)>) -> Style {
+  Style { items: Map.of_pairs([(ItemId.style("boot"), Map.of_pairs(fields))]) }
+}
+
 fn shop() -> State {
   var state = State {}
+  state.styles.put("boot", boot_with([("color", "red")]))
   state.keys.insert("red-key", red_key())
   state
 }
@@ -35,4 +41,23 @@ test "a key can be revoked by a manager, and not otherwise changed" {
 
 test "a holder can't issue a key" {
   expect not is_allowed(State {}, holder_role, state => state.keys.put("new", red_key()))
+}
+
+fn holder_may_save(before: State, style: Style) -> Bool {
+  is_allowed(before, holder_role, state => state.put_style("boot", style))
+}
+
+test "a holder saves only what their live key allows" {
+  described = boot_with([("color", "red"), ("description", "Tall")])
+  expect holder_may_save(shop(), described)
+  expect not holder_may_save(shop(), boot_with([("color", "red"), ("price", "1")]))
+  expect not holder_may_save(shop(), boot_with([("color", "tan")]))
+  expect not holder_may_save(shop(), Style {})
+
+  var ended = shop()
+  ended.keys.put(
+    "red-key",
+    each(Key { ..red_key(), is_revoked: true }, Key { ..red_key(), expires_at: Moment.epoch() }),
+  )
+  expect not holder_may_save(ended, described)
 }
