@@ -9,6 +9,7 @@ import ./edits { Change, Edit }
 import ./effects
 import ./ids { Code, ItemId }
 import ./state { State, database, manager_role }
+import ./verdicts { Reason, Refusal }
 
 pub fn add_routes(edit router: http.Router<Text>) { router.write("POST /edits", submit) }
 
@@ -56,7 +57,25 @@ fn edit_as_manager(edit state: State, code: Code, proposed: Edit) -> Response {
 fn edit_as_holder(edit state: State, tx: Tx, code: Code, proposed: Edit) -> Response {
   access = state.access(tx.user_id, tx.now) else panic("check_caller found the key live")
   before = state.style(code)
-  after = access.try_edit(proposed, before) else fail error.forbidden(code: "out_of_scope")
+  after = match verdicts.judge(access, proposed, before) {
+    :accepted(edited) => edited
+    :refused(refusal) => return refusal_reply(refusal)
+  }
+
   state.put_style(code, after)
   http.json_of(200, Edited { changed: effects.changed_items(before, after) })
+}
+
+// An offer is written as an edit is read, so that it can be sent back as it is.
+data Offer { changes: Edit }
+data Refused { error: Reason, message: Text, offer: Offer? }
+Refused is Json { writes_null = true }
+
+fn refusal_reply(refusal: Refusal) -> Response {
+  offer = if refusal.offer.is_empty() { none } else { some(Offer { changes: refusal.offer }) }
+  http.json(403, json.encode(Refused {
+    error: refusal.reason,
+    message: refusal.reason.message,
+    offer,
+  }))
 }

@@ -5,7 +5,8 @@ import ./ids { Code, ItemId }
 
 // Gives these items a value of their own. If `value` is none, it takes their own value away, so
 // that they inherit again.
-pub data Change is Json { value: Text?, items: Set<ItemId> }
+pub data Change { value: Text?, items: Set<ItemId> }
+pub Change is Json { writes_null = true }
 
 // A change for each of some fields. It's applied as a whole or not at all.
 pub type Edit = Map<Code, Change>

@@ -337,3 +337,51 @@ test "an edit that races with a revocation lands before it or not at all" {
     expect setting("runner/red", "description") == seen[1]
   })
 }
+
+test "a refused edit is narrowed to the sizes that it would have reached" {
+  with_server(() => {
+    add_runner()
+    key = issue("agency", ["description"], each(spring_shoes, red_things))
+    reply = refused(key, [change("description", "Soft", ["runner"])])
+    expect reply.text_at("error") == "out_of_scope" and not reply.contains("moss")
+    expect reply.json_at("offer") == edit_of([change("description", "Soft", ["runner/red/38"])])
+    expect key.client.post("/edits", reply.json_at("offer")).json_at("changed")
+      == `["runner/red/38"]`
+  })
+}
+
+test "an offer drops the fields that can't be changed, and keeps the rest" {
+  with_server(() => {
+    add_runner()
+    key = issue("agency", ["description", "season"], spring_shoes)
+    clear = change("description", none, ["runner/red/39"])
+    priced = refused(key, [clear, change("price", "1", ["runner/red"])])
+    expect priced.text_at("error") == "field_not_allowed"
+      and priced.json_at("offer") == edit_of([clear])
+    moved = refused(key, [clear, change("season", "autumn", ["runner/red"])])
+    expect moved.text_at("error") == "out_of_scope" and moved.json_at("offer") == edit_of([clear])
+    expect key.client.post("/edits", moved.json_at("offer")).status() == 200
+  })
+}
+
+test "nothing is offered that would widen a key or overfill an item" {
+  with_server(() => {
+    add_runner()
+    key = issue("agency", ["season", "description"], all_shoes)
+    _ = issue("agency", ["price"], spring_shoes)
+    widened = refused(key, [change("season", "spring", ["runner/moss"])])
+    expect widened.text_at("error") == "widens_scope" and widened.json_at("offer") == "null"
+    full = refused(key, [change("description", "x".repeat(16_385), ["runner"])])
+    expect full.text_at("error") == "item_too_large" and full.json_at("offer") == "null"
+  })
+}
+
+test "a hidden item is refused just as one that doesn't exist" {
+  with_server(() => {
+    add_runner()
+    key = issue("agency", ["description"], spring_shoes)
+    hidden = refused(key, [change("description", "Soft", ["runner/moss"])])
+    expect hidden.body
+      == refused(key, [change("description", "Soft", [each("runner/blue", "boot")])]).body
+  })
+}

@@ -1,7 +1,7 @@
 // Which items a key covers. A scope is conditions on an item's fields, and not a list of items, so
 // an item enters or leaves it as its fields change.
 import json { Json }
-import ./catalog { Sheet, Style }
+import ./catalog { Setting, Sheet, Style }
 import ./ids { Code, ItemId }
 
 pub type Operator = one_of | none_of
@@ -27,19 +27,23 @@ spec fn any_choice(condition: Condition, value: Text) -> Bool {
   value.size <= 100 and condition.values.has(value)
 }
 
-pub fn covers(scope: Scope, sheet: Sheet) -> Bool {
-  scope.all(condition => {
-    setting = sheet.get(condition.field) else return false
-    is_listed = setting.value.size <= 100 and condition.values.has(setting.value)
-    match condition.op {
-      :one_of => is_listed
-      :none_of => not is_listed
-    }
-  })
+pub fn Condition.holds(self, setting: Setting?) -> Bool {
+  value = setting?.value else return false
+  is_listed = value.size <= 100 and @values.has(value)
+  match @op {
+    :one_of => is_listed
+    :none_of => not is_listed
+  }
 }
 
+pub fn covers(scope: Scope, sheet: Sheet) -> Bool {
+  scope.all(condition => condition.holds(sheet.get(condition.field)))
+}
+
+pub type Seen = Map<ItemId, Sheet>
+
 // The items of a style that are in scope. This is all that a holder is ever shown of it.
-pub fn visible(scope: Scope, style: Style) -> Map<ItemId, Sheet> {
+pub fn visible(scope: Scope, style: Style) -> Seen {
   claim every id: ItemId { result.has(id) == is_in_scope(scope, style, id) }
   claim every id, sheet in result {
     every field: Code { sheet.get(field) == style.setting(id, field) }

@@ -1,5 +1,3 @@
-import ./catalog { Setting }
-
 fn season(op: Operator) -> Condition {
   Condition { field: "season", op, values: Set.of(["spring", "summer"]) }
 }
