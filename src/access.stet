@@ -3,7 +3,7 @@
 import ./catalog { Sheet, Style }
 import ./edits { Edit, is_applied }
 import ./ids { Code, ItemId }
-import ./scope { Scope, covers, is_in_scope, visible }
+import ./scope { Scope, covers, enters, is_in_scope, visible }
 
 // The terms of the key that's in use. `held` has the scopes of all of its holder's live keys.
 pub data Access { fields: Set<Code>, scope: Scope, held: List<Scope> }
@@ -18,10 +18,6 @@ pub spec fn stays_within_key(access: Access, before: Style, after: Style, id: It
         and is_in_scope(access.scope, after, id)
     }
   }
-}
-
-pub spec fn enters(scope: Scope, before: Style, after: Style, id: ItemId) -> Bool {
-  is_in_scope(scope, after, id) and not is_in_scope(scope, before, id)
 }
 
 pub fn Access.allows(self, before: Style, after: Style) -> Bool {

@@ -16,6 +16,7 @@ pub data Setting { value: Text, from: Level }
 
 // All of an item's fields, including those that it inherits.
 pub type Sheet = Map<Code, Setting>
+pub type Sheets = Map<ItemId, Sheet>
 
 pub type Problem = item_exists | no_parent | item_too_large | style_too_large
 
@@ -73,13 +74,13 @@ fn Style.overlay(self, id: ItemId, edit sheet: Sheet) {
   for field, value in own { sheet[field] = Setting { value, from: id.level() } }
 }
 
-pub fn Style.sheets(self) -> Map<ItemId, Sheet> {
+pub fn Style.sheets(self) -> Sheets {
   claim every id: ItemId { result.has(id) == @items.has(id) }
   claim every id, sheet in result {
     every field: Code { sheet.get(field) == @setting(id, field) }
   }
 
-  var sheets = Map<ItemId, Sheet>()
+  var sheets: Sheets = Map()
   for id, _ in @items { sheets[id] = @sheet(id) }
   sheets
 }

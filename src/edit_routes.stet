@@ -2,13 +2,13 @@
 import error
 import json { Json }
 import server/http { Request, Response, SignedIn }
-import server/saved_state { Tx }
 import server/verbs { Verbs }
 import ./api
+import ./catalog { Style }
 import ./edits { Change, Edit }
-import ./effects
 import ./ids { Code, ItemId }
-import ./state { State, database, manager_role }
+import ./reports { Mode }
+import ./state { database, manager_role }
 import ./verdicts { Reason, Refusal }
 
 pub fn add_routes(edit router: http.Router<Text>) { router.write("POST /edits", submit) }
@@ -29,41 +29,31 @@ fn SentEdit.to_edit(self) -> Edit {
   proposed
 }
 
-data Edited is Json { changed: List<ItemId> }
-
-fn submit(caller: SignedIn<Text>, request: Request, sent: SentEdit) -> Response {
+fn submit(caller: SignedIn<Text>, request: Request, mode: Mode, sent: SentEdit) -> Response {
   proposed = sent.to_edit()
   code = api.only_style(edits.targets(proposed).keys())
   database.write(request, caller, (state, tx) => {
-    if tx.role == manager_role {
-      edit_as_manager(edit state, code, proposed)
+    before = state.style(code)
+    after = if tx.role == manager_role {
+      edited_by_manager(proposed, before)
     } else {
-      edit_as_holder(edit state, tx, code, proposed)
+      access = state.access(tx.user_id, tx.now) else panic("check_caller found the key live")
+      match verdicts.judge(access, proposed, before) {
+        :accepted(edited) => edited
+        :refused(refusal) => return refusal_reply(refusal)
+      }
     }
+
+    http.json_of(200, reports.save(edit state, edit tx, mode, code, after))
   })
 }
 
-fn edit_as_manager(edit state: State, code: Code, proposed: Edit) -> Response {
-  before = state.style(code)
-  if not edits.targets(proposed).all(id => before.items.has(id)) {
+fn edited_by_manager(proposed: Edit, style: Style) -> Style {
+  if not edits.targets(proposed).all(id => style.items.has(id)) {
     fail error.not_found("an item wasn't found")
   }
 
-  after = edits.apply(proposed, before) else fail api.to_error(:item_too_large)
-  state.put_style(code, after)
-  http.json_of(200, Edited { changed: effects.changed_items(before, after) })
-}
-
-fn edit_as_holder(edit state: State, tx: Tx, code: Code, proposed: Edit) -> Response {
-  access = state.access(tx.user_id, tx.now) else panic("check_caller found the key live")
-  before = state.style(code)
-  after = match verdicts.judge(access, proposed, before) {
-    :accepted(edited) => edited
-    :refused(refusal) => return refusal_reply(refusal)
-  }
-
-  state.put_style(code, after)
-  http.json_of(200, Edited { changed: effects.changed_items(before, after) })
+  edits.apply(proposed, style) else fail api.to_error(:item_too_large)
 }
 
 // An offer is written as an edit is read, so that it can be sent back as it is.

@@ -3,9 +3,10 @@ import error
 import json { Json }
 import server/http { Request, Response, SignedIn, Staff }
 import server/verbs { Verbs }
-import ./catalog { Fields, Sheet, Style }
+import ./catalog { Fields, Sheet, Sheets, Style }
 import ./ids { ItemId }
 import ./api { PageSize }
+import ./reports { Mode }
 import ./scope { Scope, visible }
 import ./state { State, database, manager_role }
 
@@ -29,7 +30,7 @@ fn lens(state: State, caller: SignedIn<Text>, key_id: Text?, now: Moment) -> Sco
   state.live_key(caller.id, now).scope
 }
 
-fn shown(lens: Scope?, style: Style) -> Map<ItemId, Sheet> {
+fn shown(lens: Scope?, style: Style) -> Sheets {
   if lens is some(scope) { visible(scope, style) } else { style.sheets() }
 }
 
@@ -74,26 +75,25 @@ fn show(caller: SignedIn<Text>, request: Request, path: http.Rest) -> Item {
 data NewItem { id: ItemId, fields: Fields = Map() }
 data NewItems is Json { items: List<NewItem> }
 
-fn add(manager: Staff<Text>, request: Request, new: NewItems) -> Response {
+fn add(manager: Staff<Text>, request: Request, mode: Mode, new: NewItems) -> Response {
   code = api.only_style(new.items.map(item => item.id))
-  database.write(request, manager, (state, _) => {
+  database.write(request, manager, (state, tx) => {
     var style = state.style(code)
     for item in new.items {
       style.add(item.id, item.fields) catch problem { fail api.to_error(problem) }
     }
 
-    state.put_style(code, style)
-    http.empty(201)
+    report = reports.save(edit state, edit tx, mode, code, style)
+    http.json_of(if mode.preview { 200 } else { 201 }, report)
   })
 }
 
-fn remove(manager: Staff<Text>, request: Request, path: http.Rest) -> Response {
+fn remove(manager: Staff<Text>, request: Request, mode: Mode, path: http.Rest) -> Response {
   id = error.found(ItemId.read(path.text))
-  database.write(request, manager, (state, _) => {
+  database.write(request, manager, (state, tx) => {
     var style = state.style(id.style_code())
     if not style.items.has(id) { fail error.not_found() }
     style.remove(id)
-    state.put_style(id.style_code(), style)
-    http.empty(204)
+    http.json_of(200, reports.save(edit state, edit tx, mode, id.style_code(), style))
   })
 }

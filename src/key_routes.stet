@@ -54,7 +54,7 @@ fn issue(manager: Staff<Text>, request: Request, new: NewKey) -> Response {
       fail error.bad_request("expires_at must be in the future", code: "already_expired")
     }
 
-    if state.live_key_ids(tx.now).size >= max_live_keys {
+    if state.live_keys(tx.now).size >= max_live_keys {
       fail error.conflict("at most 500 keys are live at once", code: "too_many_keys")
     }
 

@@ -91,10 +91,10 @@ test "items are listed in pages, each before those within it" {
 test "removing an item removes those within it" {
   with_server(() => {
     add_runner()
-    expect manager().delete("/items/runner/red").status() == 204
+    expect manager().delete("/items/runner/red").status() == 200
     expect ids_in(manager().get("/items")) == ["runner", "runner/moss", "runner/moss/38"]
     expect manager().delete("/items/runner/red").status() == 404
-    expect manager().delete("/items/runner").status() == 204
+    expect manager().delete("/items/runner").status() == 200
     expect ids_in(manager().get("/items")).is_empty()
   })
 }
@@ -383,5 +383,65 @@ test "a hidden item is refused just as one that doesn't exist" {
     hidden = refused(key, [change("description", "Soft", ["runner/moss"])])
     expect hidden.body
       == refused(key, [change("description", "Soft", [each("runner/blue", "boot")])]).body
+  })
+}
+
+const autumn_things = `{"field":"season","op":"one_of","values":["autumn"]}`
+
+// Returns a line for each of a reply's shifts, as in `mill +["boot"] -[]`.
+fn shifts_in(reply: Reply, list: Str = "keys") -> List<Text> {
+  List.filled_by(reply.int_at("{list}.size"), at => {
+    holder = reply.text_at("{list}.{at}.holder")
+    "{holder} +{reply.json_at("{list}.{at}.gained")} -{reply.json_at("{list}.{at}.lost")}"
+  })
+}
+
+test "a manager is shown which live keys gain and lose items" {
+  with_server(() => {
+    add_runner()
+    _ = issue("agency", ["description"], spring_shoes)
+    _ = issue("mill", ["price"], autumn_things)
+    _ = issue("unmoved", ["price"], red_things)
+    _ = manager().delete("/keys/{issue("gone", ["price"], spring_shoes).id}")
+    expect shifts_in(send_change(manager(), "season", none, "runner/moss")) == [
+      `agency +["runner/moss","runner/moss/38"] -[]`,
+      `mill +[] -["runner/moss","runner/moss/38"]`,
+    ]
+
+    expect shifts_in(add_items(`{"id":"runner/moss/39"}`)) == [`agency +["runner/moss/39"] -[]`]
+    expect shifts_in(manager().delete("/items/runner/moss/38"))
+      == [`agency +[] -["runner/moss/38"]`]
+    wait(24h * 31)
+    expect shifts_in(manager().delete("/items/runner")).is_empty()
+  })
+}
+
+test "a preview gives the same report, and saves nothing" {
+  with_server(() => {
+    add_runner()
+    key = issue("agency", ["description"], spring_shoes)
+    (client, method, path, body) = each(
+      (manager(), "POST", "/edits", edit_of([change("season", "autumn", ["runner"])])),
+      (manager(), "POST", "/items", Text(`{"items":[{"id":"runner/blue"}]}`)),
+      (manager(), "DELETE", "/items/runner/red", Text("")),
+      (key.client, "POST", "/edits", edit_of([change("description", "Soft", ["runner/red"])])),
+    )
+
+    before = manager().get("/items").body
+    preview = client.call(method, "{path}?preview=true", body)
+    expect preview.status() == 200 and manager().get("/items").body == before
+    expect client.call(method, path, body).body
+      == preview.body.replace(`"saved":false`, `"saved":true`)
+    expect manager().get("/items").body != before
+  })
+}
+
+test "a holder isn't told about other keys" {
+  with_server(() => {
+    add_runner()
+    key = issue("agency", ["season"], all_shoes)
+    _ = issue("mill", ["price"], autumn_things)
+    edited = send_change(key.client, "season", "autumn", "runner/red/38")
+    expect edited.body == `{"saved":true,"changed":["runner/red/38"]}`
   })
 }

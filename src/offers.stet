@@ -4,13 +4,12 @@
 // An offer names only sizes. Nothing inherits from a size, so what's seen is enough to tell that
 // editing one is safe. Offering a color would say that it has no hidden sizes.
 import ./access { Access }
-import ./catalog { Fields, Setting, Sheet, fits }
+import ./catalog { Fields, Setting, Sheet, Sheets, fits }
 import ./edits { Change, Edit }
 import ./ids { Code, ItemId, Level }
-import ./scope { Seen }
 
 // It's empty if no part of the edit can be kept.
-pub fn narrow(access: Access, proposed: Edit, seen: Seen) -> Edit {
+pub fn narrow(access: Access, proposed: Edit, seen: Sheets) -> Edit {
   claim every field, change in result {
     access.fields.has(field)
       and proposed.get(field) is some(asked)
@@ -32,7 +31,7 @@ pub fn narrow(access: Access, proposed: Edit, seen: Seen) -> Edit {
 }
 
 // Changes that are each allowed may together overfill a size, or bring it under another key.
-fn is_safe(access: Access, proposed: Edit, seen: Seen, size: ItemId) -> Bool {
+fn is_safe(access: Access, proposed: Edit, seen: Sheets, size: ItemId) -> Bool {
   var sheet = copy seen[size]
   for field, change in proposed {
     if offered_setting(access, field, change, seen, size) is some(setting) {
@@ -48,7 +47,7 @@ fn offered_setting(
   access: Access,
   field: Code,
   change: Change,
-  seen: Seen,
+  seen: Sheets,
   size: ItemId,
 ) -> Setting?? {
   if not access.fields.has(field) { return none }
@@ -65,7 +64,7 @@ fn offered_setting(
 // What a change would make of a seen item's field, where `some(none)` is no value at all. It's none
 // if the change doesn't reach the item. A clear is followed only on the items that it names, and
 // only if their parent is seen.
-pub fn forecast(field: Code, change: Change, seen: Seen, id: ItemId) -> Setting?? {
+pub fn forecast(field: Code, change: Change, seen: Sheets, id: ItemId) -> Setting?? {
   source = seen[id].get(field)?.from
   if change.value is some(value) {
     return some(some(Setting { value, from: try nearest_named(change, id, source) }))

@@ -1,7 +1,7 @@
 // Which items a key covers. A scope is conditions on an item's fields, and not a list of items, so
 // an item enters or leaves it as its fields change.
 import json { Json }
-import ./catalog { Setting, Sheet, Style }
+import ./catalog { Setting, Sheet, Sheets, Style }
 import ./ids { Code, ItemId }
 
 pub type Operator = one_of | none_of
@@ -23,6 +23,10 @@ pub spec fn is_in_scope(scope: Scope, style: Style, id: ItemId) -> Bool {
   }
 }
 
+pub spec fn enters(scope: Scope, before: Style, after: Style, id: ItemId) -> Bool {
+  is_in_scope(scope, after, id) and not is_in_scope(scope, before, id)
+}
+
 spec fn any_choice(condition: Condition, value: Text) -> Bool {
   value.size <= 100 and condition.values.has(value)
 }
@@ -40,10 +44,8 @@ pub fn covers(scope: Scope, sheet: Sheet) -> Bool {
   scope.all(condition => condition.holds(sheet.get(condition.field)))
 }
 
-pub type Seen = Map<ItemId, Sheet>
-
 // The items of a style that are in scope. This is all that a holder is ever shown of it.
-pub fn visible(scope: Scope, style: Style) -> Seen {
+pub fn visible(scope: Scope, style: Style) -> Sheets {
   claim every id: ItemId { result.has(id) == is_in_scope(scope, style, id) }
   claim every id, sheet in result {
     every field: Code { sheet.get(field) == style.setting(id, field) }

@@ -62,8 +62,9 @@ pub fn State.live_key(self, id: Str, now: Moment) -> Key {
   fail error.new(401, "this key has expired or been revoked", code: "key_ended")
 }
 
-pub fn State.live_key_ids(self, now: Moment) -> List<Text> {
-  @keys.all_by(it => it.expiry).after(now).keys()
+// Returns them with their ids, soonest to expire first.
+pub fn State.live_keys(self, now: Moment) -> List<(Text, Key)> {
+  @keys.all_by(it => it.expiry).after(now).to_list()
 }
 
 pub fn State.live_keys_of(self, holder: Code, now: Moment) -> List<Key> {

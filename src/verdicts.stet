@@ -1,9 +1,9 @@
 // The answer to a holder's edit.
 import ./access { Access }
-import ./catalog { Style }
+import ./catalog { Sheets, Style }
 import ./edits { Edit }
 import ./offers
-import ./scope { Seen, visible }
+import ./scope { visible }
 
 pub table Reason    | message: Str {
   field_not_allowed | "This key can't edit one of those fields."
@@ -32,7 +32,7 @@ pub fn judge(access: Access, proposed: Edit, style: Style) -> Verdict {
 
 // The reason is worked out afresh from what the holder can see, since the check that really failed
 // may have been on a hidden item.
-fn reason_for(access: Access, proposed: Edit, seen: Seen) -> Reason {
+fn reason_for(access: Access, proposed: Edit, seen: Sheets) -> Reason {
   if proposed.any((field, _) => not access.fields.has(field)) { return :field_not_allowed }
   for id, was in seen {
     var sheet = copy was
