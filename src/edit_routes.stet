@@ -37,6 +37,7 @@ fn submit(caller: SignedIn<Text>, request: Request, mode: Mode, sent: SentEdit) 
     after = if tx.role == manager_role {
       edited_by_manager(proposed, before)
     } else {
+      reports.check_quota(state, tx.user_id)
       access = state.access(tx.user_id, tx.now) else panic("check_caller found the key live")
       match verdicts.judge(access, proposed, before) {
         :accepted(edited) => edited

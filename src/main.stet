@@ -9,7 +9,9 @@ import server/auth
 import server/config
 import server/http
 import server/saved_state
+import server/saved_state_disk
 import ./edit_routes
+import ./history_routes
 import ./item_routes
 import ./key_routes
 import ./state { database, holder_role, manager_role }
@@ -18,6 +20,7 @@ fn add_routes(edit router: http.Router<Text>) {
   item_routes.add_routes(edit router)
   edit_routes.add_routes(edit router)
   key_routes.add_routes(edit router)
+  history_routes.add_routes(edit router)
   router.health("/healthz", () => true)
 }
 
@@ -42,7 +45,7 @@ fn main() {
 
   // Check the settings first, since opening the data may upgrade it, and that can't be undone.
   http_config.validate(host)
-  with saved_state.Store = database.open() {
+  with saved_state.Store = saved_state_disk.open(database) {
     cores.each(config.core_count(port), _ => {
       http.serve(
         host,

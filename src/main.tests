@@ -1,7 +1,7 @@
 // These tests run the real server on a simulated network, disk and clock.
 import json
 import tasks
-import server/scenarios { Reply, TestClient, anonymous, as_user, kill, start, wait }
+import server/scenarios { Reply, TestClient, anonymous, as_user, kill, power_loss, start, wait }
 
 with scenarios
 
@@ -443,5 +443,43 @@ test "a holder isn't told about other keys" {
     _ = issue("mill", ["price"], autumn_things)
     edited = send_change(key.client, "season", "autumn", "runner/red/38")
     expect edited.body == `{"saved":true,"changed":["runner/red/38"]}`
+  })
+}
+
+test "the history shows who moved items between keys, newest first" {
+  with_server(() => {
+    add_runner()
+    agency = issue("agency", ["season"], all_shoes)
+    mill = issue("mill", ["price"], autumn_things)
+    _ = send_change(agency.client, "season", "autumn", "runner/red/38")
+    _ = manager().delete("/items/runner?preview=true")
+    _ = send_change(manager(), "category", "boots", "runner/red/39")
+    power_loss()
+    start([])
+
+    newest = manager().get("/history?limit=1")
+    expect shifts_in(newest, "history") == [`agency +[] -["runner/red/39"]`]
+    expect newest.text_at("history.0.by.manager") == "mia"
+    older = manager().get("/history?after={newest.text_at("next")}")
+    expect shifts_in(older, "history") == [`mill +["runner/red/38"] -[]`]
+    expect older.text_at("history.0.by.key") == agency.id
+    expect manager().get("/history?key={mill.id}").body == older.body
+    expect mill.client.get("/history").status() == 403
+  })
+}
+
+// This runs many times, each with a different fault: a crash, a power loss, a full disk or a
+// failed sync.
+test "whatever fails, a retried edit is saved whole and recorded once" {
+  with_server(() => {
+    add_runner()
+    agency = issue("agency", ["season"], all_shoes).client.with_header("idempotency-key", "once")
+    _ = issue("mill", ["price"], autumn_things)
+    _ = simulate(() => send_change(agency, "season", "autumn", "runner/red"))
+    retry = send_change(agency, "season", "autumn", "runner/red")
+    expect retry.int_at("changed.size") == 3
+    expect setting("runner/red/39", "season") == "autumn from color"
+    expect shifts_in(manager().get("/history"), "history")
+      == [`mill +["runner/red","runner/red/38","runner/red/39"] -[]`]
   })
 }

@@ -1,11 +1,12 @@
 // Every route that changes items saves them here, so that managers learn what that did to the keys.
+import error
 import json { Json }
 import server/http
 import server/saved_state { Tx }
 import ./catalog { Style }
 import ./effects
 import ./ids { Code, ItemId }
-import ./state { State, manager_role }
+import ./state { Author, HistoryEntry, State, manager_role }
 
 // A preview is answered as the change would be, and saves nothing.
 pub data Mode { preview: Bool = false }
@@ -27,11 +28,36 @@ pub fn save(edit state: State, edit tx: Tx, mode: Mode, code: Code, take after: 
     keys.push(KeyShift { key: id, holder: key.holder, gained: shift.gained, lost: shift.lost })
   }
 
+  for shift in keys { record(edit state, edit tx, shift) }
   state.put_style(code, after)
   if mode.preview { tx.dry_run() }
   Report {
     saved: not mode.preview,
     changed: found.changed,
     keys: if tx.role == manager_role { keys } else { none },
+  }
+}
+
+fn record(edit state: State, edit tx: Tx, shift: KeyShift) {
+  by: Author = if tx.role == manager_role { :manager(tx.user_id) } else { :key(tx.user_id) }
+  entry = HistoryEntry {
+    at: tx.now,
+    by,
+    key: shift.key,
+    holder: shift.holder,
+    gained: shift.gained,
+    lost: shift.lost,
+  }
+
+  state.history.insert(tx.new_id(), entry)
+}
+
+// Everything else that a holder writes replaces what was there, so only the history needs a quota.
+pub fn check_quota(state: State, key_id: Str, limit: Int = 100_000) {
+  if state.history.count_by(it => it.by_key, key_id) >= limit {
+    fail error.conflict(
+      "this key has moved too many items, so ask for a new one",
+      code: "key_used_up",
+    )
   }
 }

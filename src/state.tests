@@ -61,3 +61,19 @@ test "a holder saves only what their live key allows" {
   )
   expect not holder_may_save(ended, described)
 }
+
+test "not even a manager can remove history" {
+  var before = State {}
+  entry = HistoryEntry {
+    at: Moment.epoch(),
+    by: :key("a"),
+    key: "b",
+    holder: "mill",
+    gained: [],
+    lost: [],
+  }
+
+  before.history.insert("1", entry)
+  expect is_allowed(before, manager_role, state => state.history.insert("2", entry))
+  expect not is_allowed(before, manager_role, state => state.history.remove("1"))
+}
