@@ -19,6 +19,12 @@ pub fn add_routes(edit router: http.Router<Text>) {
 
 data Item is Json { id: ItemId, fields: Sheet }
 
+// A sheet has its style's fields first, even those that are overridden. They're sorted, since that
+// order would say which fields a hidden style sets.
+fn item_of(id: ItemId, sheet: Sheet) -> Item {
+  Item { id, fields: Map.of(sheet.keys().sorted(), field => (field, sheet[field])) }
+}
+
 // Returns the scope that limits what a caller is shown, or none for all of the catalog. A manager
 // may ask to look through any key.
 fn lens(state: State, caller: SignedIn<Text>, key_id: Text?, now: Moment) -> Scope? {
@@ -55,7 +61,7 @@ fn page_of(state: State, lens: Scope?, wanted: Wanted) -> Page {
     for id in sheets.keys().sorted_by(id => id.sort_key()) {
       if wanted.after is some(after) and id.sort_key() <= after.sort_key() { continue }
       if items.size == wanted.limit { return Page { next: items.last()?.id, items } }
-      items.push(Item { id, fields: sheets[id] })
+      items.push(item_of(id, sheets[id]))
     }
   }
 
@@ -68,7 +74,7 @@ fn show(caller: SignedIn<Text>, request: Request, path: http.Rest) -> Item {
   now = Clock.now()
   database.read(request, state => {
     sheets = shown(lens(state, caller, none, now), state.style(id.style_code()))
-    Item { id, fields: error.found(sheets.get(id)) }
+    item_of(id, error.found(sheets.get(id)))
   })
 }
 

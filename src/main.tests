@@ -483,3 +483,24 @@ test "whatever fails, a retried edit is saved whole and recorded once" {
       == [`mill +["runner/red","runner/red/38","runner/red/39"] -[]`]
   })
 }
+
+// The two styles look the same through a key for red things, and differ in all that's hidden.
+test "a holder can't tell two catalogs apart by what's outside their key" {
+  with_server(() => {
+    red = `{"id":"boot/red","fields":{"color":"red","description":"Tall","season":"spring"}},{"id":"boot/red/1"}`
+    one = `{"id":"boot"},` + red + `,{"id":"boot/red/2","fields":{"color":"pink"}}`
+    other = `{"id":"boot","fields":{"season":"autumn"}},{"id":"boot/tan"},`
+      + red
+      + `,{"id":"boot/red/3","fields":{"color":"rose"}}`
+    key = issue("mill", ["description", "season"], red_things)
+    target = each("boot", "boot/red", "boot/tan", "boot/red/2")
+    value: Str? = each(some("Short"), none)
+    replies = [one, other].map(items => {
+      _ = manager().delete("/items/boot")
+      expect add_items(items).status() == 201
+      (key.client.get("/items").body, refused(key, [change("description", value, [target])]).body)
+    })
+
+    expect replies[0] == replies[1]
+  })
+}
