@@ -1,7 +1,9 @@
 // These tests run the real server on a simulated network, disk and clock.
 import json
+import random
 import tasks
 import server/scenarios { Reply, TestClient, anonymous, as_user, kill, power_loss, start, wait }
+import ./model
 
 with scenarios
 
@@ -502,5 +504,126 @@ test "a holder can't tell two catalogs apart by what's outside their key" {
     })
 
     expect replies[0] == replies[1]
+  })
+}
+
+fn add_model_items(catalog: model.Catalog) {
+  items = model.paths.map(path => {
+    var own = json.object()
+    for (owner, field), value in catalog.own {
+      if owner == path { own = own.put(field, value) }
+    }
+
+    json.object().put("id", path).object("fields", own).finish()
+  })
+
+  expect add_items(items.join(",")).status() == 201
+}
+
+fn issue_model_key(key: model.Key) -> Issued {
+  conditions = key.tests.map(test => {
+    op = if test.is_wanted { "one_of" } else { "none_of" }
+    json.object().put("field", test.field).put("op", op).put("values", test.values).finish()
+  })
+
+  issue(key.holder, key.fields, conditions.join(","))
+}
+
+fn model_edit(changes: [model.Change]) -> Text {
+  edit_of(
+    changes.map(each_change => change(each_change.field, each_change.value, each_change.paths))
+  )
+}
+
+data OfferedChange { value: Text?, items: List<Text> }
+data Offered is json.Json { changes: Map<Text, OfferedChange> }
+
+// Checks an offer against the model, and that the server would accept it.
+fn check_offer(offer: Str, client: TestClient, before: model.Catalog, asked: [model.Change]) {
+  changes = json.decode<Offered>(offer).changes
+    .map((field, offered) => model.Change { field, value: offered.value, paths: offered.items })
+  narrow = before.edited(changes)
+  whole = before.edited(asked)
+  for offered in changes {
+    for path in offered.paths {
+      field = offered.field
+      expect narrow.look_up(path, field) != before.look_up(path, field)
+      expect whole.look_up(path, field) != before.look_up(path, field)
+      if offered.value is not none {
+        expect narrow.look_up(path, field)?.0 == whole.look_up(path, field)?.0
+      }
+    }
+  }
+
+  expect client.post("/edits?preview=true", offer).status() == 200
+}
+
+// Makes random edits, as a manager and with three keys, and returns how each one ended.
+fn compare_with_model(seed: Int) -> List<Text> {
+  var rng = random.new(u64(seed)), endings = List<Text>()
+  var catalog = model.random_catalog(edit rng)
+  keys = ["agency", "agency", "mill"].map(holder => model.random_key(edit rng, holder))
+  add_model_items(catalog)
+  issued = keys.map(key => issue_model_key(key))
+  for _ in 0..30 {
+    changes = model.random_edit(edit rng)
+    after = catalog.edited(changes)
+    who = rng.below(keys.size + 1)
+    client = issued.get(who)?.client else manager()
+    reply = client.post("/edits", model_edit(changes))
+    if keys.get(who) is some(key) and not catalog.accepts(key, keys, changes) {
+      expect reply.status() == 403
+      endings.push(reply.text_at("error"))
+      if reply.json_at("offer") != "null" {
+        check_offer(reply.json_at("offer"), client, catalog, changes)
+        endings.push("offer")
+      }
+    } else {
+      expect reply.json_at("changed") == json.encode(model.changed(catalog, after))
+      if who == keys.size {
+        expect shifts_in(reply) == model_shifts(keys, catalog, after)
+      } else {
+        endings.push("accepted")
+      }
+
+      catalog = after
+    }
+
+    expect ids_in(client.get("/items"))
+      == (keys.get(who).map(key => catalog.in_scope(key)) else model.paths)
+  }
+
+  for path in model.paths {
+    item = manager().get("/items/{path}")
+    for field in model.fields {
+      if catalog.look_up(path, field) is some((value, _)) {
+        expect item.text_at("fields.{field}.value") == value
+      } else {
+        expect not item.body.contains(field)
+      }
+    }
+  }
+
+  for key in issued { _ = manager().delete("/keys/{key.id}") }
+  _ = manager().delete("/items/s")
+  endings
+}
+
+fn model_shifts(keys: [model.Key], before: model.Catalog, after: model.Catalog) -> List<Text> {
+  keys.filter(key => before.in_scope(key) != after.in_scope(key)).map(key => {
+    "{key.holder} +{json.encode(model.gained(key, before, after))} -{json.encode(model.gained(key, after, before))}"
+  })
+}
+
+test "the server agrees with a plain model" {
+  set_time_limit(120s)
+  with_server(() => {
+    var endings = List<Text>()
+    for seed in 0..150 { endings.append(compare_with_model(seed)) }
+
+    // The random edits have to reach each kind of ending, or agreeing would show little.
+    for ending in ["accepted", "offer", "out_of_scope", "field_not_allowed", "widens_scope"] {
+      expect endings.count(other => other == ending) >= 50
+    }
   })
 }

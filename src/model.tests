@@ -1,0 +1,118 @@
+// A slow, plain model of the spec, over one small style. It calls none of the server's code.
+import random
+
+pub const paths: List<Text> = ["s", "s/a", "s/a/1", "s/a/2", "s/b", "s/b/1", "s/b/2"]
+pub const fields: List<Text> = ["brand", "note", "season"]
+pub const values: List<Text> = ["x", "y", "z"]
+
+// Each item's own values, by its path and the field.
+pub data Catalog { own: Map<(Text, Text), Text> = Map() }
+
+pub data Test { field: Text, is_wanted: Bool, values: List<Text> }
+pub data Key { holder: Text, fields: List<Text>, tests: List<Test> }
+pub data Change { field: Text, value: Text?, paths: List<Text> }
+
+fn parent_of(path: Str) -> Text? {
+  (head, tail) = path.cut_last('/')
+  if tail is none { none } else { head }
+}
+
+// Returns a field's value, and the path of the item that sets it.
+pub fn Catalog.look_up(self, path: Str, field: Str) -> (Text, Text)? {
+  if @own.get((path, field)) is some(value) { return (value, path) }
+  @look_up(try parent_of(path), field)
+}
+
+pub fn Catalog.edited(self, changes: [Change]) -> Catalog {
+  var own = copy @own
+  for change in changes {
+    for path in change.paths {
+      if change.value is some(value) {
+        own[(path, change.field)] = value
+      } else {
+        own.swap_remove((path, change.field))
+      }
+    }
+  }
+
+  Catalog { own }
+}
+
+pub fn Catalog.in_scope(self, key: Key) -> List<Text> {
+  paths.filter(path => key.tests.all(test => {
+    @look_up(path, test.field) is some((value, _)) and test.values.has(value) == test.is_wanted
+  }))
+}
+
+pub fn changed(before: Catalog, after: Catalog) -> List<Text> {
+  paths.filter(
+    path => fields.any(field => before.look_up(path, field) != after.look_up(path, field))
+  )
+}
+
+pub fn gained(key: Key, before: Catalog, after: Catalog) -> List<Text> {
+  after.in_scope(key).filter(path => not before.in_scope(key).has(path))
+}
+
+pub fn Catalog.accepts(self, key: Key, all_keys: [Key], changes: [Change]) -> Bool {
+  seen = @in_scope(key)
+  for change in changes {
+    if not key.fields.has(change.field) { return false }
+    for path in change.paths {
+      if not seen.has(path) { return false }
+      if change.value is none and parent_of(path) is some(parent) and not seen.has(parent) {
+        return false
+      }
+    }
+  }
+
+  after = @edited(changes)
+  changed(self, after).all(path => seen.has(path) and after.in_scope(key).has(path))
+    and all_keys.all(other => other.holder != key.holder or gained(other, self, after).is_empty())
+}
+
+fn pick(edit rng: random.Rng, choices: [Text]) -> Text { choices[rng.below(choices.size)] }
+
+fn pick_two(edit rng: random.Rng, choices: [Text]) -> List<Text> {
+  Set.of([pick(edit rng, choices), pick(edit rng, choices)]).keys()
+}
+
+// The style sets every field, and the others override a few.
+pub fn random_catalog(edit rng: random.Rng) -> Catalog {
+  var catalog = Catalog {}
+  for path in paths {
+    for field in fields {
+      if path == "s" or rng.below(4) == 0 { catalog.own[(path, field)] = pick(edit rng, values) }
+    }
+  }
+
+  catalog
+}
+
+pub fn random_key(edit rng: random.Rng, holder: Str) -> Key {
+  var tests = List<Test>()
+  for field in pick_two(edit rng, fields) {
+    is_wanted = rng.below(2) == 0
+    tests.push(Test {
+      field,
+      is_wanted,
+      values: if is_wanted { pick_two(edit rng, values) } else { [pick(edit rng, values)] },
+    })
+  }
+
+  Key { holder, fields: if rng.below(3) == 0 { pick_two(edit rng, fields) } else { fields }, tests }
+}
+
+pub fn random_edit(edit rng: random.Rng) -> List<Change> {
+  var changes = List<Change>()
+  for field in pick_two(edit rng, fields).first_items(1 + rng.below(2)) {
+    value = if rng.below(5) == 0 { none } else { some(pick(edit rng, values)) }
+    changes.push(Change {
+      field,
+      value,
+      paths: pick_two(edit rng, paths).first_items(1 + rng.below(2)),
+    })
+  }
+
+  changes
+}
