@@ -1,7 +1,11 @@
 // The inputs and errors that several routes share.
 import error
+import server/http
 import ./catalog { Problem }
 import ./ids { Code, ItemId }
+
+// For routes that change items. The body has room for a whole style, or for the largest offer.
+pub const style_limits = http.Options { max_body: 20 << 20, cpu: 10s, memory: 512 << 20 }
 
 pub type PageSize = Int where 1 <= it <= 100
 

@@ -11,7 +11,9 @@ import ./reports { Mode }
 import ./state { database, manager_role }
 import ./verdicts { Reason, Refusal }
 
-pub fn add_routes(edit router: http.Router<Text>) { router.write("POST /edits", submit) }
+pub fn add_routes(edit router: http.Router<Text>) {
+  router.with(api.style_limits, group => group.write("POST /edits", submit))
+}
 
 type Targets = Set<ItemId> where 1 <= it.size <= 1_000
 data SentChange { value: Text??, items: Targets }

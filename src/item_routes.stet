@@ -13,8 +13,10 @@ import ./state { State, database, manager_role }
 pub fn add_routes(edit router: http.Router<Text>) {
   router.read("GET /items", list)
   router.read("GET /items/*", show)
-  router.write("POST /items", add)
-  router.write("DELETE /items/*", remove)
+  router.with(api.style_limits, group => {
+    group.write("POST /items", add)
+    group.write("DELETE /items/*", remove)
+  })
 }
 
 data Item is Json { id: ItemId, fields: Sheet }

@@ -10,8 +10,10 @@ import ./ids { Code }
 import ./scope { Scope }
 import ./state { EditableFields, Key, database, manager_role }
 
-// Every change is compared with every live key, so this bounds its work.
+// Every change is compared with every live key, and several times with its holder's own, so these
+// bound how long it keeps other writers waiting.
 const max_live_keys = 500
+const max_live_keys_per_holder = 50
 
 pub fn add_routes(edit router: http.Router<Text>) {
   router.write("POST /keys", issue)
@@ -56,6 +58,10 @@ fn issue(manager: Staff<Text>, request: Request, new: NewKey) -> Response {
 
     if state.live_keys(tx.now).size >= max_live_keys {
       fail error.conflict("at most 500 keys are live at once", code: "too_many_keys")
+    }
+
+    if state.live_keys_of(new.holder, tx.now).size >= max_live_keys_per_holder {
+      fail error.conflict("a holder has at most 50 live keys", code: "too_many_keys")
     }
 
     id = tx.new_id()

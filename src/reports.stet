@@ -5,14 +5,13 @@ import server/http
 import server/saved_state { Tx }
 import ./catalog { Style }
 import ./effects
+import ./history { Author, KeyShift }
 import ./ids { Code, ItemId }
-import ./state { Author, HistoryEntry, State, manager_role }
+import ./state { State, manager_role }
 
 // A preview is answered as the change would be, and saves nothing.
 pub data Mode { preview: Bool = false }
 pub Mode is http.Query { null_is_none = false }
-
-data KeyShift { key: Text, holder: Code, gained: List<ItemId>, lost: List<ItemId> }
 
 // A holder isn't sent `keys`, since other people's keys are none of their business.
 pub type Report { saved: Bool, changed: List<ItemId>, keys: List<KeyShift>? }
@@ -28,7 +27,8 @@ pub fn save(edit state: State, edit tx: Tx, mode: Mode, code: Code, take after: 
     keys.push(KeyShift { key: id, holder: key.holder, gained: shift.gained, lost: shift.lost })
   }
 
-  for shift in keys { record(edit state, edit tx, shift) }
+  by: Author = if tx.role == manager_role { :manager(tx.user_id) } else { :key(tx.user_id) }
+  state.history.record(tx.new_id(), tx.now, by, keys)
   state.put_style(code, after)
   if mode.preview { tx.dry_run() }
   Report {
@@ -38,23 +38,9 @@ pub fn save(edit state: State, edit tx: Tx, mode: Mode, code: Code, take after: 
   }
 }
 
-fn record(edit state: State, edit tx: Tx, shift: KeyShift) {
-  by: Author = if tx.role == manager_role { :manager(tx.user_id) } else { :key(tx.user_id) }
-  entry = HistoryEntry {
-    at: tx.now,
-    by,
-    key: shift.key,
-    holder: shift.holder,
-    gained: shift.gained,
-    lost: shift.lost,
-  }
-
-  state.history.insert(tx.new_id(), entry)
-}
-
 // Everything else that a holder writes replaces what was there, so only the history needs a quota.
 pub fn check_quota(state: State, key_id: Str, limit: Int = 100_000) {
-  if state.history.count_by(it => it.by_key, key_id) >= limit {
+  if state.history.changes_made_with(key_id) >= limit {
     fail error.conflict(
       "this key has moved too many items, so ask for a new one",
       code: "key_used_up",

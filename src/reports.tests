@@ -1,9 +1,10 @@
-test "a key is used up by the history that it adds" {
-  var state = State {}, tx = saved_state.fake_tx("busy", Moment.epoch())
+test "a key is used up by the changes that it adds to the history" {
+  var state = State {}
   shift = KeyShift { key: "other", holder: "mill", gained: [:style("boot")], lost: [] }
-  record(edit state, edit tx, shift)
+  state.history.record("1", Moment.epoch(), :key("busy"), [shift])
+  state.history.record("2", Moment.epoch(), :key("busy"), [])
   check_quota(state, "busy", limit: 2)
-  record(edit state, edit tx, shift)
+  state.history.record("3", Moment.epoch(), :key("busy"), [shift])
   expect check_quota(state, "busy", limit: 2) fails error.Error { status: 409, .. }
   check_quota(state, "other", limit: 2)
 }

@@ -1,11 +1,11 @@
 // The stored data, and the rules that every change has to follow, whichever route makes it.
 import error
-import json { Json }
 import server/saved_state { Tx }
 import server/store
 import ./access { Access }
 import ./catalog { Style }
-import ./ids { Code, ItemId }
+import ./history { History }
+import ./ids { Code }
 import ./scope { Scope }
 
 // A manager signs in under their name, and a holder under the id of their key.
@@ -41,33 +41,10 @@ KeyIndexes is store.Indexes<Text, Key> {
   }
 }
 
-pub type Author = manager(Text) | key(Text)
-
-// What one change did to the items that one key covers.
-pub data HistoryEntry {
-  at: Moment,
-  by: Author,
-  key: Text,
-  holder: Code,
-  gained: List<ItemId>,
-  lost: List<ItemId>,
-}
-
-pub HistoryEntry is Json  // Managers are shown all of it.
-
-pub data HistoryIndexes { key: store.Index<Text>, by_key: store.Index<Text> }
-
-HistoryIndexes is store.Indexes<Text, HistoryEntry> {
-  fn add_keys(edit self, _id: Text, entry: HistoryEntry) {
-    @key.add(entry.key)
-    if entry.by is :key(id) { @by_key.add(id) }
-  }
-}
-
 pub type State {
   pub styles: store.Table<Code, Style> = store.Table(),
   pub keys: store.Table<Text, Key, store.InMemory, KeyIndexes> = store.Table(),
-  pub history: store.Table<Text, HistoryEntry, store.OnDisk, HistoryIndexes> = store.Table(),
+  pub history: History = History(),
 }
 
 pub State is store.Tables
@@ -115,7 +92,7 @@ pub State is saved_state.Stored {
   fn rules(before: State, after: State, edit tx: Tx) {
     State { styles, keys, history } = after  // A new table won't compile until it's listed here.
 
-    tx.guard_rule("history is only added to", history.all_old_rows(before.history, _ => false))
+    tx.guard_rule("history is only added to", history.only_adds_to(before.history))
 
     only_revoked = keys.all_changes(before.keys, (_, old_key, new_key) => {
       was = old_key else return true

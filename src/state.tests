@@ -1,4 +1,5 @@
 // Each test breaks a rule in `State.rules` on purpose, as a route with a bug might.
+import ./history { KeyShift }
 import ./ids { ItemId }
 import ./scope { Condition }
 
@@ -64,16 +65,12 @@ test "a holder saves only what their live key allows" {
 
 test "not even a manager can remove history" {
   var before = State {}
-  entry = HistoryEntry {
-    at: Moment.epoch(),
-    by: :key("a"),
-    key: "b",
-    holder: "mill",
-    gained: [],
-    lost: [],
-  }
-
-  before.history.insert("1", entry)
-  expect is_allowed(before, manager_role, state => state.history.insert("2", entry))
-  expect not is_allowed(before, manager_role, state => state.history.remove("1"))
+  shift = KeyShift { key: "b", holder: "mill", gained: [:style("boot")], lost: [] }
+  before.history.record("1", Moment.epoch(), :key("a"), [shift])
+  expect is_allowed(
+    before,
+    manager_role,
+    state => state.history.record("2", Moment.epoch(), :key("a"), [shift]),
+  )
+  expect not is_allowed(before, manager_role, state => state.history = History())
 }
