@@ -1,6 +1,6 @@
 // What a change to a style does to its items and to the keys, once inheritance is followed.
-import ./catalog { Sheets, Style }
-import ./ids { ItemId }
+import ./catalog { Sheet, Sheets, Style }
+import ./ids { Code, ItemId }
 import ./scope { Scope, covers, enters, is_in_scope }
 
 // The items that enter and leave one scope.
@@ -32,10 +32,8 @@ pub fn compare(before: Style, after: Style, scopes: [Scope]) -> Effects {
     every id: ItemId { is_covered(scope, now, id) == is_in_scope(scope, after, id) }
   }
 
-  shifts = scopes.map(scope => Shift {
-    gained: entering(scope, was, now, changed),
-    lost: entering(scope, now, was, changed),
-  })
+  touched = touched_fields(was, now, changed)
+  shifts = scopes.map(scope => shift_of(scope, was, now, changed, touched))
 
   Effects { changed, shifts }
 }
@@ -47,14 +45,61 @@ fn differences(was: Sheets, now: Sheets) -> List<ItemId> {
   ids.filter(id => was.get(id) != now.get(id)).sorted_by(id => id.sort_key())
 }
 
-// Only an item that changed can enter a scope, so the others aren't tested against each key.
-fn entering(scope: Scope, was: Sheets, now: Sheets, changed: [ItemId]) -> List<ItemId> {
-  proved require every id: ItemId { changed.has(id) or was.get(id) == now.get(id) }
-  claim every id: ItemId {
-    result.has(id) == (is_covered(scope, now, id) and not is_covered(scope, was, id))
+spec fn is_same(was: Sheets, now: Sheets, id: ItemId, field: Code) -> Bool {
+  was.get(id)?.get(field) == now.get(id)?.get(field)
+}
+
+fn touched_fields(was: Sheets, now: Sheets, changed: [ItemId]) -> Set<Code> {
+  claim every id in changed {
+    every field: Code { result.has(field) or is_same(was, now, id, field) }
   }
 
-  changed.filter(id => is_covered(scope, now, id) and not is_covered(scope, was, id))
+  var touched = Set<Code>()
+  for at, id in changed {
+    invariant every done in changed[..at] {
+      every field: Code { touched.has(field) or is_same(was, now, done, field) }
+    }
+
+    touched.add_all(differing_fields(was.get(id) else Map(), now.get(id) else Map()))
+  }
+
+  touched
+}
+
+fn differing_fields(one: Sheet, other: Sheet) -> Set<Code> {
+  claim every field: Code { result.has(field) == (one.get(field) != other.get(field)) }
+
+  Set.of((one.keys() + other.keys()).filter(field => one.get(field) != other.get(field)))
+}
+
+// Only an item that changed can cross a scope's edge, and only if the scope tests a field that did.
+// Most edits are to fields that no key tests, so they cost little however many keys there are.
+fn shift_of(
+  scope: Scope,
+  was: Sheets,
+  now: Sheets,
+  changed: [ItemId],
+  touched: Set<Code>,
+) -> Shift {
+  proved require every id: ItemId { changed.has(id) or was.get(id) == now.get(id) }
+  proved require every id in changed {
+    every field: Code { touched.has(field) or is_same(was, now, id, field) }
+  }
+
+  claim every id: ItemId {
+    result.gained.has(id) == (is_covered(scope, now, id) and not is_covered(scope, was, id))
+      and result.lost.has(id) == (is_covered(scope, was, id) and not is_covered(scope, now, id))
+  }
+
+  if not scope.any(condition => touched.has(condition.field)) {
+    return Shift { gained: [], lost: [] }
+  }
+
+  crossing = changed.filter(id => is_covered(scope, was, id) != is_covered(scope, now, id))
+  Shift {
+    gained: crossing.filter(id => is_covered(scope, now, id)),
+    lost: crossing.filter(id => not is_covered(scope, now, id)),
+  }
 }
 
 fn is_covered(scope: Scope, sheets: Sheets, id: ItemId) -> Bool {
