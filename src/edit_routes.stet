@@ -47,6 +47,7 @@ fn submit(caller: SignedIn<Text>, request: Request, mode: Mode, sent: SentEdit) 
       }
     }
 
+    if after.items.is_empty() { panic("an accepted edit names an item that exists") }
     http.json_of(200, reports.save(edit state, edit tx, mode, code, after))
   })
 }

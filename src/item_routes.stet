@@ -2,6 +2,7 @@
 import error
 import json { Json }
 import server/http { Request, Response, SignedIn, Staff }
+import server/saved_state { Tx }
 import server/verbs { Verbs }
 import ./catalog { Fields, Sheet, Sheets, Style }
 import ./ids { ItemId }
@@ -80,12 +81,18 @@ fn show(caller: SignedIn<Text>, request: Request, path: http.Rest) -> Item {
   })
 }
 
+// The proof of the store's rules can't see a route's `Staff` parameter from inside its change.
+fn assume_manager(tx: Tx) {
+  if tx.role != manager_role { panic("only a manager reaches this route") }
+}
+
 data NewItem { id: ItemId, fields: Fields = Map() }
 data NewItems is Json { items: List<NewItem> }
 
 fn add(manager: Staff<Text>, request: Request, mode: Mode, new: NewItems) -> Response {
   code = api.only_style(new.items.map(item => item.id))
   database.write(request, manager, (state, tx) => {
+    assume_manager(tx)
     var style = state.style(code)
     for item in new.items {
       style.add(item.id, item.fields) catch problem { fail api.to_error(problem) }
@@ -99,6 +106,7 @@ fn add(manager: Staff<Text>, request: Request, mode: Mode, new: NewItems) -> Res
 fn remove(manager: Staff<Text>, request: Request, mode: Mode, path: http.Rest) -> Response {
   id = error.found(ItemId.read(path.text))
   database.write(request, manager, (state, tx) => {
+    assume_manager(tx)
     var style = state.style(id.style_code())
     if not style.items.has(id) { fail error.not_found() }
     style.remove(id)

@@ -104,7 +104,6 @@ pub State is saved_state.Stored {
 
     tx.guard_rule("only a manager changes keys", keys.all_changes(before.keys, (_, _, _) => false))
 
-    // The edit's route has judged it already. This is for whatever route comes next.
     granted = before.access(tx.user_id, tx.now)
     within_key = styles.all_changes(before.styles, (_, old_style, new_style) => {
       granted is some(terms)
@@ -113,6 +112,9 @@ pub State is saved_state.Stored {
         and terms.allows(was, now)
     })
 
-    tx.guard_rule("a holder changes only what their key allows", within_key)
+    kept_within_key = tx.keeps_rule("a holder changes only what their key allows", within_key)
+
+    // No route saves a holder's change unless their live key allows it.
+    proved require kept_within_key
   }
 }
