@@ -21,3 +21,27 @@
 5. Nothing that I'm sent, whether a refusal, an offer or a list, shows an item outside my key.
 6. If I'm offered a narrower edit, it does only what I asked for, and is accepted if I send it back.
 7. As a manager, I'm shown exactly which keys gain or lose which items through a change.
+
+## Other rules
+- A holder can read every field of an item in scope, including values that it inherits from a style
+  or color that they can't see. The key's `fields` limit only what they can write.
+- An item counts as changed if a field's value changes, or the place that it comes from. So giving a
+  color its own copy of the style's value changes its sizes too.
+- An item that lacks a field meets no condition on it, not even `none_of`.
+- Values are text, and are compared exactly, so "Spring" isn't "spring".
+- A holder's edit may name only items in scope, even if it would change nothing. An item that
+  doesn't exist is refused just as a hidden one is.
+- A holder can clear a field only if the item's parent, whose value it would take, is in scope too.
+- A holder may move items into or out of other holders' scopes, and isn't told when they do.
+- An offer has the sizes in scope whose value the edit would have changed, less any field that the
+  key lacks or that would take the size out of scope. It leaves out a size that would still be too
+  large or enter another of the holder's keys. It keeps a clear only on sizes that the edit named.
+- A key's terms never change. To extend or narrow one, issue another and revoke the first.
+- History has the changes to items that moved one for a key that was live then. It's never pruned.
+- Codes of styles, colors and sizes, and names of fields and holders, are 1 to 32 of `a-z`, `0-9`,
+  `_`, `-` and `.`, and begin with a letter or a digit.
+- A style has at most 1,000 items, and an item at most 50 fields and 16 KiB of values of its own. An
+  edit has at most 50 fields, and a body that changes items at most 20 MiB.
+- A key has 1 to 100 fields and 1 to 10 conditions, each with 1 to 50 values of up to 100 bytes.
+- At most 500 keys are live at once, and 50 for one holder.
+- Once a key has added 100,000 changes to the history, its edits get 409 `key_used_up`.
