@@ -39,6 +39,8 @@ pub spec fn is_applied(proposed: Edit, before: Style, after: Style) -> Bool {
 // Returns none if an item would be too large.
 pub fn apply(proposed: Edit, style: Style) -> Style? {
   claim if result is some(after) { is_applied(proposed, style, after) }
+  claim (result is not none)
+    == every id, fields in style.items { fits(edited_fields(fields, id, proposed)) }
 
   var after = Style {}
   for id, fields in style.items {

@@ -75,6 +75,14 @@ pub fn State.live_keys_of(self, holder: Code, now: Moment) -> List<Key> {
 
 // Returns none unless the key is live.
 pub fn State.access(self, key_id: Str, now: Moment) -> Access? {
+  claim if result is some(granted) {
+    @keys.row(key_id) is some(key)
+      and not key.is_revoked
+      and now < key.expires_at
+      and granted.fields == key.fields
+      and identical(granted.scope, key.scope)
+  }
+
   key = try @keys.get(key_id)
   if not key.is_live(now) { return none }
   Access {

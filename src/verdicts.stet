@@ -3,7 +3,7 @@ import ./access { Access }
 import ./catalog { Sheets, Style }
 import ./edits { Edit }
 import ./offers
-import ./scope { visible }
+import ./scope { is_in_scope, visible }
 
 pub table Reason    | message: Str {
   field_not_allowed | "This key can't edit one of those fields."
@@ -20,6 +20,12 @@ pub fn judge(access: Access, proposed: Edit, style: Style) -> Verdict {
     :accepted(after) =>
       access.try_edit(proposed, style) is some(allowed) and identical(after, allowed)
     :refused(_) => access.try_edit(proposed, style) is none
+  }
+
+  claim if result is :refused(refusal) {
+    every _, change in refusal.offer {
+      every id in change.items { is_in_scope(access.scope, style, id) }
+    }
   }
 
   if access.try_edit(proposed, style) is some(after) { return :accepted(after) }
