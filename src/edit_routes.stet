@@ -2,13 +2,14 @@
 import error
 import json { Json }
 import server/http { Request, Response, SignedIn }
+import server/saved_state { Tx }
 import server/verbs { Verbs }
 import ./api
 import ./catalog { Style }
 import ./edits { Change, Edit }
 import ./ids { Code, ItemId }
-import ./reports { Mode }
-import ./state { database, manager_role }
+import ./reports { Mode, Report }
+import ./state { State, database, manager_role }
 import ./verdicts { Reason, Refusal }
 
 pub fn add_routes(edit router: http.Router<Text>) {
@@ -35,21 +36,47 @@ fn submit(caller: SignedIn<Text>, request: Request, mode: Mode, sent: SentEdit) 
   proposed = sent.to_edit()
   code = api.only_style(edits.targets(proposed).keys())
   database.write(request, caller, (state, tx) => {
-    before = state.style(code)
-    after = if tx.role == manager_role {
-      edited_by_manager(proposed, before)
+    if tx.role == manager_role {
+      after = edited_by_manager(proposed, state.style(code))
+      http.json_of(200, reports.save(edit state, edit tx, mode, code, after))
     } else {
-      reports.check_quota(state, tx.user_id)
-      access = state.access(tx.user_id, tx.now) else panic("check_caller found the key live")
-      match verdicts.judge(access, proposed, before) {
-        :accepted(edited) => edited
-        :refused(refusal) => return refusal_reply(refusal)
+      match edit_as_holder(edit state, edit tx, mode, code, proposed) {
+        :accepted(report) => http.json_of(200, report)
+        :refused(refusal) => refusal_reply(refusal)
       }
     }
-
-    if after.items.is_empty() { panic("an accepted edit names an item that exists") }
-    http.json_of(200, reports.save(edit state, edit tx, mode, code, after))
   })
+}
+
+type Answer = accepted(Report) | refused(Refusal)
+
+fn edit_as_holder(
+  edit state: State,
+  edit tx: Tx,
+  mode: Mode,
+  code: Code,
+  proposed: Edit,
+) -> Answer {
+  claim tx.role == (old tx).role and tx.user_id == (old tx).user_id and tx.now == (old tx).now
+  claim if fails or result is :refused(_) { identical(state, old state) }
+  claim if succeeds and result is :accepted(_) {
+    identical(state.keys, (old state).keys)
+      and state.styles.differs_only_at((old state).styles, code)
+      and (old state).access(tx.user_id, tx.now) is some(access)
+      and (old state).styles.row(code) is some(before)
+      and state.styles.row(code) is some(after)
+      and access.allows(before, after)
+  }
+
+  reports.check_quota(state, tx.user_id)
+  access = state.access(tx.user_id, tx.now) else panic("check_caller found the key live")
+  match verdicts.judge(access, proposed, state.style(code)) {
+    :accepted(after) => {
+      if after.items.is_empty() { panic("an accepted edit names an item that exists") }
+      :accepted(reports.save(edit state, edit tx, mode, code, after))
+    }
+    :refused(refusal) => :refused(refusal)
+  }
 }
 
 fn edited_by_manager(proposed: Edit, style: Style) -> Style {

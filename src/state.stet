@@ -5,8 +5,8 @@ import server/store
 import ./access { Access }
 import ./catalog { Style }
 import ./history { History }
-import ./ids { Code }
-import ./scope { Scope }
+import ./ids { Code, ItemId }
+import ./scope { Scope, enters }
 
 // A manager signs in under their name, and a holder under the id of their key.
 pub const holder_role = 0
@@ -58,6 +58,12 @@ pub fn State.put_style(edit self, code: Code, take style: Style) {
   if style.items.is_empty() { @styles.remove(code) } else { @styles.put(code, style) }
 }
 
+// The key with this id, if it's live. Claims use this, and not `is_live` or an index.
+pub spec fn State.live_row(self, id: Text, now: Moment) -> Key? {
+  key = try @keys.row(id)
+  if key.is_revoked or key.expires_at <= now { none } else { key }
+}
+
 // Fails with 401 if the key has ended since its holder signed in.
 pub fn State.live_key(self, id: Str, now: Moment) -> Key {
   if @keys.get(id) is some(key) and key.is_live(now) { return key }
@@ -69,18 +75,40 @@ pub fn State.live_keys(self, now: Moment) -> List<(Text, Key)> {
   @keys.all_by(it => it.expiry).after(now).to_list()
 }
 
-pub fn State.live_keys_of(self, holder: Code, now: Moment) -> List<Key> {
-  @keys.all_by(it => it.holder_and_expiry).under(holder).after((holder, now)).values()
+pub fn State.live_keys_of(self, holder: Code, now: Moment) -> List<(Text, Key)> {
+  claim every (id, key) in result {
+    key.holder == holder and identical(@live_row(id, now), some(key))
+  }
+
+  claim every id: Text {
+    if @live_row(id, now) is some(key) and key.holder == holder { result.map(row => row.0).has(id) }
+  }
+
+  @keys.all_by(it => it.holder_and_expiry).under(holder).after((holder, now)).to_list()
+}
+
+// Whether these are the scopes of all of a holder's live keys, and no others.
+spec fn State.are_held_by(self, scopes: [Scope], holder: Code, now: Moment) -> Bool {
+  opaque
+  (every id: Text {
+    if @live_row(id, now) is some(key) and key.holder == holder {
+      any scope in scopes { identical(scope, key.scope) }
+    }
+  })
+    and every scope in scopes {
+      any id: Text {
+        @live_row(id, now) is some(key) and key.holder == holder and identical(scope, key.scope)
+      }
+    }
 }
 
 // Returns none unless the key is live.
 pub fn State.access(self, key_id: Str, now: Moment) -> Access? {
-  claim if result is some(granted) {
-    @keys.row(key_id) is some(key)
-      and not key.is_revoked
-      and now < key.expires_at
-      and granted.fields == key.fields
+  claim (result is none) == (@live_row(key_id, now) is none)
+  claim if result is some(granted) and @live_row(key_id, now) is some(key) {
+    granted.fields == key.fields
       and identical(granted.scope, key.scope)
+      and @are_held_by(granted.held, key.holder, now)
   }
 
   key = try @keys.get(key_id)
@@ -88,7 +116,26 @@ pub fn State.access(self, key_id: Str, now: Moment) -> Access? {
   Access {
     fields: key.fields,
     scope: key.scope,
-    held: @live_keys_of(key.holder, now).map(held => held.scope),
+    held: @live_keys_of(key.holder, now).map(((_, held)) => held.scope),
+  }
+}
+
+// Rule 2, in terms of the stored keys: a change that one key allows brings no item under any live
+// key that has the same holder.
+pub proof fn no_key_of_the_holder_widens(
+  state: State,
+  now: Moment,
+  key_id: Text,
+  other_id: Text,
+  before: Style,
+  after: Style,
+  item: ItemId,
+) {
+  claim if state.access(key_id, now) is some(granted)
+      and granted.allows(before, after)
+      and state.live_row(other_id, now) is some(other)
+      and state.keys.row(key_id)?.holder == other.holder {
+    not enters(other.scope, before, after, item)
   }
 }
 

@@ -74,3 +74,32 @@ test "not even a manager can remove history" {
   )
   expect not is_allowed(before, manager_role, state => state.history = History())
 }
+
+fn key_for(holder: Code, color: Text, lasts: Duration) -> Key {
+  Key {
+    ..red_key(),
+    holder,
+    scope: [Condition { field: "color", op: :one_of, values: Set.of([color]) }],
+    expires_at: Moment.epoch() + lasts,
+    token_hash: "hash of {holder}'s key for {color}",
+  }
+}
+
+// The proofs take the store's word for what an index finds, so this tries the edges of its range.
+test "a holder can't save a change that widens any live key of theirs" {
+  red_or_tan = Condition { field: "color", op: :one_of, values: Set.of(["red", "tan"]) }
+  (other, is_widened) = each(
+    (key_for("agency", "tan", 1us), true),
+    (key_for("agency", "tan", 1h), true),
+    (key_for("agency", "tan", 24h * 365 * 7_000), true),
+    (key_for("agency", "tan", 0s), false),
+    (Key { ..key_for("agency", "tan", 1h), is_revoked: true }, false),
+    (key_for("agency-2", "tan", 1h), false),
+    (key_for("agenc", "tan", 1h), false),
+  )
+
+  var state = shop()
+  state.keys.put("red-key", Key { ..red_key(), scope: [red_or_tan] })
+  state.keys.insert("other-key", other)
+  expect holder_may_save(state, boot_with([("color", "tan")])) == not is_widened
+}
