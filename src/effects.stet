@@ -1,13 +1,12 @@
 // What a change to a style does to its items and to the keys, once inheritance is followed.
 import ./catalog { Sheet, Sheets, Style }
-import ./ids { Code, ItemId }
+import ./ids { Code, ItemId, in_order, is_in_order }
 import ./scope { Scope, covers, enters, is_in_scope }
 
 // The items that enter and leave one scope.
 pub data Shift { gained: List<ItemId>, lost: List<ItemId> }
 
-// `changed` has the items that were added or removed, or have a field whose value or source is
-// different. `shifts` has one for each scope, in order.
+// `shifts` has one for each scope, in order.
 pub data Effects { changed: List<ItemId>, shifts: List<Shift> }
 
 pub spec fn is_exact(shift: Shift, scope: Scope, before: Style, after: Style) -> Bool {
@@ -17,7 +16,16 @@ pub spec fn is_exact(shift: Shift, scope: Scope, before: Style, after: Style) ->
   }
 }
 
+// Whether an item was added or removed, or has a field whose value or source is different.
+pub spec fn is_changed(before: Style, after: Style, id: ItemId) -> Bool {
+  before.items.has(id) != after.items.has(id)
+    or (before.items.has(id)
+      and any field: Code { before.setting(id, field) != after.setting(id, field) })
+}
+
 pub fn compare(before: Style, after: Style, scopes: [Scope]) -> Effects {
+  claim every id: ItemId { result.changed.has(id) == is_changed(before, after, id) }
+  claim is_in_order(result.changed)
   claim result.shifts.size == scopes.size
   claim every at in 0..scopes.size { is_exact(result.shifts[at], scopes[at], before, after) }
 
@@ -40,9 +48,10 @@ pub fn compare(before: Style, after: Style, scopes: [Scope]) -> Effects {
 
 fn differences(was: Sheets, now: Sheets) -> List<ItemId> {
   claim every id: ItemId { result.has(id) == (was.get(id) != now.get(id)) }
+  claim is_in_order(result)
 
   ids = was.keys() + now.keys().filter(id => not was.has(id))
-  ids.filter(id => was.get(id) != now.get(id)).sorted_by(id => id.sort_key())
+  in_order(Set.of(ids.filter(id => was.get(id) != now.get(id))))
 }
 
 spec fn is_same(was: Sheets, now: Sheets, id: ItemId, field: Code) -> Bool {

@@ -74,3 +74,27 @@ pub fn ItemId.sort_key(self) -> (Text, Text, Text) {
     :size(style, color, size) => (style, color, size)
   }
 }
+
+// Whether these are sorted, with none repeated. A list's order then says nothing that its items
+// don't.
+pub spec fn is_in_order(ids: [ItemId]) -> Bool {
+  every later in 0..ids.size {
+    every earlier in 0..later { ids[earlier].sort_key() < ids[later].sort_key() }
+  }
+}
+
+pub fn in_order(ids: Set<ItemId>) -> List<ItemId> {
+  claim every id: ItemId { result.has(id) == ids.has(id) }
+  claim is_in_order(result)
+
+  sorted = ids.keys().sorted_by(id => id.sort_key())
+  prove every later in 0..sorted.size {
+    every earlier in 0..later { sorted[earlier].sort_key() <= sorted[later].sort_key() }
+  }
+
+  prove every later in 0..sorted.size {
+    every earlier in 0..later { sorted[earlier] != sorted[later] }
+  }
+
+  sorted
+}

@@ -418,6 +418,20 @@ test "a manager is shown which live keys gain and lose items" {
   })
 }
 
+test "each shift is under its own key, though they have one holder and expire in another order" {
+  with_server(() => {
+    add_runner()
+    unmoved = ask_for_key("agency", ["price"], red_things, "2027-03-02T00:00:00Z")
+    gains = ask_for_key("agency", ["price"], spring_shoes, "9999-01-01T00:00:00Z")
+    loses = ask_for_key("agency", ["price"], autumn_things, "2027-03-03T00:00:00Z")
+    report = send_change(manager(), "season", "spring", "runner/moss/38")
+    expect shifts_in(report) == [`agency +[] -["runner/moss/38"]`, `agency +["runner/moss/38"] -[]`]
+    expect report.text_at("keys.0.key") == loses.text_at("id")
+    expect report.text_at("keys.1.key") == gains.text_at("id")
+    expect not report.contains(unmoved.text_at("id"))
+  })
+}
+
 test "a preview gives the same report, and saves nothing" {
   with_server(() => {
     add_runner()

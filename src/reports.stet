@@ -4,9 +4,10 @@ import json { Json }
 import server/http
 import server/saved_state { Tx }
 import ./catalog { Style }
-import ./effects
+import ./effects { Shift, is_changed, is_exact }
 import ./history { Author, KeyShift }
-import ./ids { Code, ItemId }
+import ./ids { Code, ItemId, is_in_order }
+import ./scope { Scope, is_in_scope }
 import ./state { State, manager_role }
 
 // A preview is answered as the change would be, and saves nothing.
@@ -17,25 +18,99 @@ pub Mode is http.Query { null_is_none = false }
 pub type Report { saved: Bool, changed: List<ItemId>, keys: List<KeyShift>? }
 pub Report is Json
 
+// Whether these are exactly the live keys that gain or lose items, each once and with its own.
+pub spec fn are_the_shifts(
+  shifts: [KeyShift],
+  state: State,
+  now: Moment,
+  before: Style,
+  after: Style,
+) -> Bool {
+  opaque
+  (every shift in shifts {
+    state.live_row(shift.key, now) is some(key)
+      and shift.holder == key.holder
+      and is_exact(Shift { gained: shift.gained, lost: shift.lost }, key.scope, before, after)
+      and not (shift.gained.is_empty() and shift.lost.is_empty())
+  })
+    and (every id: Text {
+      if state.live_row(id, now) is some(key) and moves_an_item(key.scope, before, after) {
+        any shift in shifts { shift.key == id }
+      }
+    })
+    and shifts.all_distinct(shift => shift.key)
+}
+
+spec fn moves_an_item(scope: Scope, before: Style, after: Style) -> Bool {
+  any id: ItemId {
+    is_in_scope(scope, before, id) != is_in_scope(scope, after, id)
+  }
+}
+
 pub fn save(edit state: State, edit tx: Tx, mode: Mode, code: Code, take after: Style) -> Report {
-  live = state.live_keys(tx.now)
-  found = effects.compare(state.style(code), after, live.map(((_, key)) => key.scope))
-  var keys = List<KeyShift>()
-  for at, shift in found.shifts {
-    if shift.gained.is_empty() and shift.lost.is_empty() { continue }
-    (id, key) = live[at]
-    keys.push(KeyShift { key: id, holder: key.holder, gained: shift.gained, lost: shift.lost })
+  spec before = (old state).style(code)
+  claim every id: ItemId { result.changed.has(id) == is_changed(before, old after, id) }
+  claim is_in_order(result.changed)
+  claim if tx.role == manager_role {
+    result.keys is some(keys) and are_the_shifts(keys, old state, tx.now, before, old after)
+  } else {
+    result.keys is none
   }
 
+  (changed, keys) = effects_on_keys(state, tx.now, state.style(code), after)
   by: Author = if tx.role == manager_role { :manager(tx.user_id) } else { :key(tx.user_id) }
   state.history.record(tx.new_id(), tx.now, by, keys)
   state.put_style(code, after)
   if mode.preview { tx.dry_run() }
   Report {
     saved: not mode.preview,
-    changed: found.changed,
+    changed,
     keys: if tx.role == manager_role { keys } else { none },
   }
+}
+
+// Returns the items that change, and the keys that gain or lose any.
+fn effects_on_keys(
+  state: State,
+  now: Moment,
+  before: Style,
+  after: Style,
+) -> (List<ItemId>, List<KeyShift>) {
+  claim every id: ItemId { result.0.has(id) == is_changed(before, after, id) }
+  claim is_in_order(result.0)
+  claim are_the_shifts(result.1, state, now, before, after)
+
+  live = state.live_keys(now)
+  ids = live.keys()
+  found = effects.compare(before, after, ids.map(id => live[id].scope))
+  var keys = List<KeyShift>()
+  for at, shift in found.shifts {
+    invariant every done in keys {
+      ids[..at].has(done.key)
+        and done.holder == live[done.key].holder
+        and is_exact(
+          Shift { gained: done.gained, lost: done.lost },
+          live[done.key].scope,
+          before,
+          after,
+        )
+        and not (done.gained.is_empty() and done.lost.is_empty())
+    }
+
+    invariant every id in ids[..at] {
+      if moves_an_item(live[id].scope, before, after) {
+        any done in keys { done.key == id }
+      }
+    }
+
+    invariant keys.all_distinct(done => done.key)
+
+    if shift.gained.is_empty() and shift.lost.is_empty() { continue }
+    id = ids[at]
+    keys.push(KeyShift { key: id, holder: live[id].holder, gained: shift.gained, lost: shift.lost })
+  }
+
+  (found.changed, keys)
 }
 
 // Everything else that a holder writes replaces what was there, so only the history needs a quota.

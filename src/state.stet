@@ -52,7 +52,15 @@ pub State is store.Tables
 pub const database = saved_state.Database<State>.new()
 
 // A style that doesn't exist is one with no items.
-pub fn State.style(self, code: Code) -> Style { @styles.get(code) else Style {} }
+pub fn State.style(self, code: Code) -> Style {
+  claim if @styles.row(code) is some(style) {
+    identical(result, style)
+  } else {
+    result.items.is_empty()
+  }
+
+  @styles.get(code) else Style {}
+}
 
 pub fn State.put_style(edit self, code: Code, take style: Style) {
   if style.items.is_empty() { @styles.remove(code) } else { @styles.put(code, style) }
@@ -70,9 +78,11 @@ pub fn State.live_key(self, id: Str, now: Moment) -> Key {
   fail error.new(401, "this key has expired or been revoked", code: "key_ended")
 }
 
-// Returns them with their ids, soonest to expire first.
-pub fn State.live_keys(self, now: Moment) -> List<(Text, Key)> {
-  @keys.all_by(it => it.expiry).after(now).to_list()
+// Returns them by id, soonest to expire first.
+pub fn State.live_keys(self, now: Moment) -> Map<Text, Key> {
+  claim every id: Text { identical(result.get(id), @live_row(id, now)) }
+
+  @keys.all_by(it => it.expiry).after(now).to_map()
 }
 
 pub fn State.live_keys_of(self, holder: Code, now: Moment) -> List<(Text, Key)> {
