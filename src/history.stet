@@ -39,20 +39,81 @@ pub History is store.Tables
 
 pub fn History.new() -> History { History {} }
 
+// Whether the history says that this change made this shift.
+pub spec fn History.says(self, change_id: Text, at: Moment, by: Author, shift: KeyShift) -> Bool {
+  @changes.row(change_id) is some(change)
+    and change.at == at
+    and change.by == by
+    and @shifts.row((change_id, shift.key)) is some(row)
+    and row.stands_for(shift, change.items)
+}
+
+spec fn ShiftRow.stands_for(self, shift: KeyShift, items: [ItemId]) -> Bool {
+  @holder == shift.holder
+    and refer_to(@gained, shift.gained, items)
+    and refer_to(@lost, shift.lost, items)
+}
+
+spec fn refer_to(positions: [Size], ids: [ItemId], items: [ItemId]) -> Bool {
+  positions.size == ids.size and every at in 0..ids.size {
+    positions[at] < items.size and items[positions[at]] == ids[at]
+  }
+}
+
 pub fn History.record(edit self, change_id: Str, at: Moment, by: Author, shifts: [KeyShift]) {
+  claim every shift in shifts { @says(change_id, at, by, shift) }
+
+  // It adds no other shift, and alters none.
+  claim every id: (Text, Text) {
+    identical(@shifts.row(id), (old @shifts).row(id))
+      or (id.0 == change_id
+        and (old @shifts).row(id) is none
+        and any shift in shifts { shift.key == id.1 })
+  }
+
   if shifts.is_empty() { return }
   var positions = Map<ItemId, Size>()
-  for shift in shifts {
-    gained = shift.gained.map(id => position_of(edit positions, id))
-    lost = shift.lost.map(id => position_of(edit positions, id))
+  for done, shift in shifts {
+    invariant is_numbered(positions)
+    invariant every earlier in shifts[..done] {
+      @shifts.row((change_id, earlier.key)) is some(row)
+        and row.stands_for(earlier, positions.keys())
+    }
+
+    invariant every id: (Text, Text) {
+      identical(@shifts.row(id), (old @shifts).row(id))
+        or (id.0 == change_id
+          and (old @shifts).row(id) is none
+          and any earlier in shifts[..done] { earlier.key == id.1 })
+    }
+
+    gained = positions_of(edit positions, shift.gained)
+    lost = positions_of(edit positions, shift.lost)
     @shifts.insert((change_id, shift.key), ShiftRow { holder: shift.holder, gained, lost })
   }
 
   @changes.insert(change_id, ChangeRow { at, by, items: positions.keys() })
 }
 
-fn position_of(edit positions: Map<ItemId, Size>, id: ItemId) -> Size {
-  positions.get_or_insert(id, positions.size)
+spec fn is_numbered(positions: Map<ItemId, Size>) -> Bool {
+  every id, at in positions { at < positions.size and positions.keys()[at] == id }
+}
+
+// Gives the next position to each item that has none yet.
+fn positions_of(edit positions: Map<ItemId, Size>, ids: [ItemId]) -> List<Size> {
+  proved require is_numbered(positions)
+  claim is_numbered(positions) and (old positions).keys().is_prefix_of(positions.keys())
+  claim refer_to(result, ids, positions.keys())
+
+  var found = List<Size>()
+  for at, id in ids {
+    invariant is_numbered(positions) and (old positions).keys().is_prefix_of(positions.keys())
+    invariant refer_to(found, ids[..at], positions.keys())
+
+    found.push(positions.get_or_insert(id, positions.size))
+  }
+
+  found
 }
 
 pub fn History.changes_made_with(self, key_id: Str) -> Int {
@@ -91,6 +152,16 @@ pub fn History.page(self, only_key: Text?, cursor: Str, limit: PageSize) -> Page
 }
 
 fn History.entry(self, id: (Text, Text), shift: ShiftRow) -> Entry {
+  claim result.key == id.1
+  claim if identical(@shifts.row(id), some(shift)) {
+    @says(id.0, result.at, result.by, KeyShift {
+      key: result.key,
+      holder: result.holder,
+      gained: result.gained,
+      lost: result.lost,
+    })
+  }
+
   (change_id, key) = id
   change = @changes.get(change_id) else panic("a shift is saved with its change")
   Entry {

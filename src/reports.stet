@@ -5,7 +5,7 @@ import server/http
 import server/saved_state { Tx }
 import ./catalog { Style }
 import ./effects { Shift, is_changed, is_exact }
-import ./history { Author, KeyShift }
+import ./history { Author, History, KeyShift }
 import ./ids { Code, ItemId, is_in_order }
 import ./scope { Scope, is_in_scope }
 import ./state { State, manager_role }
@@ -48,13 +48,26 @@ spec fn moves_an_item(scope: Scope, before: Style, after: Style) -> Bool {
 }
 
 pub fn save(edit state: State, edit tx: Tx, mode: Mode, code: Code, take after: Style) -> Report {
-  spec before = (old state).style(code)
-  claim every id: ItemId { result.changed.has(id) == is_changed(before, old after, id) }
+  spec was = (old state).style(code)
+  claim every id: ItemId { result.changed.has(id) == is_changed(was, old after, id) }
   claim is_in_order(result.changed)
   claim if tx.role == manager_role {
-    result.keys is some(keys) and are_the_shifts(keys, old state, tx.now, before, old after)
+    result.keys is some(keys) and are_the_shifts(keys, old state, tx.now, was, old after)
   } else {
     result.keys is none
+  }
+
+  // The history is given the same shifts, whoever made the change.
+  claim History.record.calls.size == 1
+  claim before History.record(_, _, at, by, shifts) {
+    are_the_shifts(shifts, old state, at, was, old after)
+      and at == (old tx).now
+      and by
+        == if (old tx).role == manager_role {
+          Author.manager((old tx).user_id)
+        } else {
+          Author.key((old tx).user_id)
+        }
   }
 
   (changed, keys) = effects_on_keys(state, tx.now, state.style(code), after)

@@ -1,0 +1,28 @@
+fn shift_for(key: Str, gained: List<ItemId>, lost: List<ItemId>) -> KeyShift {
+  KeyShift { key, holder: "mill", gained, lost }
+}
+
+fn every_page(history: History, only_key: Text?, limit: PageSize) -> List<KeyShift> {
+  var shifts = List<KeyShift>(), cursor = Text("")
+  loop {
+    page = history.page(only_key, cursor, limit)
+    for entry in page.history { shifts.push(shift_for(entry.key, entry.gained, entry.lost)) }
+    cursor = page.next else return shifts
+  }
+}
+
+test "pages of any size have each shift once, newest first" {
+  (boot, tan, clog) = (ItemId.style("boot"), ItemId.color("boot", "tan"), ItemId.style("clog"))
+  first = shift_for("a", [boot, tan], [])
+  second = shift_for("ab", [tan], [boot])
+  third = shift_for("a", [], [clog])
+  var history = History()
+  history.record("1", Moment.epoch(), :manager("mia"), [first, second])
+  history.record("2", Moment.epoch(), :manager("mia"), [])
+  history.record("3", Moment.epoch(), :key("ab"), [third])
+
+  limit = each(1..5)
+  expect every_page(history, none, limit) == [third, second, first]
+  expect every_page(history, "a", limit) == [third, first]
+  expect every_page(history, "b", limit).is_empty()
+}
