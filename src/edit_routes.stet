@@ -35,17 +35,22 @@ fn SentEdit.to_edit(self) -> Edit {
 fn submit(caller: SignedIn<Text>, request: Request, mode: Mode, sent: SentEdit) -> Response {
   proposed = sent.to_edit()
   code = api.only_style(edits.targets(proposed).keys())
-  database.write(request, caller, (state, tx) => {
-    if tx.role == manager_role {
-      after = edited_by_manager(proposed, state.style(code))
-      http.json_of(200, reports.save(edit state, edit tx, mode, code, after))
-    } else {
-      match edit_as_holder(edit state, edit tx, mode, code, proposed) {
-        :accepted(report) => http.json_of(200, report)
-        :refused(refusal) => refusal_reply(refusal)
-      }
-    }
-  })
+  database.write(request, caller, (state, tx) => respond(edit state, edit tx, mode, code, proposed))
+}
+
+fn respond(edit state: State, edit tx: Tx, mode: Mode, code: Code, proposed: Edit) -> Response {
+  // An edit that's refused, in any way and whoever sent it, changes nothing.
+  claim if fails or result.status != 200 { identical(state, old state) }
+
+  if tx.role == manager_role {
+    after = edited_by_manager(proposed, state.style(code))
+    return http.json_of(200, reports.save(edit state, edit tx, mode, code, after))
+  }
+
+  match edit_as_holder(edit state, edit tx, mode, code, proposed) {
+    :accepted(report) => http.json_of(200, report)
+    :refused(refusal) => refusal_reply(refusal)
+  }
 }
 
 type Answer = accepted(Report) | refused(Refusal)

@@ -11,10 +11,21 @@ import server/http
 import server/saved_state
 import server/saved_state_disk
 import ./edit_routes
+import ./history { History }
 import ./history_routes
 import ./item_routes
 import ./key_routes
-import ./state { database, holder_role, manager_role }
+import ./reports { Mode }
+import ./state { State, database, holder_role, manager_role }
+
+// Items and history change only through `reports.save`, so no route skips a report or a preview.
+claim never uses State.put_style except [reports.save]
+claim never uses History.record except [reports.save]
+
+// Every route saves in the mode that its request asked for.
+claim before reports.save(_, _, mode, _, _) inside http.run_route {
+  any http.has_read<Mode>(_, _, asked) returned _ { asked == mode }
+}
 
 fn add_routes(edit router: http.Router<Text>) {
   item_routes.add_routes(edit router)

@@ -216,10 +216,15 @@ test "an edit reaches the items that inherit the field" {
   })
 }
 
+// All that the server stores, as a manager is shown it.
+fn stored() -> List<Text> {
+  ["/items", "/keys", "/history"].map(path => manager().get(path).body)
+}
+
 test "a bad edit is refused as a whole" {
   with_server(() => {
     add_runner()
-    before = manager().get("/items").body
+    before = stored()
     (bad, status) = each(
       (change("description", "Soft", ["runner/blue"]), 404),
       (change("description", "x".repeat(16_384), ["runner"]), 422),
@@ -231,16 +236,16 @@ test "a bad edit is refused as a whole" {
 
     expect manager().post("/edits", edit_of([change("price", "80", ["runner"]), bad])).status()
       == status
-    expect manager().get("/items").body == before
+    expect stored() == before
   })
 }
 
-// Sends an edit that has to be refused, and to leave the catalog as it was.
+// Sends an edit that has to be refused, and to leave everything as it was.
 fn refused(key: Issued, changes: [Text]) -> Reply {
-  before = manager().get("/items").body
+  before = stored()
   reply = key.client.post("/edits", edit_of(changes))
   expect reply.status() == 403
-  expect manager().get("/items").body == before
+  expect stored() == before
   reply
 }
 
@@ -443,12 +448,35 @@ test "a preview gives the same report, and saves nothing" {
       (key.client, "POST", "/edits", edit_of([change("description", "Soft", ["runner/red"])])),
     )
 
-    before = manager().get("/items").body
+    before = stored()
     preview = client.call(method, "{path}?preview=true", body)
-    expect preview.status() == 200 and manager().get("/items").body == before
+    expect preview.status() == 200 and stored() == before
     expect client.call(method, path, body).body
       == preview.body.replace(`"saved":false`, `"saved":true`)
-    expect manager().get("/items").body != before
+    expect stored()[0] != before[0]
+  })
+}
+
+test "a refusal or a preview leaves nothing on disk, and doesn't use up an idempotency key" {
+  with_server(() => {
+    add_runner()
+    agency = issue("agency", ["season"], all_shoes).client.with_header("idempotency-key", "once")
+    _ = issue("mill", ["price"], autumn_things)
+    moves = change("season", "autumn", ["runner/red"])
+    (path, body, status) = each(
+      ("/edits?preview=true", edit_of([moves]), 200),
+      ("/edits?preview=maybe", edit_of([moves]), 400),
+      ("/edits?preview=", edit_of([moves]), 400),
+      ("/edits", edit_of([moves, change("price", "1", ["runner/red"])]), 403),
+    )
+
+    before = stored()
+    expect agency.post(path, body).status() == status
+    kill()
+    start([])
+    expect stored() == before
+    expect agency.post("/edits", edit_of([moves])).json_at("saved") == "true"
+    expect manager().get("/history").int_at("history.size") == 1
   })
 }
 

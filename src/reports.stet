@@ -57,6 +57,11 @@ pub fn save(edit state: State, edit tx: Tx, mode: Mode, code: Code, take after: 
     result.keys is none
   }
 
+  // A preview tells the store to discard its edits, any other change is kept, and the reply says
+  // which.
+  claim tx.saves_nothing() == (mode.preview or (old tx).saves_nothing())
+  claim result.saved == not mode.preview
+
   // The history is given the same shifts, whoever made the change.
   claim History.record.calls.size == 1
   claim before History.record(_, _, at, by, shifts) {

@@ -1,5 +1,5 @@
 test "a key is used up by the changes that it adds to the history" {
-  var state = State {}
+  var state = State()
   shift = KeyShift { key: "other", holder: "mill", gained: [:style("boot")], lost: [] }
   state.history.record("1", Moment.epoch(), :key("busy"), [shift])
   state.history.record("2", Moment.epoch(), :key("busy"), [])

@@ -42,12 +42,14 @@ KeyIndexes is store.Indexes<Text, Key> {
 }
 
 pub type State {
-  pub styles: store.Table<Code, Style> = store.Table(),
+  pub readonly styles: store.Table<Code, Style> = store.Table(),
   pub keys: store.Table<Text, Key, store.InMemory, KeyIndexes> = store.Table(),
   pub history: History = History(),
 }
 
 pub State is store.Tables
+
+pub fn State.new() -> State { State {} }
 
 pub const database = saved_state.Database<State>.new()
 
