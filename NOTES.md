@@ -9,6 +9,9 @@
 - **Is a holder's "own scope" one key, or all of theirs?** We take it to be all of them, or a key
   for seasons could feed the same holder's key for prices. Holders are told apart by the name on
   the key, so two holders who work together can still move items to each other.
+- **Is part of a clear "only what I asked for"?** We take that to be about results. If an edit clears
+  a field on a color and on its size, clearing just the size would leave it with the color's value,
+  which the holder meant to be rid of. So that isn't offered.
 - **Whose are "their own changes"?** It could be the managers' or the keys'. Managers are shown
   both: what their own change does as they make or preview it, and a history of everyone's.
 
@@ -35,7 +38,8 @@
 - A holder may move items into or out of other holders' scopes, and isn't told when they do.
 - An offer has the sizes in scope whose value the edit would have changed, less any field that the
   key lacks or that would take the size out of scope. It leaves out a size that would still be too
-  large or enter another of the holder's keys. It keeps a clear only on sizes that the edit named.
+  large or enter another of the holder's keys. It keeps a clear only on sizes that the edit named,
+  whose color is in scope, and that would inherit just what the whole edit would have left them.
 - A key's terms never change. To extend or narrow one, issue another and revoke the first.
 - History has the changes to items that moved one for a key that was live then. It's never pruned.
 - Codes of styles, colors and sizes, and names of fields and holders, are 1 to 32 of `a-z`, `0-9`,

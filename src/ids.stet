@@ -61,6 +61,16 @@ pub fn ItemId.level(self) -> Level {
   }
 }
 
+// Returns the style or color that this item is within, or the item itself if it's at or above that
+// level.
+pub fn ItemId.up_to(self, level: Level) -> ItemId {
+  match (self, level) {
+    (_, :style) => :style(@style_code())
+    (:size(style, color, _), :color) => :color(style, color)
+    else => self
+  }
+}
+
 // Whether this is the other item, or one of its colors or sizes.
 pub fn ItemId.is_within(self, other: ItemId) -> Bool {
   self == other or @parent() == other or @parent()?.parent() == other

@@ -371,6 +371,48 @@ test "an offer drops the fields that can't be changed, and keeps the rest" {
   })
 }
 
+test "a clear isn't offered if it would leave a size with a value that wasn't asked for" {
+  with_server(() => {
+    added = add_items(`
+      {"id":"s","fields":{"category":"shoes","description":"Style"}},
+      {"id":"s/red","fields":{"description":"Color"}},
+      {"id":"s/red/38","fields":{"description":"Size"}},
+      {"id":"s/red/39","fields":{"category":"boots"}},
+      {"id":"s/tan"},
+      {"id":"s/tan/38","fields":{"description":"Size"}}
+      `)
+    expect added.status() == 201
+    key = issue("agency", ["description"], all_shoes)
+    alone = refused(key, [change("description", none, ["s/red", "s/red/38"])])
+    expect alone.json_at("offer") == "null"
+
+    // The tan size is left with "Style" either way.
+    both = refused(key, [change("description", none, ["s/red", "s/red/38", "s/tan", "s/tan/38"])])
+    expect both.json_at("offer") == edit_of([change("description", none, ["s/tan/38"])])
+    all = refused(key, [change("description", none, ["s", "s/red", "s/tan/38"])])
+    expect all.json_at("offer") == "null"
+  })
+}
+
+test "a refusal's reason follows a clear through each item that it names" {
+  with_server(() => {
+    (style_season, color_season, reason) =
+      each(("spring", "summer", "widens_scope"), ("summer", "spring", "out_of_scope"))
+    added = add_items(`
+      {"id":"s","fields":{"category":"shoes"}},
+      {"id":"s/red"},
+      {"id":"s/red/38","fields":{"color":"red","season":"autumn"}},
+      {"id":"s/red/39","fields":{"category":"boots"}}
+      `)
+    expect added.status() == 201
+    _ = send_change(manager(), "season", style_season, "s")
+    _ = send_change(manager(), "season", color_season, "s/red")
+    key = issue("agency", ["season"], all_shoes)
+    _ = issue("agency", ["price"], "{spring_shoes},{red_things}")
+    expect refused(key, [change("season", none, ["s/red", "s/red/38"])]).text_at("error") == reason
+  })
+}
+
 test "nothing is offered that would widen a key or overfill an item" {
   with_server(() => {
     add_runner()
@@ -591,9 +633,7 @@ fn check_offer(offer: Str, client: TestClient, before: model.Catalog, asked: [mo
       field = offered.field
       expect narrow.look_up(path, field) != before.look_up(path, field)
       expect whole.look_up(path, field) != before.look_up(path, field)
-      if offered.value is not none {
-        expect narrow.look_up(path, field)?.0 == whole.look_up(path, field)?.0
-      }
+      expect narrow.look_up(path, field)?.0 == whole.look_up(path, field)?.0
     }
   }
 
@@ -616,7 +656,9 @@ fn compare_with_model(seed: Int) -> List<Text> {
     if keys.get(who) is some(key) and not catalog.accepts(key, keys, changes) {
       expect reply.status() == 403
       endings.push(reply.text_at("error"))
-      if reply.json_at("offer") != "null" {
+      offer = catalog.offer(key, keys, changes)
+      expect reply.json_at("offer") == if offer.is_empty() { "null" } else { model_edit(offer) }
+      if not offer.is_empty() {
         check_offer(reply.json_at("offer"), client, catalog, changes)
         endings.push("offer")
       }

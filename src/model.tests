@@ -71,6 +71,31 @@ pub fn Catalog.accepts(self, key: Key, all_keys: [Key], changes: [Change]) -> Bo
     and all_keys.all(other => other.holder != key.holder or gained(other, self, after).is_empty())
 }
 
+// The offer that NOTES.md describes, found by trying each change on each size.
+pub fn Catalog.offer(self, key: Key, all_keys: [Key], changes: [Change]) -> List<Change> {
+  whole = @edited(changes)
+  var offer = changes.map(change => Change { ..change, paths: [] })
+  for size in @in_scope(key).filter(path => path.count("/") == 2) {
+    kept = changes
+      .map(change => Change { ..change, paths: [size] })
+      .filter(part => @is_part_of(whole, part) and @accepts(key, [], [part]))
+    if not @accepts(key, all_keys, kept) { continue }
+    for edit change in offer {
+      if kept.any(part => part.field == change.field) { change.paths.push(size) }
+    }
+  }
+
+  offer.filter(change => not change.paths.is_empty())
+}
+
+// Whether a change to one size takes it to where the whole edit would.
+fn Catalog.is_part_of(self, whole: Catalog, part: Change) -> Bool {
+  (size, field) = (part.paths[0], part.field)
+  (was, asked) = (@look_up(size, field), whole.look_up(size, field))
+  if part.value is not none { return asked?.0 != was?.0 }
+  asked != was and asked == @edited([part]).look_up(size, field)
+}
+
 fn pick(edit rng: random.Rng, choices: [Text]) -> Text { choices[rng.below(choices.size)] }
 
 fn pick_two(edit rng: random.Rng, choices: [Text]) -> List<Text> {
@@ -103,14 +128,19 @@ pub fn random_key(edit rng: random.Rng, holder: Str) -> Key {
   Key { holder, fields: if rng.below(3) == 0 { pick_two(edit rng, fields) } else { fields }, tests }
 }
 
+fn with_parents(named: [Text]) -> List<Text> {
+  paths.filter(path => named.any(child => child == path or parent_of(child) == path))
+}
+
 pub fn random_edit(edit rng: random.Rng) -> List<Change> {
   var changes = List<Change>()
   for field in pick_two(edit rng, fields).first_items(1 + rng.below(2)) {
     value = if rng.below(5) == 0 { none } else { some(pick(edit rng, values)) }
+    named = pick_two(edit rng, paths).first_items(1 + rng.below(2))
     changes.push(Change {
       field,
       value,
-      paths: pick_two(edit rng, paths).first_items(1 + rng.below(2)),
+      paths: if rng.below(4) == 0 { with_parents(named) } else { named },
     })
   }
 

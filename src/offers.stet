@@ -56,23 +56,26 @@ fn offered_setting(
     return none
   }
 
-  value = change.value else return some(setting)
-  if seen[size].get(field)?.value == value { return none }
-  some(some(Setting { value, from: :size }))
+  if change.value is some(value) {
+    if seen[size].get(field)?.value == value { return none }
+    return some(some(Setting { value, from: :size }))
+  }
+
+  // Clearing just the size leaves it with its color's setting, which the edit may have cleared too.
+  color = try seen.get(try size.parent())
+  if color.get(field) == setting { some(setting) } else { none }
 }
 
 // What a change would make of a seen item's field, where `some(none)` is no value at all. It's none
-// if the change doesn't reach the item. A clear is followed only on the items that it names, and
-// only if their parent is seen.
+// if the change doesn't reach the item, or would have it inherit from one that isn't seen.
 pub fn forecast(field: Code, change: Change, seen: Sheets, id: ItemId) -> Setting?? {
   source = seen[id].get(field)?.from
   if change.value is some(value) {
     return some(some(Setting { value, from: try nearest_named(change, id, source) }))
   }
 
-  if not change.items.has(id) or source != id.level() { return none }
-  parent = id.parent() else return some(none)
-  some((try seen.get(parent)).get(field))
+  if not change.items.has(id.up_to(try source)) { return none }
+  after_clearing(field, change.items, seen, id)
 }
 
 // Looks for an item that the change names, from this one up to where its value is set now.
@@ -84,6 +87,18 @@ fn nearest_named(change: Change, id: ItemId, source: Level?) -> Level? {
   }
 
   at.level()
+}
+
+// Follows a field up from an item, past each one that it's cleared on.
+fn after_clearing(field: Code, cleared: Set<ItemId>, seen: Sheets, id: ItemId) -> Setting?? {
+  claim terminates
+  decreases Int(id.level())
+
+  setting = (try seen.get(id)).get(field) else return some(none)
+  setter = id.up_to(setting.from)
+  if not cleared.has(setter) { return some(some(setting)) }
+  parent = setter.parent() else return some(none)
+  after_clearing(field, cleared, seen, parent)
 }
 
 pub fn put(edit sheet: Sheet, field: Code, setting: Setting?) {
