@@ -26,9 +26,19 @@ pub fn fits(fields: Fields) -> Bool {
   fields.size <= max_own_fields and fields.values().sum(value => value.size) <= max_own_bytes
 }
 
+// Whether the items are all of this style, each has its parent, and none is too large. The store
+// checks this of every style that's saved, and the proofs of offers and lists rely on it.
+pub fn Style.is_well_formed(self, code: Code) -> Bool {
+  @items.all((id, fields) => id.style_code() == code and @has_parent_of(id) and fits(fields))
+}
+
+pub fn Style.has_parent_of(self, id: ItemId) -> Bool {
+  if id.parent() is some(parent) { @items.has(parent) } else { true }
+}
+
 pub fn Style.add(edit self, id: ItemId, take fields: Fields) {
   if @items.has(id) { fail Problem.item_exists }
-  if id.parent() is some(parent) and not @items.has(parent) { fail Problem.no_parent }
+  if not @has_parent_of(id) { fail Problem.no_parent }
   if not fits(fields) { fail Problem.item_too_large }
   if @items.size >= max_items_per_style { fail Problem.style_too_large }
   @items[id] = fields

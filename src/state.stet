@@ -161,6 +161,16 @@ pub State is saved_state.Stored {
 
     tx.guard_rule("history is only added to", history.only_adds_to(before.history))
 
+    well_formed = styles.all_changes(before.styles, (code, _, new_style) => {
+      style = new_style else return true
+      style.is_well_formed(code)
+    })
+
+    tx.guard_rule(
+      "a style has only its own items, each with its parent and none too large",
+      well_formed,
+    )
+
     only_revoked = keys.all_changes(before.keys, (_, old_key, new_key) => {
       was = old_key else return true
       new_key == Key { ..was, is_revoked: true }

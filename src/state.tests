@@ -103,3 +103,16 @@ test "a holder can't save a change that widens any live key of theirs" {
   state.keys.insert("other-key", other)
   expect holder_may_save(state, boot_with([("color", "tan")])) == not is_widened
 }
+
+test "not even a manager can save a style that's malformed" {
+  (id, bytes, is_valid) = each(
+    (ItemId.color("boot", "tan"), 16_384, true),
+    (ItemId.color("boot", "tan"), 16_385, false),
+    (ItemId.size("boot", "tan", "40"), 1, false),
+    (ItemId.style("clog"), 1, false),
+  )
+
+  var style = boot_with([])
+  style.items[id] = Map.of_pairs([(Code("note"), "x".repeat(bytes))])
+  expect is_allowed(shop(), manager_role, state => state.put_style("boot", style)) == is_valid
+}
