@@ -26,6 +26,14 @@ pub fn fits(fields: Fields) -> Bool {
   fields.size <= max_own_fields and fields.values().sum(value => value.size) <= max_own_bytes
 }
 
+pub proof fn fitting_ignores_order(one: Fields, other: Fields) {
+  require one == other
+  claim fits(one) == fits(other)
+
+  permutation_of_equal_maps(one, other)
+  permutation_sum(one.values(), other.values(), value => value.size)
+}
+
 // Whether the items are all of this style, each has its parent, and none is too large. The store
 // checks this of every style that's saved, and the proofs of offers and lists rely on it.
 pub fn Style.is_well_formed(self, code: Code) -> Bool {

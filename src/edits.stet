@@ -1,6 +1,6 @@
 // What an edit asks for, and what it does to a style, whoever sent it.
 import json { Json }
-import ./catalog { Fields, Style, fits }
+import ./catalog { Fields, Setting, Style, fits }
 import ./ids { Code, ItemId }
 
 // Gives these items a value of their own. If `value` is none, it takes their own value away, so
@@ -26,6 +26,12 @@ pub spec fn own_value_after(fields: Fields, id: ItemId, proposed: Edit, field: C
   }
 }
 
+pub spec fn are_edited(edited: Fields, fields: Fields, id: ItemId, proposed: Edit) -> Bool {
+  every field: Code {
+    edited.get(field) == own_value_after(fields, id, proposed, field)
+  }
+}
+
 // Whether `after` has the changes that were asked for, and no others.
 pub spec fn is_applied(proposed: Edit, before: Style, after: Style) -> Bool {
   (every id: ItemId { after.items.has(id) == before.items.has(id) })
@@ -36,11 +42,48 @@ pub spec fn is_applied(proposed: Edit, before: Style, after: Style) -> Bool {
     }
 }
 
+// The setting that a change asks for an item to end up with, whether or not it's allowed or fits.
+pub spec fn asked_setting(style: Style, field: Code, change: Change, id: ItemId) -> Setting? {
+  asked_own_setting(style, field, change, id)
+    else asked_own_setting(style, field, change, id.up_to(:color))
+    else asked_own_setting(style, field, change, id.up_to(:style))
+}
+
+spec fn asked_own_setting(style: Style, field: Code, change: Change, id: ItemId) -> Setting? {
+  if not change.items.has(id) { return style.own_setting(id, field) }
+  Setting { value: try change.value, from: id.level() }
+}
+
+pub proof fn applying_gives_what_was_asked(
+  proposed: Edit,
+  code: Code,
+  before: Style,
+  after: Style,
+  id: ItemId,
+  field: Code,
+) {
+  require before.is_well_formed(code), is_applied(proposed, before, after), before.items.has(id)
+
+  claim after.setting(id, field)
+    == if proposed.get(field) is some(change) {
+      asked_setting(before, field, change, id)
+    } else {
+      before.setting(id, field)
+    }
+}
+
 // Returns none if an item would be too large.
 pub fn apply(proposed: Edit, style: Style) -> Style? {
   claim if result is some(after) { is_applied(proposed, style, after) }
   claim (result is not none)
     == every id, fields in style.items { fits(edited_fields(fields, id, proposed)) }
+  claim if result is none {
+    any id, fields in style.items {
+      any edited: Fields {
+        are_edited(edited, fields, id, proposed) and not fits(edited)
+      }
+    }
+  }
 
   var after = Style {}
   for id, fields in style.items {

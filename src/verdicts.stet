@@ -1,7 +1,8 @@
 // The answer to a holder's edit.
 import ./access { Access }
 import ./catalog { Sheets, Style }
-import ./edits { Edit }
+import ./edits { Edit, is_applied }
+import ./ids { Code, ItemId }
 import ./offers
 import ./scope { is_in_scope, visible }
 
@@ -62,5 +63,55 @@ pub proof fn refusals_hide_the_rest(access: Access, proposed: Edit, one: Style, 
   claim if judge(access, proposed, one) is :refused(first)
       and judge(access, proposed, other) is :refused(second) {
     identical(first, second)
+  }
+}
+
+// Rule 6: whatever an offer changes, the whole edit would have changed too, and to the same value.
+pub proof fn offers_do_only_what_was_asked(
+  access: Access,
+  proposed: Edit,
+  code: Code,
+  style: Style,
+  whole: Style,
+  narrowed: Style,
+  id: ItemId,
+  field: Code,
+) {
+  require style.is_well_formed(code), style.items.has(id), is_applied(proposed, style, whole)
+
+  claim if judge(access, proposed, style) is :refused(refusal)
+      and is_applied(refusal.offer, style, narrowed)
+      and narrowed.setting(id, field) != style.setting(id, field) {
+    whole.setting(id, field) != style.setting(id, field)
+      and narrowed.setting(id, field)?.value == whole.setting(id, field)?.value
+  }
+
+  if judge(access, proposed, style) is :refused(refusal)
+      and is_applied(refusal.offer, style, narrowed) {
+    offers.does_only_what_was_asked(
+      access,
+      proposed,
+      code,
+      style,
+      visible(access.scope, style),
+      whole,
+      narrowed,
+      id,
+      field,
+    )
+  }
+}
+
+// Rule 6: an offer is accepted if it's sent back while the style and the holder's keys are the
+// same.
+pub proof fn offers_are_accepted(access: Access, proposed: Edit, code: Code, style: Style) {
+  require style.is_well_formed(code)
+
+  claim if judge(access, proposed, style) is :refused(refusal) {
+    judge(access, refusal.offer, style) is :accepted(_)
+  }
+
+  if judge(access, proposed, style) is :refused(refusal) {
+    offers.is_accepted(access, proposed, code, style, visible(access.scope, style), refusal.offer)
   }
 }
