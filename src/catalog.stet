@@ -102,3 +102,35 @@ pub fn Style.sheets(self) -> Sheets {
   for id, _ in @items { sheets[id] = @sheet(id) }
   sheets
 }
+
+pub spec fn has_sorted_fields(sheet: Sheet) -> Bool {
+  every later in 0..sheet.size {
+    every earlier in 0..later { sheet.keys()[earlier] < sheet.keys()[later] }
+  }
+}
+
+// A sheet has its style's fields first, even those that are overridden. It's sorted before it's
+// shown, since that order would say which fields a hidden style sets.
+pub fn with_sorted_fields(sheet: Sheet) -> Sheet {
+  claim has_sorted_fields(result)
+  claim every field: Code { result.get(field) == sheet.get(field) }
+
+  fields = sheet.keys().sorted()
+  prove every later in 0..fields.size {
+    every earlier in 0..later { fields[earlier] <= fields[later] }
+  }
+
+  prove every later in 0..fields.size {
+    every earlier in 0..later { fields[earlier] != fields[later] }
+  }
+
+  var sorted: Sheet = Map()
+  for at, field in fields {
+    invariant sorted.keys() == fields[..at]
+    invariant every done, setting in sorted { sheet.get(done) == setting }
+
+    sorted[field] = sheet[field]
+  }
+
+  sorted
+}

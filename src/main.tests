@@ -190,6 +190,33 @@ test "a holder's pages don't show what was skipped" {
   })
 }
 
+test "pages of any size cross styles in order, and skip those that are hidden" {
+  with_server(() => {
+    shown: List<Text> = ["a", "a/x", "a/x/1", "a/x-2", "a-2", "a.b", "a_b", "b"]
+    hidden: List<Text> = ["0", "a/w", "a/x/2", "a-1", "a0", "c"]
+    for id in (shown + hidden).sorted_by(id => id.size) {
+      color = if shown.has(id) { "red" } else { "tan" }
+      item = json.object().put("id", id).object("fields", json.object().put("color", color))
+      expect add_items(item.finish()).status() == 201
+    }
+
+    client = issue("agency", ["description"], red_things).client
+    limit = each(1, 3, 8)
+    var page = client.get("/items?limit={limit}")
+    var listed = ids_in(page)
+    while page.json_at("next") != "null" {
+      expect ids_in(page).size == limit
+      page = client.get("/items?limit={limit}&after={page.text_at("next")}")
+      listed.append(ids_in(page))
+    }
+
+    expect listed == shown and not ids_in(page).is_empty()
+
+    // A cursor that's a guess at a hidden item works just as one that names nothing.
+    expect client.get("/items?after=a/x/2").body == client.get("/items?after=a/x/3").body
+  })
+}
+
 // One member of an edit's "changes". A value of none clears the field.
 fn change(field: Str, value: Str?, items: [Text]) -> Text {
   value_json = if value is some(text) { json.quote(text) } else { "null" }

@@ -53,6 +53,13 @@ pub fn State.new() -> State { State {} }
 
 pub const database = saved_state.Database<State>.new()
 
+// `State.rules` checks this of each style as it's saved.
+pub spec fn State.is_well_formed(self) -> Bool {
+  every code: Code {
+    if @styles.row(code) is some(style) { style.is_well_formed(code) }
+  }
+}
+
 // A style that doesn't exist is one with no items.
 pub fn State.style(self, code: Code) -> Style {
   claim if @styles.row(code) is some(style) {
