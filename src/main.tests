@@ -384,6 +384,16 @@ test "a refused edit is narrowed to the sizes that it would have reached" {
   })
 }
 
+test "an offer names sizes in the order of a list, and not that in which they were added" {
+  with_server(() => {
+    add_runner()
+    _ = add_items(`{"id":"runner/red/37"}`)
+    key = issue("agency", ["description"], spring_shoes)
+    expect refused(key, [change("description", "Soft", ["runner"])]).json_at("offer")
+      == edit_of([change("description", "Soft", ["runner/red/37", "runner/red/38"])])
+  })
+}
+
 test "an offer drops the fields that can't be changed, and keeps the rest" {
   with_server(() => {
     add_runner()

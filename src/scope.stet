@@ -1,8 +1,8 @@
 // Which items a key covers. A scope is conditions on an item's fields, and not a list of items, so
 // an item enters or leaves it as its fields change.
 import json { Json }
-import ./catalog { Setting, Sheet, Sheets, Style }
-import ./ids { Code, ItemId }
+import ./catalog { Setting, Sheet, Sheets, Style, has_sorted_fields, with_sorted_fields }
+import ./ids { Code, ItemId, in_order, is_in_order }
 
 pub type Operator = one_of | none_of
 
@@ -52,4 +52,59 @@ pub fn visible(scope: Scope, style: Style) -> Sheets {
   }
 
   style.sheets().filter((_, sheet) => covers(scope, sheet))
+}
+
+// Whether a holder is shown the same items of two styles, with the same settings.
+pub spec fn look_alike(scope: Scope, one: Style, other: Style) -> Bool {
+  every id: ItemId {
+    is_in_scope(scope, one, id) == is_in_scope(scope, other, id)
+      and if is_in_scope(scope, one, id) {
+        every field: Code { one.setting(id, field) == other.setting(id, field) }
+      }
+  }
+}
+
+// Like `visible`, but in the order of a list, which leaves no trace of how the style is stored.
+pub fn visible_in_order(scope: Scope, style: Style) -> Sheets {
+  claim every id: ItemId { result.has(id) == is_in_scope(scope, style, id) }
+  claim is_in_order(result.keys())
+  claim every id, sheet in result {
+    has_sorted_fields(sheet) and every field: Code { sheet.get(field) == style.setting(id, field) }
+  }
+
+  seen = visible(scope, style)
+  ids = in_order(Set.of(seen.keys()))
+  var sorted: Sheets = Map()
+  for at, id in ids {
+    invariant sorted.keys() == ids[..at]
+    invariant every done, sheet in sorted {
+      has_sorted_fields(sheet)
+        and every field: Code { sheet.get(field) == style.setting(done, field) }
+    }
+
+    sorted[id] = with_sorted_fields(seen[id])
+  }
+
+  sorted
+}
+
+proof fn sorted_sheets_are_identical(one: Sheet, other: Sheet) {
+  require has_sorted_fields(one), has_sorted_fields(other), one == other
+  claim identical(one, other)
+
+  maps_go_by_entries()
+  same_members_sorted(one.keys(), other.keys(), (a, b) => a < b)
+}
+
+pub proof fn alike_styles_are_seen_identically(scope: Scope, one: Style, other: Style) {
+  require look_alike(scope, one, other)
+  claim identical(visible_in_order(scope, one), visible_in_order(scope, other))
+
+  maps_go_by_entries()
+  if visible_in_order(scope, one) returns first and visible_in_order(scope, other) returns second {
+    same_members_sorted(first.keys(), second.keys(), (a, b) => a.sort_key() < b.sort_key())
+    prove every id, sheet in first { identical(sheet, second[id]) } by {
+      sorted_sheets_are_identical(sheet, second[id])
+    }
+  }
 }

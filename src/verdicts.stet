@@ -4,7 +4,7 @@ import ./catalog { Sheets, Style }
 import ./edits { Edit, is_applied }
 import ./ids { Code, ItemId }
 import ./offers
-import ./scope { is_in_scope, visible }
+import ./scope { alike_styles_are_seen_identically, is_in_scope, look_alike, visible_in_order }
 
 pub table Reason    | message: Str {
   field_not_allowed | "This key can't edit one of those fields."
@@ -30,7 +30,7 @@ pub fn judge(access: Access, proposed: Edit, style: Style) -> Verdict {
   }
 
   if access.try_edit(proposed, style) is some(after) { return :accepted(after) }
-  seen = visible(access.scope, style)
+  seen = visible_in_order(access.scope, style)
   :refused(Refusal {
     reason: reason_for(access, proposed, seen),
     offer: offers.narrow(access, proposed, seen),
@@ -58,12 +58,14 @@ fn reason_for(access: Access, proposed: Edit, seen: Sheets) -> Reason {
 
 // Two styles that look the same through a key give the same refusal, whatever else is in them.
 pub proof fn refusals_hide_the_rest(access: Access, proposed: Edit, one: Style, other: Style) {
-  require identical(visible(access.scope, one), visible(access.scope, other))
+  require look_alike(access.scope, one, other)
 
   claim if judge(access, proposed, one) is :refused(first)
       and judge(access, proposed, other) is :refused(second) {
     identical(first, second)
   }
+
+  alike_styles_are_seen_identically(access.scope, one, other)
 }
 
 // Rule 6: whatever an offer changes, the whole edit would have changed too, and to the same value.
@@ -93,7 +95,7 @@ pub proof fn offers_do_only_what_was_asked(
       proposed,
       code,
       style,
-      visible(access.scope, style),
+      visible_in_order(access.scope, style),
       whole,
       narrowed,
       id,
@@ -112,6 +114,13 @@ pub proof fn offers_are_accepted(access: Access, proposed: Edit, code: Code, sty
   }
 
   if judge(access, proposed, style) is :refused(refusal) {
-    offers.is_accepted(access, proposed, code, style, visible(access.scope, style), refusal.offer)
+    offers.is_accepted(
+      access,
+      proposed,
+      code,
+      style,
+      visible_in_order(access.scope, style),
+      refusal.offer,
+    )
   }
 }
