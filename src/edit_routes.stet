@@ -6,9 +6,10 @@ import server/saved_state { Tx }
 import server/verbs { Verbs }
 import ./api
 import ./catalog { Style }
-import ./edits { Change, Edit }
+import ./edits { Change, Edit, is_applied }
 import ./ids { Code, ItemId }
 import ./reports { Mode, Report }
+import ./scope { is_in_scope }
 import ./state { State, database, manager_role }
 import ./verdicts { Reason, Refusal }
 
@@ -71,6 +72,24 @@ fn edit_as_holder(
       and (old state).styles.row(code) is some(before)
       and state.styles.row(code) is some(after)
       and access.allows(before, after)
+      and is_applied(proposed, before, after)
+  }
+
+  // The answer is the verdict on the stored style, under the caller's own key.
+  claim if succeeds and (old state).access(tx.user_id, tx.now) is some(access) {
+    match (result, verdicts.judge(access, proposed, (old state).style(code))) {
+      (:accepted(_), :accepted(_)) => true
+      (:refused(sent), :refused(refusal)) => identical(sent, refusal)
+      else => false
+    }
+  }
+
+  // Whether it's saved or previewed, the holder is told of no other key, and no item outside
+  // theirs.
+  claim if succeeds and result is :accepted(report) and tx.role != manager_role {
+    report.keys is none
+      and (old state).live_row(tx.user_id, tx.now) is some(key)
+      and every id in report.changed { is_in_scope(key.scope, (old state).style(code), id) }
   }
 
   reports.check_quota(state, tx.user_id)

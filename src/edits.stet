@@ -75,6 +75,10 @@ pub proof fn applying_gives_what_was_asked(
 // Returns none if an item would be too large.
 pub fn apply(proposed: Edit, style: Style) -> Style? {
   claim if result is some(after) { is_applied(proposed, style, after) }
+  claim if result is some(after) {
+    every _, fields in after.items { fits(fields) }
+  }
+
   claim (result is not none)
     == every id, fields in style.items { fits(edited_fields(fields, id, proposed)) }
   claim if result is none {

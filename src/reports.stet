@@ -15,7 +15,12 @@ pub data Mode { preview: Bool = false }
 pub Mode is http.Query { null_is_none = false }
 
 // A holder isn't sent `keys`, since other people's keys are none of their business.
-pub type Report { saved: Bool, changed: List<ItemId>, keys: List<KeyShift>? }
+pub type Report {
+  pub readonly saved: Bool,
+  pub readonly changed: List<ItemId>,
+  pub readonly keys: List<KeyShift>?,
+}
+
 pub Report is Json
 
 // Whether these are exactly the live keys that gain or lose items, each once and with its own.

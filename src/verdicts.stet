@@ -1,10 +1,15 @@
 // The answer to a holder's edit.
-import ./access { Access }
-import ./catalog { Sheets, Style }
-import ./edits { Edit, is_applied }
+part proofs/verdicts
+
+import ./access { Access, stays_within_key }
+import ./catalog { Fields, Sheets, Style, fits, fitting_ignores_order }
+import ./edits { Edit, applying_gives_what_was_asked, are_edited, asked_setting, is_applied }
+import ./effects { is_changed }
 import ./ids { Code, ItemId }
 import ./offers
-import ./scope { alike_styles_are_seen_identically, is_in_scope, look_alike, visible_in_order }
+import ./scope {
+  Scope, alike_styles_are_seen_identically, enters, is_in_scope, look_alike, visible_in_order,
+}
 
 pub table Reason    | message: Str {
   field_not_allowed | "This key can't edit one of those fields."
@@ -66,6 +71,91 @@ pub proof fn refusals_hide_the_rest(access: Access, proposed: Edit, one: Style, 
   }
 
   alike_styles_are_seen_identically(access.scope, one, other)
+}
+
+// If both of them accept an edit, it changes the same items, and they still look the same.
+pub proof fn accepted_edits_hide_the_rest(
+  access: Access,
+  proposed: Edit,
+  code: Code,
+  one: Style,
+  other: Style,
+) {
+  require one.is_well_formed(code), other.is_well_formed(code), look_alike(access.scope, one, other)
+
+  claim if judge(access, proposed, one) is :accepted(first)
+      and judge(access, proposed, other) is :accepted(second) {
+    look_alike(access.scope, first, second)
+      and every id: ItemId { is_changed(one, first, id) == is_changed(other, second, id) }
+  }
+
+  if judge(access, proposed, one) is :accepted(first)
+      and judge(access, proposed, other) is :accepted(second) {
+    prove every id: ItemId {
+      every field: Code {
+        if is_in_scope(access.scope, one, id) {
+          first.setting(id, field) == second.setting(id, field)
+        }
+      }
+    } by {
+      seen_items_end_alike(access, proposed, code, one, other, first, second, id, field)
+    }
+
+    prove every id: ItemId {
+      is_in_scope(access.scope, first, id) == is_in_scope(access.scope, one, id)
+    }
+
+    prove every id: ItemId {
+      is_in_scope(access.scope, second, id) == is_in_scope(access.scope, other, id)
+    }
+  }
+}
+
+// If only one of them accepts it, then it reaches a hidden item of the other. That's all that a
+// holder can learn from being refused.
+pub proof fn refusals_show_only_that_an_item_is_reached(
+  access: Access,
+  proposed: Edit,
+  code: Code,
+  one: Style,
+  other: Style,
+) {
+  require one.is_well_formed(code), other.is_well_formed(code), look_alike(access.scope, one, other)
+
+  claim if judge(access, proposed, one) is :accepted(_)
+      and judge(access, proposed, other) is :refused(_) {
+    reaches_hidden_item(access, proposed, other)
+  }
+
+  if judge(access, proposed, one) is :accepted(first)
+      and not reaches_hidden_item(access, proposed, other) {
+    prove access.may_ask(proposed, other)
+    prove every id, fields in other.items {
+      every edited: Fields {
+        if are_edited(edited, fields, id, proposed) { fits(edited) }
+      }
+    } by {
+      fits_in_both(access, proposed, code, one, other, first, id, edited)
+    }
+
+    prove if edits.apply(proposed, other) returns applied { applied is not none }
+    if edits.apply(proposed, other) is some(second) {
+      prove every id, _ in other.items {
+        stays_within_key(access, other, second, id)
+          and every scope in access.held { not enters(scope, other, second, id) }
+      } by {
+        is_allowed_in_both(access, proposed, code, one, other, first, second, id)
+      }
+    }
+  }
+}
+
+spec fn reaches_hidden_item(access: Access, proposed: Edit, style: Style) -> Bool {
+  any id, _ in style.items {
+    not is_in_scope(access.scope, style, id) and any field, change in proposed {
+      asked_setting(style, field, change, id) != style.setting(id, field)
+    }
+  }
 }
 
 // Rule 6: whatever an offer changes, the whole edit would have changed too, and to the same value.
