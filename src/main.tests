@@ -3,6 +3,7 @@ import json
 import random
 import tasks
 import server/scenarios { Reply, TestClient, anonymous, as_user, kill, power_loss, start, wait }
+import server/two_worlds
 import ./model
 
 with scenarios
@@ -628,8 +629,34 @@ test "a holder can't tell two catalogs apart by what's outside their key" {
   })
 }
 
+// The holder calls every route, in one world that has the hidden items and one that doesn't.
+test "no route shows a holder that a hidden item exists" {
+  (items, hidden) = each(
+    (`{"id":"clog","fields":{"season":"spring"}},{"id":"clog/oak"}`, "clog"),
+    (`{"id":"runner/blue","fields":{"season":"winter"}},{"id":"runner/blue/38"}`, "runner/blue/38"),
+    (`{"id":"runner/red/37","fields":{"season":"winter","description":"Lined"}}`, "runner/red/37"),
+  )
+
+  two_worlds.run(with_server, worlds => {
+    add_runner()
+    key = issue("agency", ["description"], spring_shoes)
+    _ = issue("mill", ["price"], all_shoes)
+    _ = worlds.secretly(
+      owner: manager(),
+      outsiders: [key.client, anonymous()],
+      () => add_items(items),
+    )
+    for target in [hidden, "runner", "runner/red"] {
+      _ = send_change(key.client, "description", "Soft", target)
+      _ = send_change(key.client, "description", none, target)
+    }
+
+    worlds.also_get(["/items/{hidden}", "/items?limit=1&after={hidden}", "/items?limit=4"])
+  })
+}
+
 fn add_model_items(catalog: model.Catalog) {
-  items = model.paths.map(path => {
+  items = catalog.present().map(path => {
     var own = json.object()
     for (owner, field), value in catalog.own {
       if owner == path { own = own.put(field, value) }
@@ -745,6 +772,70 @@ test "the server agrees with a plain model" {
     // The random edits have to reach each kind of ending, or agreeing would show little.
     for ending in ["accepted", "offer", "out_of_scope", "field_not_allowed", "widens_scope"] {
       expect endings.count(other => other == ending) >= 50
+    }
+  })
+}
+
+// What a holder is sent when they read each item and page, and when they preview each edit.
+fn replies_from(
+  catalog: model.Catalog,
+  client: TestClient,
+  edits: [List<model.Change>],
+) -> (List<Text>, List<Reply>) {
+  add_model_items(catalog)
+  reads = model.paths.flat_map(path => ["/items/{path}", "/items?limit=2&after={path}"])
+  bodies = (reads + ["/items?limit=1"]).map(path => client.get(path).body)
+  previews = edits.map(changes => client.post("/edits?preview=true", model_edit(changes)))
+  _ = manager().delete("/items/s")
+  (bodies, previews)
+}
+
+// Returns how each edit ended, if the two catalogs differ.
+fn compare_twins(seed: Int) -> List<Text> {
+  var rng = random.new(u64(seed)), endings = List<Text>()
+  catalog = model.random_catalog(edit rng)
+  keys = ["agency", "agency"].map(holder => model.random_key(edit rng, holder))
+  twin = model.random_twin(edit rng, catalog, keys[0])
+  if twin == catalog or catalog.in_scope(keys[0]).is_empty() { return [] }
+
+  issued = keys.map(key => issue_model_key(key))
+  edits = List.filled_by(20, _ => model.random_edit(edit rng))
+  (reads, previews) = replies_from(catalog, issued[0].client, edits)
+  (twin_reads, twin_previews) = replies_from(twin, issued[0].client, edits)
+  expect reads == twin_reads
+  for at, changes in edits {
+    (one, other) = (previews[at], twin_previews[at])
+    if one.status() == other.status() {
+      expect one.body == other.body
+      endings.push(
+        if one.status() == 200 {
+          "accepted"
+        } else if one.json_at("offer") == "null" {
+          "refused"
+        } else {
+          "offer"
+        }
+      )
+    } else {
+      // This is the one leak that NOTES.md allows.
+      expect [one.status(), other.status()].sorted() == [200, 403]
+      refuser = if one.status() == 403 { catalog } else { twin }
+      expect refuser.reaches_hidden_item(keys[0], changes)
+      endings.push("differs")
+    }
+  }
+
+  for key in issued { _ = manager().delete("/keys/{key.id}") }
+  endings
+}
+
+test "random catalogs that look alike to a holder give them the same replies" {
+  set_time_limit(120s)
+  with_server(() => {
+    var endings = List<Text>()
+    for seed in 0..300 { endings.append(compare_twins(seed)) }
+    for ending in ["accepted", "refused", "offer", "differs"] {
+      expect endings.count(other => other == ending) >= 10
     }
   })
 }

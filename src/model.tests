@@ -6,7 +6,7 @@ pub const fields: List<Text> = ["brand", "note", "season"]
 pub const values: List<Text> = ["x", "y", "z"]
 
 // Each item's own values, by its path and the field.
-pub data Catalog { own: Map<(Text, Text), Text> = Map() }
+pub data Catalog { own: Map<(Text, Text), Text> = Map(), absent: Set<Text> = Set() }
 
 pub data Test { field: Text, is_wanted: Bool, values: List<Text> }
 pub data Key { holder: Text, fields: List<Text>, tests: List<Test> }
@@ -15,6 +15,16 @@ pub data Change { field: Text, value: Text?, paths: List<Text> }
 fn parent_of(path: Str) -> Text? {
   (head, tail) = path.cut_last('/')
   if tail is none { none } else { head }
+}
+
+pub fn Catalog.present(self) -> List<Text> { paths.filter(path => not @absent.has(path)) }
+
+pub fn Catalog.without(self, removed: Str) -> Catalog {
+  gone = paths.filter(path => path.starts_with(removed))
+  Catalog {
+    own: @own.filter((place, _) => not gone.has(place.0)),
+    absent: @absent.union(Set.of(gone)),
+  }
 }
 
 // Returns a field's value, and the path of the item that sets it.
@@ -35,11 +45,11 @@ pub fn Catalog.edited(self, changes: [Change]) -> Catalog {
     }
   }
 
-  Catalog { own }
+  Catalog { own, absent: @absent }
 }
 
 pub fn Catalog.in_scope(self, key: Key) -> List<Text> {
-  paths.filter(path => key.tests.all(test => {
+  @present().filter(path => key.tests.all(test => {
     @look_up(path, test.field) is some((value, _)) and test.values.has(value) == test.is_wanted
   }))
 }
@@ -112,6 +122,35 @@ pub fn random_catalog(edit rng: random.Rng) -> Catalog {
   }
 
   catalog
+}
+
+// All that a holder may know of a catalog.
+fn Catalog.view(self, key: Key) -> List<(Text, List<(Text, Text)?>)> {
+  @in_scope(key).map(path => (path, fields.map(field => @look_up(path, field))))
+}
+
+// Returns a catalog that looks the same through a key, with its hidden items changed or removed.
+pub fn random_twin(edit rng: random.Rng, catalog: Catalog, key: Key) -> Catalog {
+  var twin = copy catalog
+  for _ in 0..20 {
+    path = pick(edit rng, twin.present())
+    value = if rng.below(2) == 0 { none } else { some(pick(edit rng, values)) }
+    change = Change { field: pick(edit rng, fields), value, paths: [path] }
+    tried = if path != "s" and rng.below(8) == 0 {
+      twin.without(path)
+    } else {
+      twin.edited([change])
+    }
+
+    if tried.view(key) == catalog.view(key) { twin = tried }
+  }
+
+  twin
+}
+
+pub fn Catalog.reaches_hidden_item(self, key: Key, changes: [Change]) -> Bool {
+  changed(self, @edited(changes))
+    .any(path => not @absent.has(path) and not @in_scope(key).has(path))
 }
 
 pub fn random_key(edit rng: random.Rng, holder: Str) -> Key {
