@@ -39,6 +39,10 @@ test "if one new item is refused, none is added" {
     expect add_items(`{"id":"boot"},{"id":"clog"}`).text_at("error") == "several_styles"
     expect add_items(`{"id":"boot"},{"id":"boot/Tan"}`).status() == 400
     expect add_items(`{"id":"boot","fields":{"Season":"spring"}}`).status() == 400
+    large = json.object()
+      .put("id", "boot/tan")
+      .object("fields", json.object().put("note", "x".repeat(16_385)))
+    expect add_items(`{"id":"boot"},` + large.finish()).text_at("error") == "item_too_large"
     expect add_items("").text_at("error") == "no_items"
     expect add_items(`{"id":"boot"}`).status() == 201
   })
@@ -837,5 +841,94 @@ test "random catalogs that look alike to a holder give them the same replies" {
     for ending in ["accepted", "refused", "offer", "differs"] {
       expect endings.count(other => other == ending) >= 10
     }
+  })
+}
+
+data Moved is json.Json { key: Text, gained: List<Text>, lost: List<Text> }
+
+fn moves_in(reply: Reply, list: Str) -> List<Moved> {
+  json.decode<List<Moved>>(reply.json_at(list))
+}
+
+// Adds, removes or edits an item as a manager. Returns the reply and the new catalog.
+fn change_as_manager(edit rng: random.Rng, catalog: model.Catalog) -> (Reply, model.Catalog) {
+  path = model.pick(edit rng, model.paths[1..])
+  if catalog.adding(path) is some(added) {
+    return (add_items(json.object().put("id", path).finish()), added)
+  }
+
+  if not catalog.absent.has(path) and rng.below(4) == 0 {
+    return (manager().delete("/items/{path}"), catalog.without(path))
+  }
+
+  field = model.pick(edit rng, model.fields)
+  value = model.pick(edit rng, model.values)
+  target = model.pick(edit rng, catalog.present())
+  (
+    send_change(manager(), field, value, target),
+    catalog.edited([model.Change { field, value, paths: [target] }]),
+  )
+}
+
+// Managers and holders make random changes while keys are revoked. Returns how many shifts the
+// holders made.
+fn compare_history_with_model(seed: Int) -> Int {
+  var rng = random.new(u64(seed)), history = List<Moved>(), by_holders = 0
+  var catalog = model.random_catalog(edit rng)
+  add_model_items(catalog)
+  keys = ["agency", "mill", "agency", "mill"].map(holder => model.random_key(edit rng, holder))
+  issued = keys.map(key => issue_model_key(key))
+  var live: List<Size> = [0, 1, 2, 3]
+  for step in 1..=30 {
+    if step % 12 == 0 {
+      _ = manager().delete("/keys/{issued[live.remove(rng.below(live.size))].id}")
+    }
+
+    before = copy catalog
+    var report: Reply? = none
+    if rng.below(3) == 0 {
+      (reply, after) = change_as_manager(edit rng, catalog)
+      report = reply
+      catalog = after
+    } else {
+      (who, changes) = (live[rng.below(live.size)], model.random_edit(edit rng))
+      is_accepted = catalog.accepts(keys[who], live.map(at => keys[at]), changes)
+      expect issued[who].client.post("/edits", model_edit(changes)).status()
+        == if is_accepted { 200 } else { 403 }
+      if is_accepted { catalog = catalog.edited(changes) }
+    }
+
+    moves = live
+      .map(at => Moved {
+        key: issued[at].id,
+        gained: model.gained(keys[at], before, catalog),
+        lost: model.gained(keys[at], catalog, before),
+      })
+      .filter(moved => not (moved.gained.is_empty() and moved.lost.is_empty()))
+    if report is some(reply) {
+      expect moves_in(reply, "keys") == moves
+    } else {
+      by_holders += moves.size
+    }
+
+    history.append(moves)
+  }
+
+  for key in issued {
+    expect moves_in(manager().get("/history?key={key.id}"), "history")
+      == history.filter(moved => moved.key == key.id).reversed()
+    _ = manager().delete("/keys/{key.id}")
+  }
+
+  _ = manager().delete("/items/s")
+  by_holders
+}
+
+test "reports and the history agree with the model, key by key" {
+  set_time_limit(120s)
+  with_server(() => {
+    var by_holders = 0
+    for seed in 0..100 { by_holders += compare_history_with_model(seed) }
+    expect by_holders >= 20
   })
 }

@@ -27,6 +27,15 @@ pub fn Catalog.without(self, removed: Str) -> Catalog {
   }
 }
 
+// Returns none if the item is there already, or its parent isn't.
+pub fn Catalog.adding(self, path: Str) -> Catalog? {
+  if not @absent.has(path) or (parent_of(path) is some(parent) and @absent.has(parent)) {
+    return none
+  }
+
+  Catalog { own: @own, absent: @absent.difference(Set.of([Text(path)])) }
+}
+
 // Returns a field's value, and the path of the item that sets it.
 pub fn Catalog.look_up(self, path: Str, field: Str) -> (Text, Text)? {
   if @own.get((path, field)) is some(value) { return (value, path) }
@@ -55,9 +64,8 @@ pub fn Catalog.in_scope(self, key: Key) -> List<Text> {
 }
 
 pub fn changed(before: Catalog, after: Catalog) -> List<Text> {
-  paths.filter(
-    path => fields.any(field => before.look_up(path, field) != after.look_up(path, field))
-  )
+  before.present()
+    .filter(path => fields.any(field => before.look_up(path, field) != after.look_up(path, field)))
 }
 
 pub fn gained(key: Key, before: Catalog, after: Catalog) -> List<Text> {
@@ -106,7 +114,7 @@ fn Catalog.is_part_of(self, whole: Catalog, part: Change) -> Bool {
   asked != was and asked == @edited([part]).look_up(size, field)
 }
 
-fn pick(edit rng: random.Rng, choices: [Text]) -> Text { choices[rng.below(choices.size)] }
+pub fn pick(edit rng: random.Rng, choices: [Text]) -> Text { choices[rng.below(choices.size)] }
 
 fn pick_two(edit rng: random.Rng, choices: [Text]) -> List<Text> {
   Set.of([pick(edit rng, choices), pick(edit rng, choices)]).keys()
@@ -149,8 +157,7 @@ pub fn random_twin(edit rng: random.Rng, catalog: Catalog, key: Key) -> Catalog 
 }
 
 pub fn Catalog.reaches_hidden_item(self, key: Key, changes: [Change]) -> Bool {
-  changed(self, @edited(changes))
-    .any(path => not @absent.has(path) and not @in_scope(key).has(path))
+  changed(self, @edited(changes)).any(path => not @in_scope(key).has(path))
 }
 
 pub fn random_key(edit rng: random.Rng, holder: Str) -> Key {
