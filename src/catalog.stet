@@ -31,7 +31,6 @@ pub proof fn fitting_ignores_order(one: Fields, other: Fields) {
   claim fits(one) == fits(other)
 
   permutation_of_equal_maps(one, other)
-  permutation_sum(one.values(), other.values(), value => value.size)
 }
 
 // Whether the items are all of this style, each has its parent, and none is too large. The store
@@ -116,9 +115,6 @@ pub fn with_sorted_fields(sheet: Sheet) -> Sheet {
   claim every field: Code { result.get(field) == sheet.get(field) }
 
   fields = sheet.keys().sorted()
-  prove every later in 0..fields.size {
-    every earlier in 0..later { fields[earlier] <= fields[later] }
-  }
 
   prove every later in 0..fields.size {
     every earlier in 0..later { fields[earlier] != fields[later] }

@@ -106,12 +106,7 @@ fn positions_of(edit positions: Map<ItemId, Size>, ids: [ItemId]) -> List<Size> 
   claim refer_to(result, ids, positions.keys())
 
   var found = List<Size>()
-  for at, id in ids {
-    invariant is_numbered(positions) and (old positions).keys().is_prefix_of(positions.keys())
-    invariant refer_to(found, ids[..at], positions.keys())
-
-    found.push(positions.get_or_insert(id, positions.size))
-  }
+  for id in ids { found.push(positions.get_or_insert(id, positions.size)) }
 
   found
 }

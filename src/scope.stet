@@ -77,10 +77,6 @@ pub fn visible_in_order(scope: Scope, style: Style) -> Sheets {
   var sorted: Sheets = Map()
   for at, id in ids {
     invariant sorted.keys() == ids[..at]
-    invariant every done, sheet in sorted {
-      has_sorted_fields(sheet)
-        and every field: Code { sheet.get(field) == style.setting(done, field) }
-    }
 
     sorted[id] = with_sorted_fields(seen[id])
   }

@@ -129,7 +129,6 @@ pub proof fn refusals_show_only_that_an_item_is_reached(
 
   if judge(access, proposed, one) is :accepted(first)
       and not reaches_hidden_item(access, proposed, other) {
-    prove access.may_ask(proposed, other)
     prove every id, fields in other.items {
       every edited: Fields {
         if are_edited(edited, fields, id, proposed) { fits(edited) }
@@ -138,7 +137,6 @@ pub proof fn refusals_show_only_that_an_item_is_reached(
       fits_in_both(access, proposed, code, one, other, first, id, edited)
     }
 
-    prove if edits.apply(proposed, other) returns applied { applied is not none }
     if edits.apply(proposed, other) is some(second) {
       prove every id, _ in other.items {
         stays_within_key(access, other, second, id)
