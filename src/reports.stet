@@ -54,6 +54,8 @@ spec fn moves_an_item(scope: Scope, before: Style, after: Style) -> Bool {
 
 pub fn save(edit state: State, edit tx: Tx, mode: Mode, code: Code, take after: Style) -> Report {
   spec was = (old state).style(code)
+
+  // The report is exact, and only a manager's has the keys.
   claim every id: ItemId { result.changed.has(id) == is_changed(was, old after, id) }
   claim is_in_order(result.changed)
   claim if tx.role == manager_role {
@@ -61,6 +63,13 @@ pub fn save(edit state: State, edit tx: Tx, mode: Mode, code: Code, take after: 
   } else {
     result.keys is none
   }
+
+  // What's reported is all that's done to the catalog.
+  claim state.styles.differs_only_at((old state).styles, code)
+  claim identical(
+    state.styles.row(code),
+    if (old after).items.is_empty() { none } else { some(old after) },
+  )
 
   // A preview tells the store to discard its edits, any other change is kept, and the reply says
   // which.
