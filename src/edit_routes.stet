@@ -75,7 +75,8 @@ fn edit_as_holder(
       and is_applied(proposed, before, after)
   }
 
-  // The answer is the verdict on the stored style, under the caller's own key.
+  // Unless the key is used up, the answer is its verdict on the stored style.
+  claim if fails { reports.check_quota failed _ }
   claim if succeeds and (old state).access(tx.user_id, tx.now) is some(access) {
     match (result, verdicts.judge(access, proposed, (old state).style(code))) {
       (:accepted(_), :accepted(_)) => true
