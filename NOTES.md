@@ -6,12 +6,14 @@
   that follows the first rule below gives that much away. We take "reveals no item" to mean that
   the refusal never says which items, how many, or what they hold. That's why an offer names sizes
   and never whole colors: offering one color and not another would say where the hidden items are.
+  A holder who previews an edit of each color and field in turn can still work out which of them
+  something hidden inherits from.
 - **Is a holder's "own scope" one key, or all of theirs?** We take it to be all of them, or a key
   for seasons could feed the same holder's key for prices. Holders are told apart by the name on
   the key, so two holders who work together can still move items to each other.
-- **Is part of a clear "only what I asked for"?** We take that to be about results. If an edit clears
-  a field on a color and on its size, clearing just the size would leave it with the color's value,
-  which the holder meant to be rid of. So that isn't offered.
+- **Is part of a clear "only what I asked for"?** We take that to be about results. If an edit
+  clears a field on a color and on its size, clearing just the size would leave it with the color's
+  value, which the holder meant to be rid of. So that isn't offered.
 - **Whose are "their own changes"?** It could be the managers' or the keys'. Managers are shown
   both: what their own change does as they make or preview it, and a history of everyone's.
 
@@ -38,8 +40,9 @@
 - A holder may move items into or out of other holders' scopes, and isn't told when they do.
 - An offer has the sizes in scope whose value the edit would have changed, less any field that the
   key lacks or that would take the size out of scope. It leaves out a size that would still be too
-  large or enter another of the holder's keys. It keeps a clear only on sizes that the edit named,
-  whose color is in scope, and that would inherit just what the whole edit would have left them.
+  large or enter another of the holder's keys. Its sizes are in the order of a list.
+- An offer keeps a clear only on sizes that the edit named and that set the field themselves. Their
+  color has to be in scope, and the value that they'd inherit mustn't be one that the edit clears.
 - A key's terms never change. To extend or narrow one, issue another and revoke the first.
 - History has the changes to items that moved one for a key that was live then. It's never pruned.
 - Codes of styles, colors and sizes, and names of fields and holders, are 1 to 32 of `a-z`, `0-9`,

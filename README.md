@@ -79,29 +79,67 @@ NOTES.md has the finer rules, the limits and the open questions.
 
 ## What's proved
 
-- An item's fields are its own, or else its color's, or else its style's.
+The numbers are those of the rules in NOTES.md. An item's fields are proved to be its own, or else
+its color's, or else its style's, and the rest is stated in those terms.
+
+**A holder's edits (1 to 3)**
 - An accepted edit does just what was asked. Each field that it changes, directly or by inheritance,
   is one of the key's, on an item that's in scope both before and after.
-- An accepted edit brings no item into the key's scope, or into those of the holder's other keys.
-  Finding those other keys is only tested.
-- An edit that meets those rules, and names only fields and items that the holder may, is accepted
-  unless an item would be too large. That size check is only tested.
+- It brings no item into the scope of any live key that has the same holder.
 - No route saves a holder's change to the catalog that breaks those rules about scopes and fields,
   or whose key has expired or been revoked. The store also checks this on every write.
-- A refusal's reason and offer depend only on the items that the key covers: two styles that look
-  the same through it get the same refusal. That a refusal happens at all can still show that
-  something is hidden (NOTES.md).
-- An offer names only sizes in scope, and only fields of the key's, with the values that were sent.
-- The items that a scope is found to gain and lose are exactly right. Finding the live keys, and
-  putting the answer in the reply and the history, are only tested.
+- An edit that meets those rules, and names only fields and items that the holder may, is accepted
+  unless an item would be too large or the key is used up. Those two limits are only tested.
 
-## What's tested or checked at run time
+**Refusals and previews (4)**
+- An edit that's refused leaves the items, the keys and the history untouched.
+- Any route that changes items tells the store to discard the change if its request is a preview,
+  and the reply's `saved` says so. That the store does discard it is only tested. So is a refusal to
+  add or remove items.
+
+**What a holder is shown (5)**
+- A page has exactly the next items in their live key's scope, in order and with their true fields.
+  Its cursor is its last item, and is null just when no more are in scope. A read finds an item just
+  if it's in scope, and otherwise treats it as one that doesn't exist.
+- The reply to an accepted or previewed edit names only items in scope, and no key.
+- Take two styles that look the same through a key, whatever is hidden in them. If both refuse an
+  edit, they give the same reason and offer. If both accept it, it changes the same items, and they
+  still look the same. If only one refuses it, then it reaches a hidden item there. So that's all
+  that an edit can give away (NOTES.md). How long a reply takes is neither proved nor tested.
+
+**Offers (6)**
+- An offer names only sizes in scope, and only fields of the key's, with the values that were sent.
+- Whatever it changes, the whole edit would have changed too, and to the same value.
+- It's accepted if it's sent back while the style and the holder's keys are as they were, unless the
+  key has been used up.
+- That it has all the sizes that it should, that it fits in a request, and that a refusal gives the
+  right reason, are only tested.
+
+**Reports and history (7)**
+- A report's `changed` is exactly the items that were added, removed or changed.
+- A manager's report has each live key that gains or loses an item, once, with its holder and
+  exactly those items. It has no other key.
+- The same is recorded in the history, with its author and time, whoever made the change. An entry
+  reads back as it was recorded. Paging and filtering the history are only tested.
+
+**Where the proofs stop.** Reading a request, signing in, and the few lines of each handler that
+pass its inputs on and write the answer as JSON, are only tested. So is the new style that a
+manager's route hands over to be saved. The proofs take the library's word for how the store's
+tables and indexes work. Those of pages, of offers and of two styles that look the same rely on each
+style's being well formed, which is checked at run time.
+
+## What's checked at run time
 
 The store checks on every write that only a manager changes keys, that a key is never altered or
-restored, and that history is only added to.
+restored, and that history is only added to. It also checks that a style is well formed: it has only
+its own items, each with its parent and none too large.
 
-These are only tested: that a refused edit or a preview saves nothing, that an offer is accepted and
-reaches nothing that the edit wouldn't have, that lists and reads show a holder only their scope,
-sign-in, races, and crashes during a write. The server is compared with a plain model over 4,500
-random edits, and test/largest.py runs it at its size limits. There, with 500 keys of ten conditions
-each, an edit that moves 1,000 items for all of them keeps other writers waiting for about 3 seconds.
+## What's tested
+
+- A plain model says what each of 4,500 random edits should get, including the exact offer. Another
+  3,000 steps, which also add and remove items and revoke keys, compare reports and the history.
+- A holder reads and previews edits in over 100 random pairs of catalogs that look the same to them,
+  and calls every route with and without a hidden item. The replies are compared byte for byte.
+- Other tests cover sign-in, races, and crashes during a write.
+- test/largest.py runs the server at its size limits. There, with 500 keys of ten conditions each,
+  an edit that moves 1,000 items for all of them keeps other writers waiting for 1 to 3 seconds.
