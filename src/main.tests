@@ -564,6 +564,17 @@ test "a refusal or a preview leaves nothing on disk, and doesn't use up an idemp
   })
 }
 
+test "a preview that can't be given is refused, and not carried out" {
+  with_server(() => {
+    add_runner()
+    key = issue("agency", ["description"], spring_shoes)
+    before = stored()
+    reply = manager().delete(each("/items/runner?preveiw=true", "/keys/{key.id}?preview=true"))
+    expect stored() == before
+    expect reply.status() == 400 and reply.text_at("error") == "unknown_name"
+  })
+}
+
 test "a holder isn't told about other keys" {
   with_server(() => {
     add_runner()
