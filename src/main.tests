@@ -575,6 +575,50 @@ test "a preview that can't be given is refused, and not carried out" {
   })
 }
 
+data Write { client: TestClient, method: Text, path: Text, body: Text = "" }
+
+// A request that would succeed for each route that writes.
+fn every_write() -> List<Write> {
+  add_runner()
+  key = issue("agency", ["description"], spring_shoes)
+  soften = edit_of([change("description", "Soft", ["runner/red"])])
+  terms = `{"holder":"mill","fields":["price"],"expires_at":"2027-04-01T00:00:00Z","scope":[`
+  [
+    Write { client: key.client, method: "POST", path: "/edits", body: soften },
+    Write { client: manager(), method: "POST", path: "/items", body: `{"items":[{"id":"boot"}]}` },
+    Write { client: manager(), method: "DELETE", path: "/items/runner" },
+    Write { client: manager(), method: "POST", path: "/keys", body: terms + red_things + "]}" },
+    Write { client: manager(), method: "DELETE", path: "/keys/{key.id}" },
+  ]
+}
+
+// Whatever the name is, its sender may have meant it to hold the write back.
+test "no write is saved if its query or its body has a flag that's set" (other: Text) {
+  with_server(() => {
+    writes = every_write()
+    before = stored()
+    for name in ["preview", "Preview", "dry_run", other.first_bytes(100)] {
+      flag = "{name.percent_encode()}=true"
+      for write in writes {
+        for query in [flag, "preview=false&{flag}"] {
+          _ = write.client.call(write.method, "{write.path}?{query}", write.body)
+        }
+
+        rest = write.body.strip_prefix("\{").map(members => ",{members}") else "}"
+        _ = write.client.call(write.method, write.path, "\{{json.quote(name)}:true{rest}")
+      }
+
+      expect stored() == before
+    }
+
+    for write in writes {
+      was = stored()
+      expect write.client.call(write.method, write.path, write.body).status() < 300
+      expect stored() != was
+    }
+  })
+}
+
 test "a holder isn't told about other keys" {
   with_server(() => {
     add_runner()
