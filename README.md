@@ -69,6 +69,8 @@ The manager asks what would happen if that color went back to its style's season
 
 - The three routes that change items take `?preview=true`, which saves nothing. They reply with the
   items that `changed`, and tell a manager which `keys` gained or lost any.
+- A write gets 400 if its query has a name that the route doesn't take, such as a misspelled
+  `preview`, or `preview` on a key's route. So does a `DELETE` that has a body.
 - A list takes `limit` (up to 100) and `after`, which is the previous page's `next`. It ends when
   `next` is null.
 - A refused edit's `error` is `out_of_scope`, `field_not_allowed`, `widens_scope` or
@@ -96,6 +98,8 @@ its color's, or else its style's, and the rest is stated in those terms.
 - Any route that changes items tells the store to discard the change if its request is a preview,
   and the reply's `saved` says so. That the store does discard it is only tested. So is a refusal to
   add or remove items.
+- No route writes before it has checked the request for names that it doesn't take. What that check
+  refuses is only tested.
 
 **What a holder is shown (5)**
 - A page has exactly the next items in their live key's scope, in order and with their true fields.

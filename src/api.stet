@@ -1,5 +1,6 @@
 // The inputs and errors that several routes share.
 import error
+import url
 import server/http
 import ./catalog { Problem }
 import ./ids { Code, ItemId }
@@ -8,6 +9,22 @@ import ./ids { Code, ItemId }
 pub const style_limits = http.Options { max_body: 20 << 20, cpu: 10s, memory: 512 << 20 }
 
 pub type PageSize = Int where 1 <= it <= 100
+
+// The library ignores a name in a query that a route doesn't read, and the body of a DELETE. A
+// write mustn't, since its sender may have meant that to ask for a preview.
+pub fn refuse_unread(request: http.Request, query_names: [Str]) {
+  query = request.target().cut('?').1 else ""
+  if url.parse_query(query).any(param => not query_names.has(param.name)) {
+    fail error.bad_request(
+      "the query has a name that this route doesn't take",
+      code: "unknown_name",
+    )
+  }
+
+  if request.method == "DELETE" and request.has_body() {
+    fail error.bad_request("this route takes no body", code: "unexpected_body")
+  }
+}
 
 pub fn to_error(problem: Problem) -> error.Error {
   match problem {

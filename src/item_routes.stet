@@ -48,6 +48,7 @@ data NewItem { id: ItemId, fields: Fields = Map() }
 data NewItems is Json { items: List<NewItem> }
 
 fn add(manager: Staff<Text>, request: Request, mode: Mode, new: NewItems) -> Response {
+  api.refuse_unread(request, ["preview"])
   code = api.only_style(new.items.map(item => item.id))
   database.write(request, manager, (state, tx) => {
     assume_manager(tx)
@@ -62,6 +63,7 @@ fn add(manager: Staff<Text>, request: Request, mode: Mode, new: NewItems) -> Res
 }
 
 fn remove(manager: Staff<Text>, request: Request, mode: Mode, path: http.Rest) -> Response {
+  api.refuse_unread(request, ["preview"])
   id = error.found(ItemId.read(path.text))
   database.write(request, manager, (state, tx) => {
     assume_manager(tx)

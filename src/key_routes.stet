@@ -50,6 +50,7 @@ fn view_of(id: Str, key: Key, now: Moment) -> KeyView {
 data NewKey is Json { holder: Code, fields: EditableFields, scope: Scope, expires_at: Moment }
 
 fn issue(manager: Staff<Text>, request: Request, new: NewKey) -> Response {
+  api.refuse_unread(request, [])
   token = auth.new_token()
   database.write(request, manager, (state, tx) => {
     if new.expires_at <= tx.now {
@@ -103,6 +104,7 @@ fn show_own(caller: SignedIn<Text>) -> KeyView {
 }
 
 fn revoke(manager: Staff<Text>, request: Request, id: Str) -> Response {
+  api.refuse_unread(request, [])
   database.write(request, manager, (state, tx) => {
     tx.allow_when_full()
     if not state.keys.update(id, key => { key.is_revoked = true }) { fail error.not_found() }

@@ -10,6 +10,7 @@ import server/config
 import server/http
 import server/saved_state
 import server/saved_state_disk
+import ./api
 import ./edit_routes
 import ./history { History }
 import ./history_routes
@@ -26,6 +27,9 @@ claim never uses History.record except [reports.save]
 claim before reports.save(_, _, mode, _, _) inside http.run_route {
   any http.has_read<Mode>(_, _, asked) returned _ { asked == mode }
 }
+
+// No route writes until it has checked that it isn't ignoring part of the request.
+claim before saved_state.Database.write() inside http.run_route { api.refuse_unread returned _ }
 
 fn add_routes(edit router: http.Router<Text>) {
   item_routes.add_routes(edit router)
