@@ -455,6 +455,24 @@ test "a refusal's reason follows a clear through each item that it names" {
   })
 }
 
+test "a refusal doesn't blame a value that the edit would have cleared" {
+  with_server(() => {
+    long = "x".repeat(9_000)
+    _ = add_items(`{"id":"s"},{"id":"s/red","fields":{"color":"red","season":"spring"}}`)
+    _ = send_change(manager(), "care", long, "s/red")
+    key = issue("mill", ["care", "category", "description", "season"], red_things)
+    _ = issue("mill", ["price"], spring_shoes)
+
+    // Each is refused only because its clear would inherit from the hidden style.
+    changes: List<Text> = each(
+      [change("care", none, ["s/red"]), change("description", long, ["s/red"])],
+      [change("season", none, ["s/red"]), change("category", "shoes", ["s/red"])],
+    )
+
+    expect refused(key, changes).text_at("error") == "out_of_scope"
+  })
+}
+
 test "nothing is offered that would widen a key or overfill an item" {
   with_server(() => {
     add_runner()
