@@ -61,6 +61,41 @@ fn reason_for(access: Access, proposed: Edit, seen: Sheets) -> Reason {
   :out_of_scope
 }
 
+// Whether an edit, which would turn one style into the other, really has this fault.
+spec fn has_fault(
+  reason: Reason,
+  access: Access,
+  proposed: Edit,
+  before: Style,
+  after: Style,
+) -> Bool {
+  match reason {
+    :field_not_allowed => any field, _ in proposed { not access.fields.has(field) }
+    :item_too_large => any _, fields in after.items { not fits(fields) }
+    :widens_scope => any id, _ in before.items {
+      any scope in access.held { enters(scope, before, after, id) }
+    }
+    :out_of_scope => (every field, _ in proposed { access.fields.has(field) })
+      and (not access.may_ask(proposed, before)
+        or any id, _ in before.items { not stays_within_key(access, before, after, id) })
+  }
+}
+
+// A holder is never told to mend something that isn't wrong.
+pub proof fn reasons_are_true(
+  access: Access,
+  proposed: Edit,
+  code: Code,
+  style: Style,
+  whole: Style,
+) {
+  require style.is_well_formed(code), is_applied(proposed, style, whole)
+
+  claim if judge(access, proposed, style) is :refused(refusal) {
+    has_fault(refusal.reason, access, proposed, style, whole)
+  }
+}
+
 // Two styles that look the same through a key give the same refusal, whatever else is in them.
 pub proof fn refusals_hide_the_rest(access: Access, proposed: Edit, one: Style, other: Style) {
   require look_alike(access.scope, one, other)
