@@ -37,6 +37,8 @@
 - A holder's edit may name only items in scope, even if it would change nothing. An item that
   doesn't exist is refused just as a hidden one is.
 - A holder can clear a field only if the item's parent, whose value it would take, is in scope too.
+- If an edit has several faults, the refusal names one. A field that the key lacks comes first, and
+  then naming an item outside the key, or clearing a field whose parent is.
 - A holder may move items into or out of other holders' scopes, and isn't told when they do.
 - An offer has the sizes in scope whose value the edit would have changed, less any field that the
   key lacks or that would take the size out of scope. It leaves out a size that would still be too

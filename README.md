@@ -95,6 +95,7 @@ its color's, or else its style's, and the rest is stated in those terms.
 
 **Refusals and previews (4)**
 - An edit that's refused leaves the items, the keys and the history untouched.
+- The reason that a holder is given is a fault that their edit really has. It may have others too.
 - Any route that changes items tells the store to discard the change if its request is a preview,
   and the reply's `saved` says so. That the store does discard it is only tested. So is a refusal to
   add or remove items.
@@ -116,8 +117,7 @@ its color's, or else its style's, and the rest is stated in those terms.
 - Whatever it changes, the whole edit would have changed too, and to the same value.
 - It's accepted if it's sent back while the style and the holder's keys are as they were, unless the
   key has been used up.
-- That it has all the sizes that it should, that it fits in a request, and that a refusal gives the
-  right reason, are only tested.
+- That it has all the sizes that it should, and that it fits in a request, are only tested.
 
 **Reports and history (7)**
 - A report's `changed` is exactly the items that were added, removed or changed.

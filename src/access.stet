@@ -1,7 +1,7 @@
 // Whether a key allows an edit. It's judged by comparing the style before and after, so it doesn't
 // matter how the edit is worded, or by which path of inheritance it reaches an item.
-import ./catalog { Sheet, Style }
-import ./edits { Edit, is_applied }
+import ./catalog { Sheet, Sheets, Style }
+import ./edits { Change, Edit, is_applied }
 import ./ids { Code, ItemId }
 import ./scope { Scope, covers, enters, is_in_scope, visible }
 
@@ -66,15 +66,22 @@ pub fn Access.may_ask(self, proposed: Edit, style: Style) -> Bool {
   }
 
   seen = visible(@scope, style)
-  proposed.all(
-    (field, change) => @fields.has(field) and change.items.all(id => {
-      if change.value is none and id.parent() is some(parent) and not seen.has(parent) {
-        return false
-      }
+  proposed.all((field, change) => @fields.has(field) and is_in_sight(change, seen))
+}
 
-      seen.has(id)
-    })
-  )
+// Whether the items that a change names are all seen, and for a clear their parents too.
+pub fn is_in_sight(change: Change, seen: Sheets) -> Bool {
+  claim result == every id in change.items {
+    seen.has(id) and if change.value is none and id.parent() is some(parent) { seen.has(parent) }
+  }
+
+  change.items.all(id => {
+    if change.value is none and id.parent() is some(parent) and not seen.has(parent) {
+      return false
+    }
+
+    seen.has(id)
+  })
 }
 
 // Returns the edited style, or none if the key doesn't allow the edit.

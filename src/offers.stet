@@ -5,7 +5,7 @@
 // editing one is safe. Offering a color would say that it has no hidden sizes.
 part proofs/offers
 
-import ./access { Access, stays_within_key }
+import ./access { Access, is_in_sight, stays_within_key }
 import ./catalog { Fields, Setting, Sheet, Sheets, Style, fits, fitting_ignores_order }
 import ./edits {
   Change, Edit, applying_gives_what_was_asked, are_edited, asked_setting, is_applied,
@@ -123,9 +123,29 @@ fn offered_setting(
   if color.get(field) == setting { some(setting) } else { none }
 }
 
+// What the whole edit would make of a seen item. It's exact if each change is in sight.
+pub fn forecast_sheet(proposed: Edit, seen: Sheets, id: ItemId) -> Sheet {
+  claim every field: Code {
+    result.get(field)
+      == if proposed.get(field) is some(change)
+          and forecast(field, change, seen, id) is some(setting) {
+            setting
+          } else {
+            seen[id].get(field)
+          }
+  }
+
+  var sheet = copy seen[id]
+  for field, change in proposed {
+    if forecast(field, change, seen, id) is some(setting) { put(edit sheet, field, setting) }
+  }
+
+  sheet
+}
+
 // What a change would make of a seen item's field, where `some(none)` is no value at all. It's none
 // if the change doesn't reach the item, or would have it inherit from one that isn't seen.
-pub fn forecast(field: Code, change: Change, seen: Sheets, id: ItemId) -> Setting?? {
+fn forecast(field: Code, change: Change, seen: Sheets, id: ItemId) -> Setting?? {
   claim every style: Style {
     if is_view_of(seen, style) and result is some(setting) {
       setting == asked_setting(style, field, change, id)
@@ -133,7 +153,9 @@ pub fn forecast(field: Code, change: Change, seen: Sheets, id: ItemId) -> Settin
   }
 
   claim every style: Style {
-    if is_view_of(seen, style) and result is none and change.value is not none {
+    if is_view_of(seen, style)
+        and result is none
+        and (change.value is not none or is_in_sight(change, seen)) {
       style.setting(id, field) == asked_setting(style, field, change, id)
     }
   }
@@ -166,6 +188,7 @@ fn after_clearing(field: Code, change: Change, seen: Sheets, id: ItemId) -> Sett
     }
   }
 
+  claim if seen.has(id) and is_in_sight(change, seen) { result is not none }
   claim terminates
   decreases Int(id.level())
 
@@ -176,7 +199,7 @@ fn after_clearing(field: Code, change: Change, seen: Sheets, id: ItemId) -> Sett
   after_clearing(field, change, seen, parent)
 }
 
-pub fn put(edit sheet: Sheet, field: Code, setting: Setting?) {
+fn put(edit sheet: Sheet, field: Code, setting: Setting?) {
   if setting is some(new) { sheet[field] = new } else { sheet.swap_remove(field) }
 }
 

@@ -1,14 +1,15 @@
 // The answer to a holder's edit.
 part proofs/verdicts
 
-import ./access { Access, stays_within_key }
+import ./access { Access, is_in_sight, stays_within_key }
 import ./catalog { Fields, Sheets, Style, fits, fitting_ignores_order }
 import ./edits { Edit, applying_gives_what_was_asked, are_edited, asked_setting, is_applied }
 import ./effects { is_changed }
 import ./ids { Code, ItemId }
 import ./offers
 import ./scope {
-  Scope, alike_styles_are_seen_identically, enters, is_in_scope, look_alike, visible_in_order,
+  Scope, alike_styles_are_seen_identically, covers, enters, is_in_scope, look_alike,
+  visible_in_order,
 }
 
 pub table Reason    | message: Str {
@@ -46,14 +47,11 @@ pub fn judge(access: Access, proposed: Edit, style: Style) -> Verdict {
 // may have been on a hidden item.
 fn reason_for(access: Access, proposed: Edit, seen: Sheets) -> Reason {
   if proposed.any((field, _) => not access.fields.has(field)) { return :field_not_allowed }
-  for id, was in seen {
-    var sheet = copy was
-    for field, change in proposed {
-      if offers.forecast(field, change, seen, id) is some(setting) {
-        offers.put(edit sheet, field, setting)
-      }
-    }
 
+  // This comes before the other reasons, since what such an edit would do can't be foreseen.
+  if not proposed.all((_, change) => is_in_sight(change, seen)) { return :out_of_scope }
+  for id, was in seen {
+    sheet = offers.forecast_sheet(proposed, seen, id)
     if not offers.has_room(id, sheet) { return :item_too_large }
     if access.is_widened(was, sheet) { return :widens_scope }
   }
@@ -93,6 +91,32 @@ pub proof fn reasons_are_true(
 
   claim if judge(access, proposed, style) is :refused(refusal) {
     has_fault(refusal.reason, access, proposed, style, whole)
+  }
+
+  if judge(access, proposed, style) is :refused(refusal) {
+    seen = visible_in_order(access.scope, style)
+    prove access.may_ask(proposed, style)
+      == every field, change in proposed { access.fields.has(field) and is_in_sight(change, seen) }
+    if access.may_ask(proposed, style) {
+      prove every id, _ in seen {
+        if offers.forecast_sheet(proposed, seen, id) returns sheet {
+          offers.has_room(id, sheet) == fits(whole.items[id])
+            and access.is_widened(seen[id], sheet)
+              == any scope in access.held { enters(scope, style, whole, id) }
+        }
+      } by {
+        faults_are_foreseen(access, proposed, code, style, seen, whole, id)
+      }
+
+      if refusal.reason is :out_of_scope {
+        prove every id, _ in seen {
+          fits(whole.items[id])
+            and every scope in access.held { not enters(scope, style, whole, id) }
+        }
+
+        is_refused_for_its_reach(access, proposed, code, style, whole)
+      }
+    }
   }
 }
 

@@ -1,6 +1,7 @@
-// The lemmas behind rule 5. Each is about one edit of two styles that look alike through a key.
+// The lemmas behind what verdicts.stet states.
 part of verdicts
 
+// The first three are for rule 5, and are about one edit of two styles that look alike to a holder.
 proof fn seen_items_end_alike(
   access: Access,
   proposed: Edit,
@@ -94,5 +95,98 @@ proof fn is_allowed_in_both(
     prove every field: Code { second.setting(id, field) == other.setting(id, field) } by {
       applying_gives_what_was_asked(proposed, code, other, second, id, field)
     }
+  }
+}
+
+// The rest are for `reasons_are_true`.
+proof fn faults_are_foreseen(
+  access: Access,
+  proposed: Edit,
+  code: Code,
+  style: Style,
+  seen: Sheets,
+  whole: Style,
+  id: ItemId,
+) {
+  require style.is_well_formed(code), offers.is_view_of(seen, style), seen.has(id)
+  require is_applied(proposed, style, whole),
+    every _, change in proposed { is_in_sight(change, seen) }
+
+  claim if offers.forecast_sheet(proposed, seen, id) returns sheet {
+    offers.has_room(id, sheet) == fits(whole.items[id])
+      and access.is_widened(seen[id], sheet)
+        == any scope in access.held { enters(scope, style, whole, id) }
+  }
+
+  offers.forecast_is_exact(proposed, code, style, seen, whole, id)
+  if offers.forecast_sheet(proposed, seen, id) returns sheet {
+    prove every scope: Scope { covers(scope, sheet) == is_in_scope(scope, whole, id) }
+    prove every scope: Scope { covers(scope, seen[id]) == is_in_scope(scope, style, id) }
+  }
+}
+
+// If the items in scope have no other fault, a refused edit goes outside the key.
+proof fn is_refused_for_its_reach(
+  access: Access,
+  proposed: Edit,
+  code: Code,
+  style: Style,
+  whole: Style,
+) {
+  require style.is_well_formed(code), is_applied(proposed, style, whole)
+  require access.may_ask(proposed, style), access.try_edit(proposed, style) is none
+  require every id, _ in style.items {
+    if is_in_scope(access.scope, style, id) {
+      fits(whole.items[id]) and every scope in access.held { not enters(scope, style, whole, id) }
+    }
+  }
+
+  claim any id, _ in style.items { not stays_within_key(access, style, whole, id) }
+
+  prove every id, fields in style.items {
+    every edited: Fields {
+      if are_edited(edited, fields, id, proposed) { fits(edited) }
+    }
+  } by {
+    fits_if_those_in_scope_do(access, proposed, code, style, whole, id, edited)
+  }
+
+  if edits.apply(proposed, style) is some(after) {
+    prove every id, _ in style.items {
+      every field: Code { after.setting(id, field) == whole.setting(id, field) }
+    } by {
+      applying_gives_what_was_asked(proposed, code, style, after, id, field)
+      applying_gives_what_was_asked(proposed, code, style, whole, id, field)
+    }
+
+    prove every id, _ in style.items {
+      every scope: Scope {
+        is_in_scope(scope, after, id) == is_in_scope(scope, whole, id)
+      }
+    }
+  }
+}
+
+proof fn fits_if_those_in_scope_do(
+  access: Access,
+  proposed: Edit,
+  code: Code,
+  style: Style,
+  whole: Style,
+  id: ItemId,
+  edited: Fields,
+) {
+  require style.is_well_formed(code),
+    is_applied(proposed, style, whole),
+    access.may_ask(proposed, style)
+  require style.items.has(id), are_edited(edited, style.items[id], id, proposed)
+  require if is_in_scope(access.scope, style, id) { fits(whole.items[id]) }
+
+  claim fits(edited)
+
+  if is_in_scope(access.scope, style, id) {
+    fitting_ignores_order(edited, whole.items[id])
+  } else {
+    fitting_ignores_order(edited, style.items[id])
   }
 }
