@@ -86,6 +86,24 @@ def edit_as_holder(token):
     assert len(call(200, "GET", "/items?limit=100", None, token, "list items")["items"]) == 100
 
 
+def send_huge_value(token):
+    """Other writers wait for an edit, so its cost mustn't be its size times the items it reaches."""
+
+    def seconds_to_refuse(size, style):
+        asked = edit(TAGS[:1] + TEXTS[:1], "y" * size, [style])
+        times = []
+        for _ in range(3):
+            began = time.monotonic()
+            call(403, "POST", "/edits", asked, token)
+            times.append(time.monotonic() - began)
+        return min(times)
+
+    apart = seconds_to_refuse(9_000_000, "no-such-style") + seconds_to_refuse(20_000, STYLE)
+    together = seconds_to_refuse(9_000_000, STYLE)
+    print(f"a huge value and a large style: {apart:.2f} s apart, {together:.2f} s together", flush=True)
+    assert together < 3 * apart
+
+
 def move_every_key():
     report = call(200, "POST", "/edits", edit(TAGS[-1:], "other", [STYLE]), label="move every key")
     assert [key["lost"] for key in report["keys"]] == [[STYLE, COLOR] + SEEN] * 500
@@ -97,6 +115,7 @@ server = start()
 try:
     token = fill()
     edit_as_holder(token)
+    send_huge_value(token)
     move_every_key()
     server.kill()
     server.wait()
