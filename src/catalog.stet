@@ -4,7 +4,7 @@ import ./ids { Code, ItemId, Level }
 
 const max_items_per_style = 1_000
 const max_own_fields = 50
-const max_own_bytes = 16_384
+pub const max_own_bytes = 16_384
 
 // The fields that an item sets itself.
 pub type Fields = Map<Code, Text>

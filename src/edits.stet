@@ -1,11 +1,15 @@
 // What an edit asks for, and what it does to a style, whoever sent it.
 import json { Json }
-import ./catalog { Fields, Setting, Style, fits }
+import ./catalog { Fields, Setting, Style, fits, max_own_bytes }
 import ./ids { Code, ItemId }
+
+// Judging an edit copies its values for each item that it reaches, while other writers wait. So
+// none may be much longer than an item can hold. There's room for one character too many.
+pub type Value = Text where it.size <= max_own_bytes + 4
 
 // Gives these items a value of their own. If `value` is none, it takes their own value away, so
 // that they inherit again.
-pub data Change { value: Text?, items: Set<ItemId> }
+pub data Change { value: Value?, items: Set<ItemId> }
 pub Change is Json { writes_null = true }
 
 // A change for each of some fields. It's applied as a whole or not at all.
