@@ -27,7 +27,7 @@ fn SentEdit.to_edit(self) -> Edit {
   var proposed: Edit = Map()
   for field, sent in @changes {
     value = error.check_field("changes.{field}.value", sent.value, "is needed, and may be null")
-    proposed[field] = Change { value, items: sent.items }
+    proposed[field] = Change { value: value.map(text => edits.to_value(text)), items: sent.items }
   }
 
   proposed

@@ -7,6 +7,14 @@ import ./ids { Code, ItemId }
 // none may be much longer than an item can hold. There's room for one character too many.
 pub type Value = Text where it.size <= max_own_bytes + 4
 
+// A text is shortened only to one that's still too long for any item. So it's refused just as the
+// whole would be, and the rest of its edit can still be offered.
+pub fn to_value(text: Str) -> Value {
+  claim result == text or max_own_bytes < result.size < text.size
+
+  text.first_bytes(max_own_bytes + 4)
+}
+
 // Gives these items a value of their own. If `value` is none, it takes their own value away, so
 // that they inherit again.
 pub data Change { value: Value?, items: Set<ItemId> }

@@ -485,6 +485,22 @@ test "nothing is offered that would widen a key or overfill an item" {
   })
 }
 
+test "a value that's too long is never cut to fit, and the rest of its edit is offered" {
+  with_server(() => {
+    add_runner()
+    key = issue("agency", ["description", "price"], spring_shoes)
+    full = "x".repeat(16_384)
+    long = full + each("x", "👟", "x👟", "👟".repeat(50_000))
+    priced = change("price", "1", ["runner/red/39"])
+    reply = refused(key, [change("description", long, ["runner/red/38"]), priced])
+    expect reply.text_at("error") == "item_too_large"
+      and reply.json_at("offer") == edit_of([priced])
+    expect send_change(manager(), "description", long, "runner/red/38").status() == 422
+    expect send_change(key.client, "description", full, "runner/red/38").status() == 200
+    expect setting("runner/red/38", "description") == "{full} from size"
+  })
+}
+
 test "a hidden item is refused just as one that doesn't exist" {
   with_server(() => {
     add_runner()
