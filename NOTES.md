@@ -1,13 +1,28 @@
 # Notes
 
 ## Open questions
-- **Can a refusal reveal nothing at all?** Not quite. If a holder edits a style that they can see
-  and is refused, they can infer that something they can't see inherits that field. Any service
-  that follows the first rule below gives that much away. We take "reveals no item" to mean that
-  the refusal never says which items, how many, or what they hold. That's why an offer names sizes
-  and never whole colors: offering one color and not another would say where the hidden items are.
-  A holder who previews an edit of each color and field in turn can still work out which of them
-  something hidden inherits from.
+- **Can a refusal reveal nothing at all?** If a holder edits a style that they can see and is
+  refused, they can infer that something they can't see inherits that field. By previewing each
+  color and field in turn, they can tell which ones. We take "reveals no item" to mean that the
+  refusal never says which items, how many, or what they hold. To give away nothing, holders would
+  have to be limited to editing sizes.
+- **Does the time that a reply takes count as revealing an item?** We take it not to. A holder who
+  guesses the code of a hidden style is refused more slowly than for one that doesn't exist, by
+  under 0.1 ms for 46 items and by 20 to 40 ms at the size limits. That shows that it exists, and
+  roughly its size. Hiding that would mean delaying holders' replies to a fixed time.
+- **Should an offer name colors and styles?** It names only sizes, since offering one color and not
+  another would say where the hidden items are. So a product with no sizes, such as a bag, never
+  gets an offer, even if dropping one field would do. And an offer that's sent back leaves the style
+  as it was, and gives each size its own value, which later edits of the style don't reach. The
+  alternative is to offer whole colors, which reveals what previews already can.
+- **May a holder keep an item that a manager would have moved out of their scope?** They may. With
+  a key for spring that can edit `season`, they can give a color its own "spring". It then stays
+  theirs when a manager moves the style to autumn, and the history doesn't say why. The alternative
+  is to refuse to issue a key that can edit a field which its scope tests.
+- **How much may one holder store?** There's no quota in bytes. A holder can fill every item in
+  scope to its 16 KiB, and items are kept in memory. With 512 MB, about 500 edits did that until
+  every holder's edit got 507. Managers could still revoke the key and clear the fields. The
+  alternative is a quota for each key, or keeping styles on disk.
 - **Is a holder's "own scope" one key, or all of theirs?** We take it to be all of them, or a key
   for seasons could feed the same holder's key for prices. Holders are told apart by the name on
   the key, so two holders who work together can still move items to each other.
@@ -46,6 +61,9 @@
 - An offer keeps a clear only on sizes that the edit named and that set the field themselves. Their
   color has to be in scope, and the value that they'd inherit mustn't be one that the edit clears.
 - A key's terms never change. To extend or narrow one, issue another and revoke the first.
+- For a day, a write that repeats an `idempotency-key` gets its first reply again, even if the items
+  in that have since left the key's scope. A repeat of `POST /keys` gets 409, and no token.
+- Reads ignore unknown names in a query. The history of a key that doesn't exist is empty.
 - History has the changes to items that moved one for a key that was live then. It's never pruned.
 - Codes of styles, colors and sizes, and names of fields and holders, are 1 to 32 of `a-z`, `0-9`,
   `_`, `-` and `.`, and begin with a letter or a digit.

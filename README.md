@@ -95,7 +95,7 @@ its color's, or else its style's, and the rest is stated in those terms.
 
 **Refusals and previews (4)**
 - An edit that's refused leaves the items, the keys and the history untouched.
-- The reason that a holder is given is a fault that their edit really has. It may have others too.
+- A holder's 403 gives as its `error` a fault that the edit really has. It may have others too.
 - Any route that changes items tells the store to discard the change if its request is a preview,
   and the reply's `saved` says so. That the store does discard it is only tested. So is a refusal to
   add or remove items.
@@ -106,11 +106,13 @@ its color's, or else its style's, and the rest is stated in those terms.
 - A page has exactly the next items in their live key's scope, in order and with their true fields.
   Its cursor is its last item, and is null just when no more are in scope. A read finds an item just
   if it's in scope, and otherwise treats it as one that doesn't exist.
-- The reply to an accepted or previewed edit names only items in scope, and no key.
+- The reply to an accepted or previewed edit names only items in scope, and no key. A repeat under
+  an `idempotency-key` gets that reply again, whatever is in scope by then.
 - Take two styles that look the same through a key, whatever is hidden in them. If both refuse an
   edit, they give the same reason and offer. If both accept it, it changes the same items, and they
   still look the same. If only one refuses it, then it reaches a hidden item there. So that's all
-  that an edit can give away (NOTES.md). How long a reply takes is neither proved nor tested.
+  that the verdict on an edit can give away. How long a reply takes can still show that a hidden
+  style exists (NOTES.md).
 
 **Offers (6)**
 - An offer names only sizes in scope, and only fields of the key's, with the values that were sent.
@@ -129,8 +131,8 @@ its color's, or else its style's, and the rest is stated in those terms.
 **Where the proofs stop.** Reading a request, signing in, and the few lines of each handler that
 pass its inputs on and write the answer as JSON, are only tested. So is the new style that a
 manager's route hands over to be saved. The proofs take the library's word for how the store's
-tables and indexes work. Those of pages, of offers and of two styles that look the same rely on each
-style's being well formed, which is checked at run time.
+tables and indexes work. Those of pages, offers, refusals' reasons and two styles that look the same
+rely on each style's being well formed, which is checked at run time.
 
 ## What's checked at run time
 
@@ -146,4 +148,4 @@ its own items, each with its parent and none too large.
   and calls every route with and without a hidden item. The replies are compared byte for byte.
 - Other tests cover sign-in, races, and crashes during a write.
 - test/largest.py runs the server at its size limits. There, with 500 keys of ten conditions each,
-  an edit that moves 1,000 items for all of them keeps other writers waiting for 1 to 3 seconds.
+  an edit that moves 1,000 items for all of them keeps other writers waiting for a few seconds.

@@ -145,7 +145,7 @@ fn effects_on_keys(
   (found.changed, keys)
 }
 
-// Everything else that a holder writes replaces what was there, so only the history needs a quota.
+// The history is never pruned, so this limits how many changes one key can add to it.
 pub fn check_quota(state: State, key_id: Str, limit: Int = 100_000) {
   if state.history.changes_made_with(key_id) >= limit {
     fail error.conflict(
