@@ -74,12 +74,14 @@ pub fn History.record(edit self, change_id: Str, at: Moment, by: Author, shifts:
   if shifts.is_empty() { return }
   var positions = Map<ItemId, Size>()
   for done, shift in shifts {
+    // An item keeps its position, so the rows that are written already stay true.
     invariant is_numbered(positions)
     invariant every earlier in shifts[..done] {
       @shifts.row((change_id, earlier.key)) is some(row)
         and row.stands_for(earlier, positions.keys())
     }
 
+    // Those are the only rows that differ.
     invariant every id: (Text, Text) {
       identical(@shifts.row(id), (old @shifts).row(id))
         or (id.0 == change_id

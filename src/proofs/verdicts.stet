@@ -51,9 +51,7 @@ proof fn fits_in_both(
   claim fits(edited)
 
   if is_in_scope(access.scope, one, id) {
-    prove every field: Code { one.items[id].get(field) == other.items[id].get(field) } by {
-      prove one.setting(id, field) == other.setting(id, field)
-    }
+    prove every field: Code { one.items[id].get(field) == other.items[id].get(field) }
 
     fitting_ignores_order(edited, first.items[id])
   } else {
