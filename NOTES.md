@@ -1,36 +1,21 @@
 # Notes
 
 ## Open questions
-- **Can a refusal reveal nothing at all?** If a holder edits a style that they can see and is
-  refused, they can infer that something they can't see inherits that field. By previewing each
-  color and field in turn, they can tell which ones. We take "reveals no item" to mean that the
-  refusal never says which items, how many, or what they hold. To give away nothing, holders would
-  have to be limited to editing sizes.
-- **Does the time that a reply takes count as revealing an item?** We take it not to. A holder who
-  guesses the code of a hidden style is refused more slowly than for one that doesn't exist, by
-  under 0.1 ms for 46 items and by 20 to 40 ms at the size limits. That shows that it exists, and
-  roughly its size. Hiding that would mean delaying holders' replies to a fixed time.
-- **Should an offer name colors and styles?** It names only sizes, since offering one color and not
-  another would say where the hidden items are. So a product with no sizes, such as a bag, never
-  gets an offer, even if dropping one field would do. And an offer that's sent back leaves the style
-  as it was, and gives each size its own value, which later edits of the style don't reach. The
-  alternative is to offer whole colors, which reveals what previews already can.
-- **May a holder keep an item that a manager would have moved out of their scope?** They may. With
-  a key for spring that can edit `season`, they can give a color its own "spring". It then stays
-  theirs when a manager moves the style to autumn, and the history doesn't say why. The alternative
-  is to refuse to issue a key that can edit a field which its scope tests.
-- **How much may one holder store?** There's no quota in bytes. A holder can fill every item in
-  scope to its 16 KiB, and items are kept in memory. With 512 MB, about 500 edits did that until
-  every holder's edit got 507. Managers could still revoke the key and clear the fields. The
-  alternative is a quota for each key, or keeping styles on disk.
-- **Is a holder's "own scope" one key, or all of theirs?** We take it to be all of them, or a key
-  for seasons could feed the same holder's key for prices. Holders are told apart by the name on
-  the key, so two holders who work together can still move items to each other.
-- **Is part of a clear "only what I asked for"?** We take that to be about results. If an edit
-  clears a field on a color and on its size, clearing just the size would leave it with the color's
-  value, which the holder meant to be rid of. So that isn't offered.
-- **Whose are "their own changes"?** It could be the managers' or the keys'. Managers are shown
-  both: what their own change does as they make or preview it, and a history of everyone's.
+- **Should an offer drop a field for a hidden item that no preview could find?** We take it that it
+  mustn't. Say that a color has no room for a new field, and an edit sets that and one that it has.
+  The color is left out. If a hidden size inherits the new field, dropping it would let the other be
+  offered, and so give that size away, though every preview gets the same answer with it or without.
+  So a field is dropped for a hidden item only if the holder could preview some change of just that
+  field on that item, and have it refused for no other reason. Otherwise the item is left out. The
+  changes that are tried are the one that was sent, the present value, a clear, an empty value, and
+  each value that the key's scope lists for the field.
+
+## Decided by the owner
+- Previews, offers and reply times may show that something hidden exists, but never its values.
+- A holder may pin a field that their key lets them edit, even one that its scope tests.
+- "Own scope" is all of a holder's live keys. Two holders who collude are out of reach.
+- "Only what I asked for" is about results.
+- Managers get both the report and the history.
 
 ## Rules that must always hold
 1. My edit succeeds only if every item that it changes, directly or by inheritance, is within my
@@ -38,8 +23,10 @@
 2. I can't widen my own scope by editing, for this key or any other that I hold.
 3. I can change only the fields that my key names, and nothing once it's expired or revoked.
 4. A refused edit changes nothing.
-5. Nothing that I'm sent, whether a refusal, an offer or a list, shows an item outside my key.
-6. If I'm offered a narrower edit, it does only what I asked for, and is accepted if I send it back.
+5. Nothing that I'm sent, whether a refusal, an offer or a list, shows an item outside my key. An
+   offer tells me nothing that my own reads and previews couldn't.
+6. If I'm offered a narrower edit, it does only what I asked for, and is accepted if I send it back
+   while nothing has changed, unless my key is used up.
 7. As a manager, I'm shown exactly which keys gain or lose which items through a change.
 
 ## Other rules
@@ -55,11 +42,17 @@
 - If an edit has several faults, the refusal names one. A field that the key lacks comes first, and
   then naming an item outside the key, or clearing a field whose parent is.
 - A holder may move items into or out of other holders' scopes, and isn't told when they do.
-- An offer has the sizes in scope whose value the edit would have changed, less any field that the
-  key lacks or that would take the size out of scope. It leaves out a size that would still be too
-  large or enter another of the holder's keys. Its sizes are in the order of a list.
-- An offer keeps a clear only on sizes that the edit named and that set the field themselves. Their
-  color has to be in scope, and the value that they'd inherit mustn't be one that the edit clears.
+- An offer takes the items in scope, parents first, and names them in the order of a list. For each,
+  with what's already offered above it:
+  - It takes each value that was sent, that the whole edit would leave the item with, and that the
+    item doesn't yet have.
+  - It takes a clear only if the edit named the item, the item sets that field, its parent (if any)
+    is in scope, and it would then inherit just what the whole edit would give it, from the same
+    place.
+  - It drops a field that the key lacks, or that would from here change an item that's outside the
+    key before or after. The open question has the one exception.
+  - It leaves the item out if what remains would still be refused. Its colors and sizes are still
+    considered.
 - A key's terms never change. To extend or narrow one, issue another and revoke the first.
 - For a day, a write that repeats an `idempotency-key` gets its first reply again, even if the items
   in that have since left the key's scope. A repeat of `POST /keys` gets 409, and no token.

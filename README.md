@@ -77,7 +77,19 @@ The manager asks what would happen if that color went back to its style's season
   `item_too_large`. Its `offer` is null if no part of it can be offered.
 - A write that repeats an `idempotency-key` header isn't done twice.
 
-NOTES.md has the finer rules, the limits and the open questions.
+NOTES.md has the finer rules, the limits on sizes and the open question.
+
+## What a key doesn't prevent
+
+- **Learning that something hidden exists.** By previewing each field on each color, or from an
+  offer, a holder can tell which colors have something hidden that inherits it. One who guesses the
+  code of a hidden style is refused more slowly than for one that doesn't exist, by under 0.1 ms for
+  46 items and by tens of milliseconds at the size limits. None of that shows a hidden value.
+- **Pinning a field.** With a key for spring that can edit `season`, a holder can give a color its
+  own "spring". It then stays theirs when a manager moves the style to autumn. To rule that out,
+  don't let a key edit a field that its scope tests.
+- **Collusion.** Holders are told apart by the name on the key, so two who work together can move
+  items to each other.
 
 ## What's proved
 
@@ -112,7 +124,7 @@ its color's, or else its style's, and the rest is stated in those terms.
   edit, they give the same reason and offer. If both accept it, it changes the same items, and they
   still look the same. If only one refuses it, then it reaches a hidden item there. So that's all
   that the verdict on an edit can give away. How long a reply takes can still show that a hidden
-  style exists (NOTES.md).
+  style exists.
 
 **Offers (6)**
 - An offer names only sizes in scope, and only fields of the key's, with the values that were sent.
