@@ -685,6 +685,22 @@ test "the history shows who moved items between keys, newest first" {
   })
 }
 
+test "the history of a key that was never issued isn't found" {
+  with_server(() => {
+    add_runner()
+    idle = issue("agency", ["description"], red_things)
+    revoked = issue("mill", ["price"], autumn_things)
+    _ = send_change(manager(), "season", "autumn", "runner/red/38")
+    _ = manager().delete("/keys/{revoked.id}")
+
+    unknown = manager().get("/history?key={"0".repeat(32)}")
+    expect unknown.status() == 404 and unknown.text_at("error") == "not_found"
+    expect manager().get("/history?key={idle.id}").body == `{"history":[],"next":null}`
+    expect shifts_in(manager().get("/history?key={revoked.id}"), "history")
+      == [`mill +["runner/red/38"] -[]`]
+  })
+}
+
 // This runs many times, each with a different fault: a crash, a power loss, a full disk or a
 // failed sync.
 test "whatever fails, a retried edit is saved whole and recorded once" {
