@@ -701,6 +701,26 @@ test "the history of a key that was never issued isn't found" {
   })
 }
 
+test "every route that takes a key's id finds just those that were issued" (typo: Text, at: u8) {
+  with_server(() => {
+    expired = ask_for_key("agency", ["price"], red_things, "2027-03-02T00:00:00Z").text_at("id")
+    (live, revoked) = (issue("mill", ["price"], red_things), issue("gone", ["price"], red_things))
+    _ = manager().delete("/keys/{revoked.id}")
+    wait(48h)
+
+    issued: List<Text> = [live.id, expired, revoked.id]
+    prefix = live.id.first_bytes(1 + Int(at) % live.id.size)
+    for id in issued + [Text(prefix), prefix + typo.first_bytes(100), live.id.upper_ascii()] {
+      statuses = ["/keys/", "/items?key=", "/history?key="].map(
+        path => manager().get(path + id.percent_encode()).status()
+      )
+      removal = manager().delete("/keys/{id.percent_encode()}").status()
+      expect (statuses, removal)
+        == if issued.has(id) { ([200, 200, 200], 204) } else { ([404, 404, 404], 404) }
+    }
+  })
+}
+
 // This runs many times, each with a different fault: a crash, a power loss, a full disk or a
 // failed sync.
 test "whatever fails, a retried edit is saved whole and recorded once" {
