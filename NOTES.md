@@ -56,7 +56,9 @@
 - A key's terms never change. To extend or narrow one, issue another and revoke the first.
 - For a day, a write that repeats an `idempotency-key` gets its first reply again, even if the items
   in that have since left the key's scope. A repeat of `POST /keys` gets 409, and no token.
-- Reads ignore unknown names in a query. The history of a key that doesn't exist is empty.
+- Reads ignore unknown names in a query.
+- The id of a key that was never issued gets 404 wherever it's used, and an expired or revoked key
+  is still found. A blank `?key=` on the history is no filter at all.
 - History has the changes to items that moved one for a key that was live then. It's never pruned.
 - Codes of styles, colors and sizes, and names of fields and holders, are 1 to 32 of `a-z`, `0-9`,
   `_`, `-` and `.`, and begin with a letter or a digit.

@@ -1,4 +1,5 @@
 // The route that shows managers how items have moved between keys.
+import error
 import server/http { Request, Staff }
 import server/verbs { Verbs }
 import ./api { PageSize }
@@ -10,5 +11,8 @@ pub fn add_routes(edit router: http.Router<Text>) { router.read("GET /history", 
 data Wanted is http.Query { key: Text?, after: Text = "", limit: PageSize = 50 }
 
 fn list(_: Staff<Text>, request: Request, wanted: Wanted) -> Page {
-  database.read(request, state => state.history.page(wanted.key, wanted.after, wanted.limit))
+  database.read(request, state => {
+    if wanted.key is some(id) and not state.keys.has(id) { fail error.not_found() }
+    state.history.page(wanted.key, wanted.after, wanted.limit)
+  })
 }
