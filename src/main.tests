@@ -153,6 +153,15 @@ test "a key needs a holder, fields, a scope and a future expiry" {
   })
 }
 
+test "a key can't expire after the year 9999 in UTC" {
+  with_server(() => {
+    late = ask_for_key("agency", ["price"], spring_shoes, "9999-12-31T23:59:59-01:00")
+    expect late.status() == 400 and late.text_at("error") == "bad_request"
+    expect manager().get("/keys").int_at("keys.size") == 0
+    expect ask_for_key("agency", ["price"], spring_shoes, "9999-12-31T23:59:59Z").status() == 201
+  })
+}
+
 test "a holder can't use a manager's routes" {
   with_server(() => {
     add_runner()
