@@ -2,6 +2,7 @@
 import json
 import random
 import tasks
+import time
 import server/scenarios { Reply, TestClient, anonymous, as_user, kill, power_loss, start, wait }
 import server/two_worlds
 import ./model
@@ -159,6 +160,27 @@ test "a key can't expire after the year 9999 in UTC" {
     expect late.status() == 400 and late.text_at("error") == "bad_request"
     expect manager().get("/keys").int_at("keys.size") == 0
     expect ask_for_key("agency", ["price"], spring_shoes, "9999-12-31T23:59:59Z").status() == 201
+  })
+}
+
+test "a key is issued just if its expiry can be shown in RFC 3339" (hours: u8, minutes: u8) {
+  with_server(() => {
+    offset = "{(Int(hours) % 24).zero_pad(2)}:{(Int(minutes) % 60).zero_pad(2)}"
+    for local in ["9999-12-31T00:00:00", "9999-12-31T23:59:00", "9999-12-31T23:59:59.999999"] {
+      for sent in ["{local}+{offset}", "{local}-{offset}", "+010000-01-01T{offset}:00Z"] {
+        reply = ask_for_key("agency", ["price"], spring_shoes, sent)
+        if time.parse(sent) is some(expiry) {
+          expect time.parse(reply.text_at("expires_at")) == expiry
+        } else {
+          expect reply.status() == 400 and reply.text_at("error") == "bad_request"
+        }
+      }
+    }
+
+    listed = manager().get("/keys")
+    for at in 0..listed.int_at("keys.size") {
+      expect time.parse(listed.text_at("keys.{at}.expires_at")) is not none
+    }
   })
 }
 
