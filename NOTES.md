@@ -54,6 +54,8 @@
   - It leaves the item out if what remains would still be refused. Its colors and sizes are still
     considered.
 - A key's terms never change. To extend or narrow one, issue another and revoke the first.
+- A key can't be issued with an expiry after the year 9999 in UTC. One that's stored with such an
+  expiry still works, and shows it with a longer year, as in `+010000-01-01T00:59:59.000Z`.
 - For a day, a write that repeats an `idempotency-key` gets its first reply again, even if the items
   in that have since left the key's scope. A repeat of `POST /keys` gets 409, and no token.
 - Reads ignore unknown names in a query.

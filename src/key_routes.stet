@@ -47,7 +47,11 @@ fn view_of(id: Str, key: Key, now: Moment) -> KeyView {
   }
 }
 
-data NewKey is Json { holder: Code, fields: EditableFields, scope: Scope, expires_at: Moment }
+// An expiry is shown in UTC, and RFC 3339 has only four digits for a year.
+const start_of_year_10000 = Moment.from_seconds(253_402_300_800)
+type Expiry = Moment where it < start_of_year_10000, "must be in the year 9999 or before, in UTC"
+
+data NewKey is Json { holder: Code, fields: EditableFields, scope: Scope, expires_at: Expiry }
 
 fn issue(manager: Staff<Text>, request: Request, new: NewKey) -> Response {
   api.refuse_unread(request, [])
