@@ -768,6 +768,58 @@ test "whatever fails, a retried edit is saved whole and recorded once" {
   })
 }
 
+const spring_things = `{"field":"season","op":"one_of","values":["spring"]}`
+
+fn thousand_items(style: Str) -> List<Text> {
+  List.filled_by(1_000, at => if at == 0 { Text(style) } else { "{style}/{at}" })
+}
+
+fn add_thousand_items(style: Str) {
+  colors = thousand_items(style)[1..].map(id => json.object().put("id", id).finish())
+  top = json.object().put("id", style).object("fields", json.object().put("season", "spring"))
+  expect add_items("{top.finish()},{colors.join(",")}").status() == 201
+}
+
+fn describe_all(style: Str, value: Str?) -> Text {
+  edit_of([change("description", value, thousand_items(style))])
+}
+
+fn is_used_up(reply: Reply) -> Bool {
+  reply.status() == 409 and reply.text_at("error") == "key_used_up"
+}
+
+test "one key can't fill the server" {
+  set_time_limit(120s)
+  with_server(() => {
+    for style in ["a", "b", "c", "d"] { add_thousand_items(style) }
+    client = issue("agency", ["description"], spring_things).client
+    long = "x".repeat(16_000)
+    expect client.post("/edits", describe_all("a", long)).status() == 200
+    for _ in 0..5 {
+      expect client.post("/edits?preview=true", describe_all("b", long)).status() == 200
+    }
+
+    expect client.post("/edits", describe_all("a", "y".repeat(16_000))).status() == 200
+    for style in ["b", "c"] {
+      expect client.post("/edits", describe_all(style, long)).status() == 200
+    }
+
+    last = describe_all("d", long)
+    expect is_used_up(client.post("/edits", last))
+    kill()
+    start([])
+    expect is_used_up(client.post("/edits", last))
+    for style in ["a", "b", "c"] {
+      expect manager().post("/edits", describe_all(style, none)).status() == 200
+    }
+
+    expect is_used_up(client.post("/edits", last))
+    expect not manager().get("/items?after=d").body.contains("description")
+    renewed = issue("agency", ["description"], spring_things).client
+    expect renewed.post("/edits", last).int_at("changed.size") == 1_000
+  })
+}
+
 // The two styles look the same through a key for red things, and differ in all that's hidden.
 test "a holder can't tell two catalogs apart by what's outside their key" {
   with_server(() => {
