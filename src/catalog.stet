@@ -39,6 +39,11 @@ pub fn Style.is_well_formed(self, code: Code) -> Bool {
   @items.all((id, fields) => id.style_code() == code and @has_parent_of(id) and fits(fields))
 }
 
+// How much of a key's allowance the items' own values take. Even an empty one takes memory.
+pub fn Style.weight(self) -> Int {
+  @items.map((_, fields) => fields.map((_, value) => value.size + 100).sum()).sum()
+}
+
 pub fn Style.has_parent_of(self, id: ItemId) -> Bool {
   if id.parent() is some(parent) { @items.has(parent) } else { true }
 }

@@ -19,6 +19,14 @@ fn fields_of(count: Size, bytes_each: Size) -> Fields {
   fields
 }
 
+test "each of a style's own values weighs its bytes and 100 more" {
+  var style = Style {}
+  style.add(:style("a"), Map.of_pairs([(Code("empty"), Text("")), (Code("icon"), Text("👟"))]))
+  style.add(:color("a", "red"), fields_of(3, 10))
+  style.add(:size("a", "red", "38"), Map())
+  expect style.weight() == 100 + 104 + 3 * 110
+}
+
 test "an item has at most 50 fields and 16 KiB of its own" {
   expect fits(fields_of(50, 1)) and not fits(fields_of(51, 1))
   expect fits(fields_of(2, 8_192)) and not fits(fields_of(2, 8_193))

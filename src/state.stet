@@ -12,6 +12,9 @@ import ./scope { Scope, enters }
 pub const holder_role = 0
 pub const manager_role = 1
 
+// Styles are kept in memory, so this limits how much weight one key's edits can add to them.
+pub const allowance = 32 << 20
+
 pub type EditableFields = Set<Code> where 1 <= it.size <= 100
 
 pub data Key {
@@ -45,6 +48,8 @@ pub type State {
   pub readonly styles: store.Table<Code, Style> = store.Table(),
   pub keys: store.Table<Text, Key, store.InMemory, KeyIndexes> = store.Table(),
   pub history: History = History(),
+  // How much of its allowance each key has used, by its id.
+  spent: store.Table<Text, Int> = store.Table(),
 }
 
 pub State is store.Tables
@@ -74,6 +79,8 @@ pub fn State.style(self, code: Code) -> Style {
 pub fn State.put_style(edit self, code: Code, take style: Style) {
   if style.items.is_empty() { @styles.remove(code) } else { @styles.put(code, style) }
 }
+
+pub fn State.spent_by(self, key_id: Str) -> Int { @spent.get(key_id) else 0 }
 
 // The key with this id, if it's live. Claims use this, and not `is_live` or an index.
 pub spec fn State.live_row(self, id: Text, now: Moment) -> Key? {
@@ -164,7 +171,8 @@ pub State is saved_state.Stored {
   }
 
   fn rules(before: State, after: State, edit tx: Tx) {
-    State { styles, keys, history } = after  // A new table won't compile until it's listed here.
+    // A new table won't compile until it's listed here.
+    State { styles, keys, history, spent } = after
 
     tx.guard_rule("history is only added to", history.only_adds_to(before.history))
 
@@ -184,6 +192,12 @@ pub State is saved_state.Stored {
     })
 
     tx.guard_rule("a key is only ever revoked, and never altered or restored", only_revoked)
+
+    only_own = spent.all_changes(before.spent, (id, _, _) => {
+      tx.role != manager_role and id == tx.user_id
+    })
+
+    tx.guard_rule("a key's allowance is used only by its own edits", only_own)
     if tx.role == manager_role { return }
 
     tx.guard_rule("only a manager changes keys", keys.all_changes(before.keys, (_, _, _) => false))
@@ -200,5 +214,15 @@ pub State is saved_state.Stored {
 
     // No route saves a holder's change unless their live key allows it.
     proved require kept_within_key
+
+    was_spent = before.spent_by(tx.user_id)
+    growth = styles.total_change(before.styles, style => style.weight())
+    within_allowance = i128(after.spent_by(tx.user_id)) - was_spent == max(growth, 0)
+      and styles.all_changes(before.styles, (_, _, _) => was_spent < allowance)
+    kept_within_allowance =
+      tx.keeps_rule("a holder pays for what they add, until their key is used up", within_allowance)
+
+    // So one key can add no more than its allowance, and the edit that reaches it.
+    proved require kept_within_allowance
   }
 }

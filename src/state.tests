@@ -45,7 +45,11 @@ test "a holder can't issue a key" {
 }
 
 fn holder_may_save(before: State, style: Style) -> Bool {
-  is_allowed(before, holder_role, state => state.put_style("boot", style))
+  is_allowed(before, holder_role, state => {
+    growth = max(style.weight() - before.style("boot").weight(), 0)
+    state.spent.put("red-key", before.spent_by("red-key") + growth)
+    state.put_style("boot", style)
+  })
 }
 
 test "a holder saves only what their live key allows" {
@@ -61,6 +65,33 @@ test "a holder saves only what their live key allows" {
     each(Key { ..red_key(), is_revoked: true }, Key { ..red_key(), expires_at: Moment.epoch() }),
   )
   expect not holder_may_save(ended, described)
+}
+
+test "a holder's change has to be paid for exactly, from an allowance that isn't used up" {
+  (description, was_spent, now_spent, is_valid) = each<(Text?, Int, Int, Bool)>(
+    ("Taller", 0, 2, true),
+    ("Taller", 0, 1, false),
+    ("Taller", 0, 3, false),
+    ("Taller", 33_554_431, 33_554_433, true),
+    ("Taller", 33_554_432, 33_554_434, false),
+    (none, 500, 500, true),
+    (none, 500, 396, false),
+    (none, 33_554_432, 33_554_432, false),
+  )
+
+  var before = shop(), after = boot_with([("color", "red")])
+  before.put_style("boot", boot_with([("color", "red"), ("description", "Tall")]))
+  before.spent.put("red-key", was_spent)
+  if description is some(text) { after = boot_with([("color", "red"), ("description", text)]) }
+  expect is_valid == is_allowed(before, holder_role, state => {
+    state.put_style("boot", after)
+    state.spent.put("red-key", now_spent)
+  })
+}
+
+test "nobody else can use a key's allowance" {
+  (role, key_id) = each((holder_role, "other-key"), (manager_role, "red-key"))
+  expect not is_allowed(shop(), role, state => state.spent.put(key_id, 1))
 }
 
 test "not even a manager can remove history" {
