@@ -28,6 +28,8 @@
 6. If I'm offered a narrower edit, it does only what I asked for, and is accepted if I send it back
    while nothing has changed, unless my key is used up.
 7. As a manager, I'm shown exactly which keys gain or lose which items through a change.
+8. One key can add no more to the catalog than its allowance, and the edit that reaches it.
+   Refusals, previews and idempotent repeats use none of my allowance.
 
 ## Other rules
 - A holder can read every field of an item in scope, including values that it inherits from a style
@@ -68,4 +70,8 @@
   edit has at most 50 fields, and a body that changes items at most 20 MiB.
 - A key has 1 to 100 fields and 1 to 10 conditions, each with 1 to 50 values of up to 100 bytes.
 - At most 500 keys are live at once, and 50 for one holder.
-- Once a key has added 100,000 changes to the history, its edits get 409 `key_used_up`.
+- Each key has an allowance of 32 MiB, and managers have none. A saved edit uses the amount by which
+  it grows the style's own values in total, counting each as its bytes plus 100. An edit that
+  shrinks them is free, and gives nothing back. What a key stored before allowances isn't counted.
+- Once a key has used its allowance, or added 100,000 changes to the history, all of its edits get
+  409 `key_used_up`, even previews and those that would shrink a style. It can still read.

@@ -75,6 +75,8 @@ The manager asks what would happen if that color went back to its style's season
   `next` is null.
 - A refused edit's `error` is `out_of_scope`, `field_not_allowed`, `widens_scope` or
   `item_too_large`. Its `offer` is null if no part of it can be offered.
+- A key's edits may add 32 MiB to the catalog. After the one that reaches that, they get 409
+  `key_used_up`, and a manager has to issue a new key.
 - A write that repeats an `idempotency-key` header isn't done twice.
 
 NOTES.md has the finer rules, the limits on sizes and the open question.

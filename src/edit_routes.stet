@@ -10,7 +10,7 @@ import ./edits { Change, Edit, is_applied }
 import ./ids { Code, ItemId }
 import ./reports { Mode, Report }
 import ./scope { is_in_scope }
-import ./state { State, database, manager_role }
+import ./state { State, allowance, database, manager_role }
 import ./verdicts { Reason, Refusal }
 
 pub fn add_routes(edit router: http.Router<Text>) {
@@ -74,6 +74,13 @@ fn edit_as_holder(
       and state.styles.row(code) is some(after)
       and access.allows(before, after)
       and is_applied(proposed, before, after)
+  }
+
+  // It's accepted only if some of the key's allowance is left, and pays for what it adds.
+  claim if succeeds and result is :accepted(_) and tx.role != manager_role {
+    (old state).spent_by(tx.user_id) < allowance
+      and state.spent_by(tx.user_id) - (old state).spent_by(tx.user_id)
+        == max(state.style(code).weight() - (old state).style(code).weight(), 0)
   }
 
   // Unless the key is used up, the answer is its verdict on the stored style.

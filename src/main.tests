@@ -820,6 +820,68 @@ test "one key can't fill the server" {
   })
 }
 
+// Returns a key that has exactly this many bytes of its allowance left.
+fn nearly_used_up(left: Int) -> Issued {
+  add_thousand_items("a")
+  key = issue("agency", ["description"], spring_things)
+  full = describe_all("a", "x".repeat(16_000))
+  for body in [full, describe_all("a", none), full] {
+    expect key.client.post("/edits", body).status() == 200
+  }
+
+  // Those used 32,200,000 bytes, and these the rest.
+  rest = (32 << 20) - 32_200_000 - left
+  for value in ["", "x".repeat(rest / 1_000)] {
+    expect key.client.post("/edits", describe_all("a", value)).status() == 200
+  }
+
+  longer = "x".repeat(rest / 1_000 + rest % 1_000)
+  expect send_change(key.client, "description", longer, "a").status() == 200
+  key
+}
+
+test "only what a saved edit adds in total uses the allowance, to the byte" {
+  set_time_limit(120s)
+  with_server(() => {
+    add_runner()
+    key = nearly_used_up(left: 206)
+    soft = change("description", "Soft", ["runner/red"])
+    _ = refused(key, [soft, change("price", "1", ["runner/red"])])
+    expect key.client.post("/edits?preview=true", edit_of([soft])).status() == 200
+    once = key.client.with_header("idempotency-key", "once")
+    for _ in 0..3 { expect once.post("/edits", edit_of([soft])).status() == 200 }
+
+    // That left 102. This adds 101 bytes to one size and takes 3 from a color and from a size.
+    all = change("description", "S", ["runner/red", "runner/red/38", "runner/red/39"])
+    expect key.client.post("/edits", edit_of([all])).status() == 200
+    expect send_change(key.client, "description", "1234567", "runner/red").status() == 200
+
+    // One byte is left. The edit that takes it is saved, and can be repeated.
+    last = key.client.with_header("idempotency-key", "last")
+    for _ in 0..2 {
+      expect send_change(last, "description", "12345678", "runner/red").status() == 200
+    }
+
+    expect is_used_up(send_change(key.client, "description", none, "runner/red"))
+    expect is_used_up(key.client.post("/edits?preview=true", edit_of([soft])))
+    expect key.client.get("/items/runner/red").text_at("fields.description.value") == "12345678"
+  })
+}
+
+test "of several edits at once, only one can have the last of an allowance" {
+  set_time_limit(120s)
+  with_server(() => {
+    add_runner()
+    client = nearly_used_up(left: 1).client
+    items: List<Text> = ["runner/red", "runner/red/38", "runner/red/39"]
+    statuses = tasks.map_index(items.size, at => {
+      send_change(client, "description", "Softer", items[at]).status()
+    })
+
+    expect statuses.sorted() == [200, 409, 409]
+  })
+}
+
 // The two styles look the same through a key for red things, and differ in all that's hidden.
 test "a holder can't tell two catalogs apart by what's outside their key" {
   with_server(() => {

@@ -8,7 +8,7 @@ import ./effects { Shift, is_changed, is_exact }
 import ./history { Author, History, KeyShift }
 import ./ids { Code, ItemId, is_in_order }
 import ./scope { Scope, is_in_scope }
-import ./state { State, manager_role }
+import ./state { State, allowance, manager_role }
 
 // A preview is answered as the change would be, and saves nothing.
 pub data Mode { preview: Bool = false }
@@ -71,6 +71,11 @@ pub fn save(edit state: State, edit tx: Tx, mode: Mode, code: Code, take after: 
     if (old after).items.is_empty() { none } else { some(old after) },
   )
 
+  // A holder's key pays for what the style grows by, and gets nothing back if it shrinks.
+  claim state.spent.differs_only_at((old state).spent, tx.user_id)
+  claim state.spent_by(tx.user_id) - (old state).spent_by(tx.user_id)
+    == if tx.role == manager_role { 0 } else { max((old after).weight() - was.weight(), 0) }
+
   // A preview tells the store to discard its edits, any other change is kept, and the reply says
   // which.
   claim tx.saves_nothing() == (mode.preview or (old tx).saves_nothing())
@@ -89,7 +94,9 @@ pub fn save(edit state: State, edit tx: Tx, mode: Mode, code: Code, take after: 
         }
   }
 
-  (changed, keys) = effects_on_keys(state, tx.now, state.style(code), after)
+  before = state.style(code)
+  (changed, keys) = effects_on_keys(state, tx.now, before, after)
+  if tx.role != manager_role { state.spend(tx.user_id, after.weight() - before.weight()) }
   by: Author = if tx.role == manager_role { :manager(tx.user_id) } else { :key(tx.user_id) }
   state.history.record(tx.new_id(), tx.now, by, keys)
   state.put_style(code, after)
@@ -145,8 +152,15 @@ fn effects_on_keys(
   (found.changed, keys)
 }
 
-// The history is never pruned, so this limits how many changes one key can add to it.
+// Limits what one key can add to the styles, and how many changes it can add to the history, which
+// is never pruned.
 pub fn check_quota(state: State, key_id: Str, limit: Int = 100_000) {
+  claim if state.spent_by(key_id) >= 32 << 20 { fails }
+
+  if state.spent_by(key_id) >= allowance {
+    fail error.conflict("this key has stored too much, so ask for a new one", code: "key_used_up")
+  }
+
   if state.history.changes_made_with(key_id) >= limit {
     fail error.conflict(
       "this key has moved too many items, so ask for a new one",

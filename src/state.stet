@@ -49,7 +49,7 @@ pub type State {
   pub keys: store.Table<Text, Key, store.InMemory, KeyIndexes> = store.Table(),
   pub history: History = History(),
   // How much of its allowance each key has used, by its id.
-  spent: store.Table<Text, Int> = store.Table(),
+  pub readonly spent: store.Table<Text, Int> = store.Table(),
 }
 
 pub State is store.Tables
@@ -81,6 +81,10 @@ pub fn State.put_style(edit self, code: Code, take style: Style) {
 }
 
 pub fn State.spent_by(self, key_id: Str) -> Int { @spent.get(key_id) else 0 }
+
+pub fn State.spend(edit self, key_id: Str, amount: Int) {
+  if amount > 0 { @spent.put(key_id, @spent_by(key_id) + amount) }
+}
 
 // The key with this id, if it's live. Claims use this, and not `is_live` or an index.
 pub spec fn State.live_row(self, id: Text, now: Moment) -> Key? {
@@ -215,14 +219,14 @@ pub State is saved_state.Stored {
     // No route saves a holder's change unless their live key allows it.
     proved require kept_within_key
 
+    // By these two, one key can add no more than its allowance, and the edit that reaches it.
     was_spent = before.spent_by(tx.user_id)
-    growth = styles.total_change(before.styles, style => style.weight())
-    within_allowance = i128(after.spent_by(tx.user_id)) - was_spent == max(growth, 0)
-      and styles.all_changes(before.styles, (_, _, _) => was_spent < allowance)
-    kept_within_allowance =
-      tx.keeps_rule("a holder pays for what they add, until their key is used up", within_allowance)
+    has_allowance = was_spent < allowance or styles.all_changes(before.styles, (_, _, _) => false)
+    kept_has_allowance = tx.keeps_rule("a key that's used up changes nothing", has_allowance)
+    proved require kept_has_allowance
 
-    // So one key can add no more than its allowance, and the edit that reaches it.
-    proved require kept_within_allowance
+    growth = styles.total_change(before.styles, Style.weight)
+    is_paid = i128(after.spent_by(tx.user_id)) - was_spent == max(growth, 0)
+    tx.guard_rule("a holder pays for what they add", is_paid)
   }
 }
