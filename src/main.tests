@@ -732,6 +732,12 @@ test "the history of a key that was never issued isn't found" {
   })
 }
 
+// The library refuses a path that has one of these as ambiguous, before it reaches any route.
+fn is_odd_in_path(segment: Str) -> Bool {
+  segment.bytes.any(byte => byte is 0..=31 | 127 | '/')
+    or segment.split('\\').any(part => part == "." or part == "..")
+}
+
 test "every route that takes a key's id finds just those that were issued" (typo: Text, at: u8) {
   with_server(() => {
     expired = ask_for_key("agency", ["price"], red_things, "2027-03-02T00:00:00Z").text_at("id")
@@ -746,8 +752,9 @@ test "every route that takes a key's id finds just those that were issued" (typo
         path => manager().get(path + id.percent_encode()).status()
       )
       removal = manager().delete("/keys/{id.percent_encode()}").status()
+      in_path = if is_odd_in_path(id) { 400 } else { 404 }
       expect (statuses, removal)
-        == if issued.has(id) { ([200, 200, 200], 204) } else { ([404, 404, 404], 404) }
+        == if issued.has(id) { ([200, 200, 200], 204) } else { ([in_path, 404, 404], in_path) }
     }
   })
 }
