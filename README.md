@@ -40,10 +40,10 @@ back as it is:
 
     call $KEY /edits '{"changes": {"description": {"value": "Soft", "items": ["runner"]}}}'
     # {"error":"out_of_scope","message":"…",
-    #  "offer":{"changes":{"description":{"value":"Soft","items":["runner/red/38"]}}}}
+    #  "offer":{"changes":{"description":{"value":"Soft","items":["runner/red"]}}}}
 
-    call $KEY /edits '{"changes": {"description": {"value": "Soft", "items": ["runner/red/38"]}}}'
-    # {"saved":true,"changed":["runner/red/38"]}
+    call $KEY /edits '{"changes": {"description": {"value": "Soft", "items": ["runner/red"]}}}'
+    # {"saved":true,"changed":["runner/red","runner/red/38"]}
 
 The manager asks what would happen if that color went back to its style's season:
 

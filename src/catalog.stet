@@ -59,6 +59,15 @@ pub fn Style.add(edit self, id: ItemId, take fields: Fields) {
 // Removes an item, and its colors and sizes.
 pub fn Style.remove(edit self, id: ItemId) { @items.retain((other, _) => not other.is_within(id)) }
 
+// Whether one of an item's colors or sizes has a field just as that item does, even if that's not
+// at all.
+pub fn Style.inherits(self, heir: ItemId, field: Code, id: ItemId) -> Bool {
+  color = heir.up_to(:color)
+  not @sets(heir, field) and (color == id or not @sets(color, field))
+}
+
+fn Style.sets(self, id: ItemId, field: Code) -> Bool { @items.get(id)?.has(field) == true }
+
 pub spec fn Style.own_setting(self, id: ItemId, field: Code) -> Setting? {
   Setting { value: try (try @items.get(id)).get(field), from: id.level() }
 }

@@ -76,6 +76,12 @@ pub fn ItemId.is_within(self, other: ItemId) -> Bool {
   self == other or @parent() == other or @parent()?.parent() == other
 }
 
+// An item of a map, and the colors and sizes that it has there.
+pub fn family<V>(items: Map<ItemId, V>, id: ItemId) -> List<ItemId> {
+  if id is :size(_, _, _) { return [id] }
+  items.filter_map((other, _) => if other.is_within(id) { other } else { none })
+}
+
 // Sorts each item just before those within it.
 pub fn ItemId.sort_key(self) -> (Text, Text, Text) {
   match self {

@@ -408,25 +408,112 @@ test "an edit that races with a revocation lands before it or not at all" {
   })
 }
 
-test "a refused edit is narrowed to the sizes that it would have reached" {
+test "a refused edit is narrowed to the items in scope that it would have reached" {
   with_server(() => {
     add_runner()
     key = issue("agency", ["description"], each(spring_shoes, red_things))
     reply = refused(key, [change("description", "Soft", ["runner"])])
     expect reply.text_at("error") == "out_of_scope" and not reply.contains("moss")
-    expect reply.json_at("offer") == edit_of([change("description", "Soft", ["runner/red/38"])])
+    expect reply.json_at("offer") == edit_of([change("description", "Soft", ["runner/red"])])
     expect key.client.post("/edits", reply.json_at("offer")).json_at("changed")
-      == `["runner/red/38"]`
+      == `["runner/red","runner/red/38"]`
   })
 }
 
-test "an offer names sizes in the order of a list, and not that in which they were added" {
+test "an offer names items in the order of a list, and not that in which they were added" {
   with_server(() => {
     add_runner()
-    _ = add_items(`{"id":"runner/red/37"}`)
+    _ = add_items(`
+      {"id":"runner/red/37"},{"id":"runner/red/40","fields":{"season":"autumn"}},
+      {"id":"runner/tan"},{"id":"runner/blue"}
+      `)
     key = issue("agency", ["description"], spring_shoes)
+    offered: List<Text> = ["runner/blue", "runner/red/37", "runner/red/38", "runner/tan"]
     expect refused(key, [change("description", "Soft", ["runner"])]).json_at("offer")
-      == edit_of([change("description", "Soft", ["runner/red/37", "runner/red/38"])])
+      == edit_of([change("description", "Soft", offered)])
+  })
+}
+
+// Adds a spring style with two spring colors and an autumn one, and returns a key for the spring.
+fn add_three_colors() -> Issued {
+  added = add_items(`
+    {"id":"runner","fields":{"season":"spring","description":"Old"}},
+    {"id":"runner/blue"},{"id":"runner/blue/38"},{"id":"runner/blue/39"},
+    {"id":"runner/moss","fields":{"season":"autumn"}},{"id":"runner/moss/38"},{"id":"runner/moss/39"},
+    {"id":"runner/red"},{"id":"runner/red/38"},{"id":"runner/red/39"}
+    `)
+  expect added.status() == 201
+  issue("agency", ["description"], spring_things)
+}
+
+fn describe_as_new(items: [Text]) -> Text { change("description", "New", items) }
+
+test "whole colors are offered, so a size that's added later inherits the edit" {
+  with_server(() => {
+    key = add_three_colors()
+    reply = refused(key, [describe_as_new(["runner"])])
+    expect reply.text_at("error") == "out_of_scope"
+    expect reply.json_at("offer") == edit_of([describe_as_new(["runner/blue", "runner/red"])])
+    saved = key.client.post("/edits", reply.json_at("offer"))
+    expect saved.json_at("saved") == "true"
+    expect saved.json_at("changed")
+      == `["runner/blue","runner/blue/38","runner/blue/39","runner/red","runner/red/38","runner/red/39"]`
+    _ = add_items(`{"id":"runner/red/40"}`)
+    expect setting("runner/red/40", "description") == "New from color"
+  })
+}
+
+test "a color is offered by its sizes if a hidden one inherits the field" {
+  with_server(() => {
+    key = add_three_colors()
+    _ = send_change(manager(), "season", "autumn", "runner/blue/39")
+    expect refused(key, [describe_as_new(["runner"])]).json_at("offer")
+      == edit_of([describe_as_new(["runner/blue/38", "runner/red"])])
+    _ = send_change(manager(), "description", "Own", "runner/blue/39")
+    expect refused(key, [describe_as_new(["runner"])]).json_at("offer")
+      == edit_of([describe_as_new(["runner/blue", "runner/red"])])
+  })
+}
+
+test "a size with a value of its own is offered only if the edit named it" {
+  with_server(() => {
+    key = add_three_colors()
+    _ = send_change(manager(), "description", "Own", "runner/red/38")
+    expect refused(key, [describe_as_new(["runner", "runner/red/38"])]).json_at("offer")
+      == edit_of([describe_as_new(["runner/blue", "runner/red", "runner/red/38"])])
+    expect refused(key, [describe_as_new(["runner"])]).json_at("offer")
+      == edit_of([describe_as_new(["runner/blue", "runner/red"])])
+  })
+}
+
+test "a style without sizes gets an offer too" {
+  with_server(() => {
+    _ = add_items(`
+      {"id":"tote","fields":{"season":"spring","description":"Old"}},
+      {"id":"tote/black"},{"id":"tote/tan","fields":{"description":"Own"}}
+      `)
+    key = issue("agency", ["description"], spring_things)
+    kept = each(describe_as_new(["tote"]), change("description", none, ["tote/tan"]))
+    reply = refused(key, [kept, change("cost", "9", ["tote"])])
+    expect reply.text_at("error") == "field_not_allowed"
+    expect reply.json_at("offer") == edit_of([kept])
+  })
+}
+
+test "a color is left out if it's full or a size would widen a key, and its sizes still count" {
+  with_server(() => {
+    key = issue("agency", ["description", "season"], all_shoes)
+    _ = issue("agency", ["price"], "{spring_things},{red_things}")
+    _ = add_items(`
+      {"id":"s","fields":{"category":"shoes"}},
+      {"id":"s/a"},{"id":"s/a/1"},{"id":"s/a/2","fields":{"color":"red"}},
+      {"id":"s/b"},{"id":"s/b/1"},{"id":"s/c"},{"id":"s/c/1"}
+      `)
+    _ = send_change(manager(), "care", "x".repeat(16_380), "s/b")
+    offered: List<Text> = ["s/a/1", "s/b/1", "s/c"]
+    expect refused(key, [describe_as_new(["s"]), change("season", "spring", ["s"])])
+        .json_at("offer")
+      == edit_of([describe_as_new(offered), change("season", "spring", offered)])
   })
 }
 
@@ -462,8 +549,13 @@ test "a clear isn't offered if it would leave a size with a value that wasn't as
     // The tan size is left with "Style" either way.
     both = refused(key, [change("description", none, ["s/red", "s/red/38", "s/tan", "s/tan/38"])])
     expect both.json_at("offer") == edit_of([change("description", none, ["s/tan/38"])])
-    all = refused(key, [change("description", none, ["s", "s/red", "s/tan/38"])])
-    expect all.json_at("offer") == "null"
+
+    // It's left with nothing only if the style's clear is offered too.
+    all = change("description", none, ["s", "s/red", "s/tan/38"])
+    expect refused(key, [all]).json_at("offer")
+      == edit_of([change("description", none, ["s", "s/tan/38"])])
+    _ = add_items(`{"id":"s/oak","fields":{"category":"boots"}}`)
+    expect refused(key, [all]).json_at("offer") == "null"
   })
 }
 
@@ -974,9 +1066,11 @@ fn check_offer(offer: Str, client: TestClient, before: model.Catalog, asked: [mo
   narrow = before.edited(changes)
   whole = before.edited(asked)
   for offered in changes {
-    for path in offered.paths {
+    for path in model.paths {
       field = offered.field
-      expect narrow.look_up(path, field) != before.look_up(path, field)
+      is_changed = narrow.look_up(path, field) != before.look_up(path, field)
+      expect is_changed or not offered.paths.has(path)
+      if not is_changed { continue }
       expect whole.look_up(path, field) != before.look_up(path, field)
       expect narrow.look_up(path, field)?.0 == whole.look_up(path, field)?.0
     }
@@ -1006,6 +1100,7 @@ fn compare_with_model(seed: Int) -> List<Text> {
       if not offer.is_empty() {
         check_offer(reply.json_at("offer"), client, catalog, changes)
         endings.push("offer")
+        endings.append(offer.flat_map(part => part.paths.filter(path => path.size < 5)))
       }
     } else {
       expect reply.json_at("changed") == json.encode(model.changed(catalog, after))
@@ -1054,6 +1149,8 @@ test "the server agrees with a plain model" {
     for ending in ["accepted", "offer", "out_of_scope", "field_not_allowed", "widens_scope"] {
       expect endings.count(other => other == ending) >= 50
     }
+
+    for offered in ["s", "s/a", "s/b"] { expect endings.count(other => other == offered) >= 10 }
   })
 }
 
@@ -1086,7 +1183,17 @@ fn compare_twins(seed: Int) -> List<Text> {
   expect reads == twin_reads
   for at, changes in edits {
     (one, other) = (previews[at], twin_previews[at])
-    if one.status() == other.status() {
+    if one.status() == 403 and other.status() == 403 and one.body != other.body {
+      expect one.text_at("error") == other.text_at("error")
+      expect one.text_at("message") == other.text_at("message")
+      tries = model.single_changes().map(single => List.filled(1, single))
+        + [catalog, twin].map(either => either.offer(keys[0], keys, changes))
+      expect tries.any(tried => {
+        catalog.accepts(keys[0], keys, tried) != twin.accepts(keys[0], keys, tried)
+      })
+
+      endings.push("offers differ")
+    } else if one.status() == other.status() {
       expect one.body == other.body
       endings.push(
         if one.status() == 200 {
@@ -1098,7 +1205,7 @@ fn compare_twins(seed: Int) -> List<Text> {
         }
       )
     } else {
-      // This is the one leak that NOTES.md allows.
+      // NOTES.md allows this leak.
       expect [one.status(), other.status()].sorted() == [200, 403]
       refuser = if one.status() == 403 { catalog } else { twin }
       expect refuser.reaches_hidden_item(keys[0], changes)
@@ -1115,7 +1222,7 @@ test "random catalogs that look alike to a holder give them the same replies" {
   with_server(() => {
     var endings = List<Text>()
     for seed in 0..300 { endings.append(compare_twins(seed)) }
-    for ending in ["accepted", "refused", "offer", "differs"] {
+    for ending in ["accepted", "refused", "offer", "offers differ", "differs"] {
       expect endings.count(other => other == ending) >= 10
     }
   })

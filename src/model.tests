@@ -89,29 +89,52 @@ pub fn Catalog.accepts(self, key: Key, all_keys: [Key], changes: [Change]) -> Bo
     and all_keys.all(other => other.holder != key.holder or gained(other, self, after).is_empty())
 }
 
-// The offer that NOTES.md describes, found by trying each change on each size.
+// The offer that NOTES.md describes, found by trying each change on each item, parents first.
 pub fn Catalog.offer(self, key: Key, all_keys: [Key], changes: [Change]) -> List<Change> {
   whole = @edited(changes)
-  var offer = changes.map(change => Change { ..change, paths: [] })
-  for size in @in_scope(key).filter(path => path.count("/") == 2) {
+  var offered = List<Change>()
+  for path in @in_scope(key) {
+    so_far = @edited(offered)
     kept = changes
-      .map(change => Change { ..change, paths: [size] })
-      .filter(part => @is_part_of(whole, part) and @accepts(key, [], [part]))
-    if not @accepts(key, all_keys, kept) { continue }
-    for edit change in offer {
-      if kept.any(part => part.field == change.field) { change.paths.push(size) }
-    }
+      .map(change => Change { ..change, paths: [path] })
+      .filter(part => so_far.takes(part, changes, whole, @in_scope(key)))
+      .filter(part => key.fields.has(part.field) and not so_far.goes_outside(key, part))
+    if @accepts(key, all_keys, offered + kept) { offered.append(kept) }
   }
 
-  offer.filter(change => not change.paths.is_empty())
+  changes
+    .map(change => Change {
+      ..change,
+      paths: offered.filter(part => part.field == change.field).map(part => part.paths[0]),
+    })
+    .filter(change => not change.paths.is_empty())
 }
 
-// Whether a change to one size takes it to where the whole edit would.
-fn Catalog.is_part_of(self, whole: Catalog, part: Change) -> Bool {
-  (size, field) = (part.paths[0], part.field)
-  (was, asked) = (@look_up(size, field), whole.look_up(size, field))
-  if part.value is not none { return asked?.0 != was?.0 }
-  asked != was and asked == @edited([part]).look_up(size, field)
+// Whether a change to one item takes it to where the whole edit would.
+fn Catalog.takes(self, part: Change, changes: [Change], whole: Catalog, seen: [Text]) -> Bool {
+  (path, field) = (part.paths[0], part.field)
+  asked = whole.look_up(path, field)
+  if part.value is some(value) {
+    return asked?.0 == value and @look_up(path, field)?.0 != value
+  }
+
+  changes.any(change => change.field == field and change.paths.has(path))
+    and @own.has((path, field))
+    and (parent_of(path).map(parent => seen.has(parent)) else true)
+    and @edited([part]).look_up(path, field) == asked
+}
+
+fn Catalog.goes_outside(self, key: Key, part: Change) -> Bool {
+  after = @edited([part])
+  changed(self, after).any(path => not (@in_scope(key).has(path) and after.in_scope(key).has(path)))
+}
+
+// Each change of one field on one item.
+pub fn single_changes() -> List<Change> {
+  choices: List<Text?> = [none, some("")] + values.map(value => some(value))
+  paths.flat_map(path => {
+    fields.flat_map(field => choices.map(value => Change { field, value, paths: [path] }))
+  })
 }
 
 pub fn pick(edit rng: random.Rng, choices: [Text]) -> Text { choices[rng.below(choices.size)] }

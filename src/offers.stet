@@ -1,17 +1,15 @@
-// The narrower edit that a refused holder is offered. Nothing here is given the style itself, only
-// the items that the key covers, so an offer can't give away any others.
-//
-// An offer names only sizes. Nothing inherits from a size, so what's seen is enough to tell that
-// editing one is safe. Offering a color would say that it has no hidden sizes.
+// The narrower edit that a refused holder is offered. It's worked out from the items that the key
+// covers. All that it asks of the others is whether any of them inherits a field from one of those.
 part proofs/offers
 
-import ./access { Access, is_in_sight, stays_within_key }
+import ./access { Access, is_in_sight }
 import ./catalog { Fields, Setting, Sheet, Sheets, Style, fits, fitting_ignores_order }
-import ./edits {
-  Change, Edit, applying_gives_what_was_asked, are_edited, asked_setting, is_applied,
-}
-import ./ids { Code, ItemId, Level }
-import ./scope { enters, is_in_scope }
+import ./edits { Change, Edit, applying_gives_what_was_asked, asked_setting, is_applied }
+import ./ids { Code, ItemId, Level, family }
+import ./scope { admits }
+
+// What the holder knows already: their keys, their edit, and the items in scope, in order.
+pub data Known { access: Access, proposed: Edit, seen: Sheets }
 
 // Whether these are some of a style's items, each with its true settings.
 pub spec fn is_view_of(seen: Sheets, style: Style) -> Bool {
@@ -20,50 +18,23 @@ pub spec fn is_view_of(seen: Sheets, style: Style) -> Bool {
   }
 }
 
-spec fn names(offer: Edit, field: Code, id: ItemId) -> Bool {
-  offer.get(field) is some(change) and change.items.has(id)
+// It's empty if no part of the edit can be kept. Items of one level don't inherit from each other,
+// so each is judged with just what's offered above it.
+pub fn Known.offer(self, style: Style) -> Edit {
+  to_style = @extend(style, Map(), :style)
+  to_colors = @extend(style, to_style, :color)
+  @extend(style, to_colors, :size)
 }
 
-// It's empty if no part of the edit can be kept.
-pub fn narrow(access: Access, proposed: Edit, seen: Sheets) -> Edit {
-  claim every field, change in result {
-    access.fields.has(field)
-      and proposed.get(field) is some(asked)
-      and change.value == asked.value
-      and every id in change.items { seen.has(id) and id is :size(_, _, _) }
-  }
-
-  claim every field, asked in proposed {
-    every id, _ in seen {
-      names(result, field, id)
-        == (id is :size(_, _, _)
-          and is_safe(access, proposed, seen, id)
-          and offered_setting(access, field, asked, seen, id) is not none)
-    }
-  }
-
-  sizes = seen.keys().filter(id => id is :size(_, _, _) and is_safe(access, proposed, seen, id))
-  prove every id, _ in seen {
-    sizes.has(id) == (id is :size(_, _, _) and is_safe(access, proposed, seen, id))
+fn Known.extend(self, style: Style, above: Edit, level: Level) -> Edit {
+  var parts = Map<ItemId, List<Code>>()
+  for id, _ in @seen {
+    parts[id] = if id.level() == level { @offered_fields(style, above, id) } else { [] }
   }
 
   var offer: Edit = Map()
-  for field, change in proposed {
-    invariant every done, asked in proposed {
-      every id, _ in seen {
-        names(offer, done, id)
-          == (not _rest.has(done)
-            and sizes.has(id)
-            and offered_setting(access, done, asked, seen, id) is not none)
-      }
-    }
-
-    if not access.fields.has(field) { continue }
-    items = sizes.filter(id => offered_setting(access, field, change, seen, id) is not none)
-    prove every id in sizes {
-      items.has(id) == (offered_setting(access, field, change, seen, id) is not none)
-    }
-
+  for field, change in @proposed {
+    items = parts.keys().filter(id => names(above, field, id) or parts[id].has(field))
     if not items.is_empty() {
       offer[field] = Change { value: change.value, items: Set.of(items) }
     }
@@ -72,55 +43,64 @@ pub fn narrow(access: Access, proposed: Edit, seen: Sheets) -> Edit {
   offer
 }
 
-// Changes that are each allowed may together overfill a size, or bring it under another key.
-fn is_safe(access: Access, proposed: Edit, seen: Sheets, size: ItemId) -> Bool {
-  sheet = offered_sheet(access, proposed, seen, size)
-  has_room(size, sheet) and not access.is_widened(seen[size], sheet)
+fn names(offer: Edit, field: Code, id: ItemId) -> Bool {
+  offer.get(field) is some(change) and change.items.has(id)
 }
 
-fn offered_sheet(access: Access, proposed: Edit, seen: Sheets, size: ItemId) -> Sheet {
-  claim every field: Code {
-    result.get(field)
-      == if proposed.get(field) is some(change)
-          and offered_setting(access, field, change, seen, size) is some(setting) {
-            setting
-          } else {
-            seen[size].get(field)
-          }
-  }
-
-  var sheet = copy seen[size]
-  for field, change in proposed {
-    if offered_setting(access, field, change, seen, size) is some(setting) {
-      put(edit sheet, field, setting)
-    }
-  }
-
-  sheet
+fn Known.offered_fields(self, style: Style, above: Edit, id: ItemId) -> List<Code> {
+  wanted = @proposed.keys().filter(field => @wanted_setting(above, id, field) is not none)
+  if wanted.is_empty() { return [] }
+  hidden = family(style.items, id).filter(member => not @seen.has(member))
+  kept = wanted.filter(field => not hidden.any(heir => style.inherits(heir, field, id)))
+  if @is_safe(above, id, kept) { kept } else { [] }
 }
 
-// What the offer would make of a size's field, or none if it leaves that alone.
-fn offered_setting(
-  access: Access,
-  field: Code,
-  change: Change,
-  seen: Sheets,
-  size: ItemId,
-) -> Setting?? {
-  if not access.fields.has(field) { return none }
-  setting = try forecast(field, change, seen, size)
-  if not access.scope.all(condition => condition.field != field or condition.holds(setting)) {
-    return none
-  }
-
+// What the offer would make of an item's field, or none if it has no change to make there, or the
+// key doesn't allow that one.
+fn Known.wanted_setting(self, above: Edit, id: ItemId, field: Code) -> Setting?? {
+  change = try @proposed.get(field)
+  asked = try forecast(field, change, @seen, id)
+  if not (@access.fields.has(field) and admits(@access.scope, field, asked)) { return none }
   if change.value is some(value) {
-    if seen[size].get(field)?.value == value { return none }
-    return some(some(Setting { value, from: :size }))
+    if @setting_with(above, id, field)?.value == value { return none }
+    return some(some(Setting { value, from: id.level() }))
   }
 
-  // Clearing just the size leaves it with its color's setting, which the edit may have cleared too.
-  color = try seen.get(try size.parent())
-  if color.get(field) == setting { some(setting) } else { none }
+  // A clear leaves the item with its parent's setting, which the edit may have cleared too.
+  if @seen[id].get(field)?.from != id.level() { return none }
+  parent = id.parent() else return some(none)
+  if @seen.has(parent) and @setting_with(above, parent, field) == asked {
+    some(asked)
+  } else {
+    none
+  }
+}
+
+fn Known.setting_with(self, above: Edit, id: ItemId, field: Code) -> Setting? {
+  if above.get(field) is some(change) and forecast(field, change, @seen, id) is some(setting) {
+    setting
+  } else {
+    @seen[id].get(field)
+  }
+}
+
+// Changes that are each allowed may together overfill an item, or bring it or an heir under another
+// key.
+fn Known.is_safe(self, above: Edit, id: ItemId, fields: [Code]) -> Bool {
+  settings = Map.of(fields, field => (field, @wanted_setting(above, id, field) else none))
+  family(@seen, id).all(member => {
+    var sheet = forecast_sheet(above, @seen, member)
+    for field, setting in settings {
+      if not is_set_below(@seen[member], field, id) { put(edit sheet, field, setting) }
+    }
+
+    has_room(member, sheet) and not @access.is_widened(@seen[member], sheet)
+  })
+}
+
+// Whether one of an item's family has a field from lower down, so that the item's doesn't reach it.
+fn is_set_below(sheet: Sheet, field: Code, id: ItemId) -> Bool {
+  sheet.get(field) is some(setting) and Int(setting.from) > Int(id.level())
 }
 
 // What the whole edit would make of a seen item. It's exact if each change is in sight.

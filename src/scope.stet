@@ -44,6 +44,11 @@ pub fn covers(scope: Scope, sheet: Sheet) -> Bool {
   scope.all(condition => condition.holds(sheet.get(condition.field)))
 }
 
+// Whether a setting meets all of the scope's conditions on its field.
+pub fn admits(scope: Scope, field: Code, setting: Setting?) -> Bool {
+  scope.all(condition => condition.field != field or condition.holds(setting))
+}
+
 // The items of a style that are in scope. This is all that a holder is ever shown of it.
 pub fn visible(scope: Scope, style: Style) -> Sheets {
   claim every id: ItemId { result.has(id) == is_in_scope(scope, style, id) }

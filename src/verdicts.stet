@@ -36,11 +36,8 @@ pub fn judge(access: Access, proposed: Edit, style: Style) -> Verdict {
   }
 
   if access.try_edit(proposed, style) is some(after) { return :accepted(after) }
-  seen = visible_in_order(access.scope, style)
-  :refused(Refusal {
-    reason: reason_for(access, proposed, seen),
-    offer: offers.narrow(access, proposed, seen),
-  })
+  known = offers.Known { access, proposed, seen: visible_in_order(access.scope, style) }
+  :refused(Refusal { reason: reason_for(access, proposed, known.seen), offer: known.offer(style) })
 }
 
 // The reason is worked out afresh from what the holder can see, since the check that really failed
@@ -234,21 +231,6 @@ pub proof fn offers_do_only_what_was_asked(
     whole.setting(id, field) != style.setting(id, field)
       and narrowed.setting(id, field)?.value == whole.setting(id, field)?.value
   }
-
-  if judge(access, proposed, style) is :refused(refusal)
-      and is_applied(refusal.offer, style, narrowed) {
-    offers.does_only_what_was_asked(
-      access,
-      proposed,
-      code,
-      style,
-      visible_in_order(access.scope, style),
-      whole,
-      narrowed,
-      id,
-      field,
-    )
-  }
 }
 
 // Rule 6: an offer is accepted if it's sent back while the style and the holder's keys are the
@@ -258,16 +240,5 @@ pub proof fn offers_are_accepted(access: Access, proposed: Edit, code: Code, sty
 
   claim if judge(access, proposed, style) is :refused(refusal) {
     judge(access, refusal.offer, style) is :accepted(_)
-  }
-
-  if judge(access, proposed, style) is :refused(refusal) {
-    offers.is_accepted(
-      access,
-      proposed,
-      code,
-      style,
-      visible_in_order(access.scope, style),
-      refusal.offer,
-    )
   }
 }
