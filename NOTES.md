@@ -8,7 +8,7 @@
   So a field is dropped for a hidden item only if the holder could preview some change of just that
   field on that item, and have it refused for no other reason. Otherwise the item is left out. The
   changes that are tried are the one that was sent, the present value, a clear, an empty value, and
-  each value that the key's scope lists for the field.
+  those that the holder's keys list for the field.
 
 ## Decided by the owner
 - Previews, offers and reply times may show that something hidden exists, but never its values.

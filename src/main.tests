@@ -1002,6 +1002,49 @@ test "a holder can't tell two catalogs apart by what's outside their key" {
   })
 }
 
+// Returns the offer for an edit of a color, without and then with a hidden size that would inherit
+// the season. That size has its own description, which the edit also sets. The style is hidden, so
+// no field of the color can be cleared.
+fn offers_without_and_with_heir(key: Issued, own: Map<Text, Text>, season: Str) -> List<Text> {
+  var fields = json.object().put("category", "shoes")
+  for field, value in own { fields = fields.put(field, value) }
+  color = json.object().put("id", "s/red").object("fields", fields)
+  expect add_items(`{"id":"s"},` + color.finish()).status() == 201
+  changes: List<Text> = [describe_as_new(["s/red"]), change("season", season, ["s/red"])]
+  without = refused(key, changes).json_at("offer")
+  _ = add_items(`{"id":"s/red/38","fields":{"category":"boots","description":"Own"}}`)
+  [without, refused(key, changes).json_at("offer")]
+}
+
+test "an offer doesn't give away a hidden size that a full color keeps from previews" {
+  with_server(() => {
+    (others, bytes, is_offered) = each((48, 0, true), (48, 16_376, true), (49, 0, false))
+    key = issue("agency", ["description", "season"], all_shoes)
+    var own = Map<Text, Text>()
+    for at in 1..others { own["field{at}"] = "" }
+    own["description"] = "Old" + "x".repeat(bytes)
+    expect offers_without_and_with_heir(key, own, "x".repeat(16_384))
+      == ["null", if is_offered { edit_of([describe_as_new(["s/red"])]) } else { "null" }]
+  })
+}
+
+test "an offer doesn't give away a hidden size that another key keeps from previews" {
+  with_server(() => {
+    (left_out, is_offered) = each(("autumn", true), ("winter", false))
+    key = issue("agency", ["description", "season"], all_shoes)
+
+    // Any season would bring the color under one of these, unless they both leave it out.
+    _ = issue("agency", ["price"], `{"field":"season","op":"none_of","values":["autumn","spring"]}`)
+    _ = issue(
+      "agency",
+      ["price"],
+      "\{\"field\":\"season\",\"op\":\"none_of\",\"values\":[\"{left_out}\"]}",
+    )
+    expect offers_without_and_with_heir(key, Map(), "summer")
+      == ["null", if is_offered { edit_of([describe_as_new(["s/red"])]) } else { "null" }]
+  })
+}
+
 // The holder calls every route, in one world that has the hidden items and one that doesn't.
 test "no route shows a holder that a hidden item exists" {
   (items, hidden) = each(

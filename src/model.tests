@@ -98,7 +98,11 @@ pub fn Catalog.offer(self, key: Key, all_keys: [Key], changes: [Change]) -> List
     kept = changes
       .map(change => Change { ..change, paths: [path] })
       .filter(part => so_far.takes(part, changes, whole, @in_scope(key)))
-      .filter(part => key.fields.has(part.field) and not so_far.goes_outside(key, part))
+      .filter(part => key.fields.has(part.field) and not so_far.loses_an_item(key, part))
+      .filter(part => {
+        not (so_far.reaches_hidden_item(key, [part]) and @can_probe(key, all_keys, part))
+      })
+
     if @accepts(key, all_keys, offered + kept) { offered.append(kept) }
   }
 
@@ -124,9 +128,20 @@ fn Catalog.takes(self, part: Change, changes: [Change], whole: Catalog, seen: [T
     and @edited([part]).look_up(path, field) == asked
 }
 
-fn Catalog.goes_outside(self, key: Key, part: Change) -> Bool {
-  after = @edited([part])
-  changed(self, after).any(path => not (@in_scope(key).has(path) and after.in_scope(key).has(path)))
+fn Catalog.loses_an_item(self, key: Key, part: Change) -> Bool {
+  not gained(key, @edited([part]), self).is_empty()
+}
+
+// Whether some change of this field on this item would be accepted if nothing were hidden in it.
+fn Catalog.can_probe(self, key: Key, all_keys: [Key], part: Change) -> Bool {
+  seen = @in_scope(key)
+  hidden = paths.filter(path => path.starts_with(part.paths[0]) and not seen.has(path))
+  bare = Catalog { own: @own, absent: @absent.union(Set.of(hidden)) }
+  single_changes().any(single => {
+    Change { ..single, value: part.value } == part
+      and not changed(bare, bare.edited([single])).is_empty()
+      and bare.accepts(key, all_keys, [single])
+  })
 }
 
 // Each change of one field on one item.

@@ -4,9 +4,9 @@ part proofs/offers
 
 import ./access { Access, is_in_sight }
 import ./catalog { Fields, Setting, Sheet, Sheets, Style, fits, fitting_ignores_order }
-import ./edits { Change, Edit, applying_gives_what_was_asked, asked_setting, is_applied }
+import ./edits { Change, Edit, Value, applying_gives_what_was_asked, asked_setting, is_applied }
 import ./ids { Code, ItemId, Level, family }
-import ./scope { admits }
+import ./scope { Scope, admits, covers_but_for, listed }
 
 // What the holder knows already: their keys, their edit, and the items in scope, in order.
 pub data Known { access: Access, proposed: Edit, seen: Sheets }
@@ -50,9 +50,14 @@ fn names(offer: Edit, field: Code, id: ItemId) -> Bool {
 fn Known.offered_fields(self, style: Style, above: Edit, id: ItemId) -> List<Code> {
   wanted = @proposed.keys().filter(field => @wanted_setting(above, id, field) is not none)
   if wanted.is_empty() { return [] }
+  shown = family(@seen, id)
   hidden = family(style.items, id).filter(member => not @seen.has(member))
-  kept = wanted.filter(field => not hidden.any(heir => style.inherits(heir, field, id)))
-  if @is_safe(above, id, kept) { kept } else { [] }
+  reaching = wanted.filter(field => hidden.any(heir => style.inherits(heir, field, id)))
+
+  // Dropping a field shows that it has a hidden heir, so it's done only if a preview would too.
+  dropped = reaching.filter(field => @probe(id, shown, field) is not none)
+  kept = wanted.filter(field => not dropped.has(field))
+  if dropped == reaching and @is_safe(above, id, shown, kept) { kept } else { [] }
 }
 
 // What the offer would make of an item's field, or none if it has no change to make there, or the
@@ -86,9 +91,9 @@ fn Known.setting_with(self, above: Edit, id: ItemId, field: Code) -> Setting? {
 
 // Changes that are each allowed may together overfill an item, or bring it or an heir under another
 // key.
-fn Known.is_safe(self, above: Edit, id: ItemId, fields: [Code]) -> Bool {
+fn Known.is_safe(self, above: Edit, id: ItemId, shown: [ItemId], fields: [Code]) -> Bool {
   settings = Map.of(fields, field => (field, @wanted_setting(above, id, field) else none))
-  family(@seen, id).all(member => {
+  shown.all(member => {
     var sheet = forecast_sheet(above, @seen, member)
     for field, setting in settings {
       if not is_set_below(@seen[member], field, id) { put(edit sheet, field, setting) }
@@ -96,6 +101,48 @@ fn Known.is_safe(self, above: Edit, id: ItemId, fields: [Code]) -> Bool {
 
     has_room(member, sheet) and not @access.is_widened(@seen[member], sheet)
   })
+}
+
+// Looks for a change to one field of an item that only a hidden heir could get refused. Returns its
+// value, which is `some(none)` for a clear.
+fn Known.probe(self, id: ItemId, shown: [ItemId], field: Code) -> Value?? {
+  was = @seen[id].get(field)
+  rivals = @access.held.filter(scope => {
+    not admits(scope, field, was) and shown.any(member => {
+      not is_set_below(@seen[member], field, id) and covers_but_for(scope, @seen[member], field)
+    })
+  })
+
+  // If the shortest of these doesn't fit, then none does.
+  value = try @values_to_try(id, field, rivals)
+    .filter(value => {
+      setting = @setting_alone(id, field, value) else return false
+      setting != was
+        and admits(@access.scope, field, setting)
+        and not rivals.any(scope => admits(scope, field, setting))
+    })
+    .min_by(value => value?.size else -1)
+  var sheet = copy @seen[id]
+  put(edit sheet, field, try @setting_alone(id, field, value))
+  if has_room(id, sheet) { some(value) } else { none }
+}
+
+// A scope treats all of the values that it doesn't list alike, so a few stand for the rest.
+fn Known.values_to_try(self, id: ItemId, field: Code, rivals: [Scope]) -> List<Value?> {
+  var values: List<Value?> = [none, some(""), @proposed[field].value]
+  if @seen[id].get(field) is some(setting) { values.push(edits.to_value(setting.value)) }
+  for value in listed(@access.scope, field) + rivals.flat_map(scope => listed(scope, field)) {
+    values.push(edits.to_value(value))
+  }
+
+  values
+}
+
+// What setting or clearing just this would make of it, or none if its parent isn't there to see.
+fn Known.setting_alone(self, id: ItemId, field: Code, value: Value?) -> Setting?? {
+  if value is some(text) { return some(some(Setting { value: text, from: id.level() })) }
+  parent = id.parent() else return some(none)
+  some((try @seen.get(parent)).get(field))
 }
 
 // Whether one of an item's family has a field from lower down, so that the item's doesn't reach it.

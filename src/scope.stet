@@ -49,6 +49,16 @@ pub fn admits(scope: Scope, field: Code, setting: Setting?) -> Bool {
   scope.all(condition => condition.field != field or condition.holds(setting))
 }
 
+// Whether an item meets all of the scope's conditions on its other fields.
+pub fn covers_but_for(scope: Scope, sheet: Sheet, field: Code) -> Bool {
+  scope.all(condition => condition.field == field or condition.holds(sheet.get(condition.field)))
+}
+
+// The values that the scope's conditions on a field name.
+pub fn listed(scope: Scope, field: Code) -> List<Choice> {
+  scope.flat_map(condition => if condition.field == field { condition.values.keys() } else { [] })
+}
+
 // The items of a style that are in scope. This is all that a holder is ever shown of it.
 pub fn visible(scope: Scope, style: Style) -> Sheets {
   claim every id: ItemId { result.has(id) == is_in_scope(scope, style, id) }
