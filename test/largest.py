@@ -86,6 +86,20 @@ def edit_as_holder(token):
     assert len(call(200, "GET", "/items?limit=100", None, token, "list items")["items"]) == 100
 
 
+def offer_many_colors(token):
+    """Each full color has a hidden size, which inherits half of the fields that are edited."""
+    style = "t" * 32
+    colors = [f"{style}/{n:032}" for n in range(499)]
+    own = {text: "x" for text in TEXTS[:25]} | {TAGS[-1]: "other"}
+    items = [{"id": style, "fields": {tag: CHOICES[0] for tag in TAGS}}]
+    items += [{"id": color, "fields": {text: "x" * 327 for text in TEXTS}} for color in colors]
+    items += [{"id": f"{color}/{'h' * 32}", "fields": own} for color in colors]
+    call(201, "POST", "/items", {"items": items})
+    refusal = call(403, "POST", "/edits", edit(TEXTS, "y" * 327, colors), token, "offer 499 colors")
+    assert refusal["offer"] == edit(TEXTS[:25], "y" * 327, colors)
+    assert call(200, "POST", "/edits", refusal["offer"], token, "accept them")["changed"] == colors
+
+
 def send_huge_value(token):
     """Other writers wait for an edit, so its cost mustn't be its size times the items it reaches."""
 
@@ -126,6 +140,7 @@ try:
     assert moves == [(999, 0)] * 500 + [(0, 999)] * 500
     assert len({key["id"] for key in every("keys")}) == 500
     assert len(call(200, "DELETE", f"/items/{STYLE}", label="remove the style")["keys"]) == 500
+    offer_many_colors(token)
     server.terminate()
     assert server.wait(timeout=30) == 0
 finally:
