@@ -78,6 +78,12 @@ pub fn ItemId.is_within(self, other: ItemId) -> Bool {
 
 // An item of a map, and the colors and sizes that it has there.
 pub fn family<V>(items: Map<ItemId, V>, id: ItemId) -> List<ItemId> {
+  claim if items.has(id) {
+    every other: ItemId {
+      result.has(other) == (items.has(other) and other.is_within(id))
+    }
+  }
+
   if id is :size(_, _, _) { return [id] }
   items.filter_map((other, _) => if other.is_within(id) { other } else { none })
 }

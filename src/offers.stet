@@ -2,14 +2,19 @@
 // covers. All that it asks of the others is whether any of them inherits a field from one of those.
 part proofs/offers
 
-import ./access { Access, is_in_sight }
+import ./access { Access, is_in_sight, stays_within_key }
 import ./catalog { Fields, Setting, Sheet, Sheets, Style, fits, fitting_ignores_order }
-import ./edits { Change, Edit, Value, applying_gives_what_was_asked, asked_setting, is_applied }
+import ./edits {
+  Change, Edit, Value, applying_gives_what_was_asked, are_edited, asked_setting, is_applied,
+  own_value_after,
+}
 import ./ids { Code, ItemId, Level, family }
-import ./scope { Scope, admits, covers_but_for, listed }
+import ./scope { Scope, admits, covers_but_for, enters, is_in_scope, listed }
 
 // What the holder knows already: their keys, their edit, and the items in scope, in order.
 pub data Known { access: Access, proposed: Edit, seen: Sheets }
+
+type Parts = Map<ItemId, List<Code>>
 
 // Whether these are some of a style's items, each with its true settings.
 pub spec fn is_view_of(seen: Sheets, style: Style) -> Bool {
@@ -21,20 +26,84 @@ pub spec fn is_view_of(seen: Sheets, style: Style) -> Bool {
 // It's empty if no part of the edit can be kept. Items of one level don't inherit from each other,
 // so each is judged with just what's offered above it.
 pub fn Known.offer(self, style: Style) -> Edit {
+  claim every _, change in result {
+    every id in change.items { @seen.has(id) }
+  }
+
+  claim if @is_true_to(style) {
+    @is_fair(style, result) and @keeps_to_the_edit(style, result)
+  }
+
+  proof nothing_is_sound(self, style, Map())
   to_style = @extend(style, Map(), :style)
   to_colors = @extend(style, to_style, :color)
   @extend(style, to_colors, :size)
 }
 
 fn Known.extend(self, style: Style, above: Edit, level: Level) -> Edit {
-  var parts = Map<ItemId, List<Code>>()
-  for id, _ in @seen {
+  claim every _, change in result {
+    every id in change.items { @seen.has(id) }
+  }
+
+  claim if @is_true_to(style) and @is_sound(style, above, Int(level)) {
+    @is_sound(style, result, Int(level) + 1)
+  }
+
+  parts = @parts(style, above, level)
+  offer = @joined(above, parts)
+  prove if @is_step(style, above, level, parts, offer) {
+    @is_sound(style, offer, Int(level) + 1)
+  } by {
+    step_is_sound(self, style, above, level, parts, offer)
+  }
+
+  offer
+}
+
+// The fields that are offered on each item of a level.
+fn Known.parts(self, style: Style, above: Edit, level: Level) -> Parts {
+  claim result.keys() == @seen.keys()
+  claim every id, fields in result {
+    fields == if id.level() == level { @offered_fields(style, above, id) } else { [] }
+  }
+
+  claim if @is_true_to(style) { @are_sound_parts(style, above, level, result) }
+
+  ids = @seen.keys()
+  var parts: Parts = Map()
+  for at, id in ids {
+    invariant parts.keys() == ids[..at]
+
     parts[id] = if id.level() == level { @offered_fields(style, above, id) } else { [] }
   }
 
+  parts
+}
+
+fn Known.joined(self, above: Edit, parts: Parts) -> Edit {
+  claim @is_joined(result, above, parts)
+
   var offer: Edit = Map()
   for field, change in @proposed {
+    invariant every done, made in offer {
+      @proposed.has(done) and made.value == @proposed[done].value and not made.items.is_empty()
+    }
+
+    invariant every done: Code {
+      every id: ItemId {
+        names(offer, done, id)
+          == (@proposed.has(done)
+            and not _rest.has(done)
+            and parts.has(id)
+            and (names(above, done, id) or parts[id].has(done)))
+      }
+    }
+
     items = parts.keys().filter(id => names(above, field, id) or parts[id].has(field))
+    prove every id: ItemId {
+      items.has(id) == (parts.has(id) and (names(above, field, id) or parts[id].has(field)))
+    }
+
     if not items.is_empty() {
       offer[field] = Change { value: change.value, items: Set.of(items) }
     }
@@ -48,16 +117,36 @@ fn names(offer: Edit, field: Code, id: ItemId) -> Bool {
 }
 
 fn Known.offered_fields(self, style: Style, above: Edit, id: ItemId) -> List<Code> {
+  proved require @seen.has(id)
+  claim if @is_true_to(style) { @is_sound_part(style, above, id, result) }
+
   wanted = @proposed.keys().filter(field => @wanted_setting(above, id, field) is not none)
   if wanted.is_empty() { return [] }
   shown = family(@seen, id)
-  hidden = family(style.items, id).filter(member => not @seen.has(member))
-  reaching = wanted.filter(field => hidden.any(heir => style.inherits(heir, field, id)))
+  reaching = @with_hidden_heirs(style, id)
 
   // Dropping a field shows that it has a hidden heir, so it's done only if a preview would too.
-  dropped = reaching.filter(field => @probe(id, shown, field) is not none)
-  kept = wanted.filter(field => not dropped.has(field))
-  if dropped == reaching and @is_safe(above, id, shown, kept) { kept } else { [] }
+  kept = wanted.filter(field => not reaching.has(field) or @probe(id, shown, field) is none)
+  if kept.any(field => reaching.has(field)) { return [] }
+  if @is_safe(above, id, shown, kept) { kept } else { [] }
+}
+
+// The edit's fields that a hidden item inherits from this one.
+fn Known.with_hidden_heirs(self, style: Style, id: ItemId) -> List<Code> {
+  claim if style.items.has(id) {
+    every field: Code {
+      result.has(field) == (@proposed.has(field) and @has_hidden_heir(style, id, field))
+    }
+  }
+
+  hidden = family(style.items, id).filter(member => not @seen.has(member))
+  prove if style.items.has(id) {
+    every heir: ItemId {
+      hidden.has(heir) == (style.items.has(heir) and heir.is_within(id) and not @seen.has(heir))
+    }
+  }
+
+  @proposed.keys().filter(field => hidden.any(heir => style.inherits(heir, field, id)))
 }
 
 // What the offer would make of an item's field, or none if it has no change to make there, or the
@@ -92,15 +181,51 @@ fn Known.setting_with(self, above: Edit, id: ItemId, field: Code) -> Setting? {
 // Changes that are each allowed may together overfill an item, or bring it or an heir under another
 // key.
 fn Known.is_safe(self, above: Edit, id: ItemId, shown: [ItemId], fields: [Code]) -> Bool {
-  settings = Map.of(fields, field => (field, @wanted_setting(above, id, field) else none))
-  shown.all(member => {
-    var sheet = forecast_sheet(above, @seen, member)
-    for field, setting in settings {
-      if not is_set_below(@seen[member], field, id) { put(edit sheet, field, setting) }
-    }
+  proved require @seen.has(id)
+  claim if result {
+    every member in shown { @stays_safe(above, id, fields, member) }
+  }
 
-    has_room(member, sheet) and not @access.is_widened(@seen[member], sheet)
-  })
+  settings = Map.of(fields, field => (field, @wanted_setting(above, id, field) else none))
+  prove every field: Code {
+    settings.get(field)
+      == if fields.has(field) { some(@wanted_setting(above, id, field) else none) } else { none }
+  }
+
+  for at, member in shown {
+    invariant every done in shown[..at] { @stays_safe(above, id, fields, done) }
+
+    sheet = @sheet_with(above, id, settings, member)
+    if not has_room(member, sheet) or @access.is_widened(@seen[member], sheet) { return false }
+    prove @is_planned(sheet, above, id, fields, member)
+  }
+
+  true
+}
+
+// One of an item's family, with what's offered above and these new settings of that item's.
+fn Known.sheet_with(
+  self,
+  above: Edit,
+  id: ItemId,
+  settings: Map<Code, Setting?>,
+  member: ItemId,
+) -> Sheet {
+  claim every field: Code {
+    result.get(field)
+      == if settings.get(field) is some(setting) and not is_set_below(@seen[member], field, id) {
+        setting
+      } else {
+        @setting_with(above, member, field)
+      }
+  }
+
+  var sheet = forecast_sheet(above, @seen, member)
+  for field, setting in settings {
+    if not is_set_below(@seen[member], field, id) { put(edit sheet, field, setting) }
+  }
+
+  sheet
 }
 
 // Looks for a change to one field of an item that only a hidden heir could get refused. Returns its

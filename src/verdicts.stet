@@ -231,6 +231,25 @@ pub proof fn offers_do_only_what_was_asked(
     whole.setting(id, field) != style.setting(id, field)
       and narrowed.setting(id, field)?.value == whole.setting(id, field)?.value
   }
+
+  if judge(access, proposed, style) is :refused(refusal)
+      and is_applied(refusal.offer, style, narrowed) {
+    applying_gives_what_was_asked(proposed, code, style, whole, id, field)
+    applying_gives_what_was_asked(refusal.offer, code, style, narrowed, id, field)
+  }
+}
+
+// Rule 6: an offer has only fields that were sent, with the values that were sent.
+pub proof fn offers_have_the_values_sent(access: Access, proposed: Edit, code: Code, style: Style) {
+  require style.is_well_formed(code)
+
+  claim if judge(access, proposed, style) is :refused(refusal) {
+    every field, change in refusal.offer {
+      access.fields.has(field)
+        and proposed.get(field) is some(asked)
+        and change.value == asked.value
+    }
+  }
 }
 
 // Rule 6: an offer is accepted if it's sent back while the style and the holder's keys are the
@@ -240,5 +259,10 @@ pub proof fn offers_are_accepted(access: Access, proposed: Edit, code: Code, sty
 
   claim if judge(access, proposed, style) is :refused(refusal) {
     judge(access, refusal.offer, style) is :accepted(_)
+  }
+
+  if judge(access, proposed, style) is :refused(refusal) {
+    known = offers.Known { access, proposed, seen: visible_in_order(access.scope, style) }
+    offers.fair_edits_are_accepted(known, code, style, refusal.offer)
   }
 }
