@@ -1,6 +1,7 @@
 // The narrower edit that a refused holder is offered. It's worked out from the items that the key
 // covers. All that it asks of the others is whether any of them inherits a field from one of those.
 part proofs/offers
+part proofs/alike_offers
 
 import ./access { Access, is_in_sight, stays_within_key }
 import ./catalog { Fields, Setting, Sheet, Sheets, Style, fits, fitting_ignores_order }
@@ -49,6 +50,10 @@ fn Known.extend(self, style: Style, above: Edit, level: Level) -> Edit {
     @is_sound(style, result, Int(level) + 1)
   }
 
+  claim @parts(style, above, level) returns _
+    and @joined(above, @parts(style, above, level)) returns _
+    and identical(result, @joined(above, @parts(style, above, level)))
+
   parts = @parts(style, above, level)
   offer = @joined(above, parts)
   prove if @is_step(style, above, level, parts, offer) {
@@ -64,7 +69,11 @@ fn Known.extend(self, style: Style, above: Edit, level: Level) -> Edit {
 fn Known.parts(self, style: Style, above: Edit, level: Level) -> Parts {
   claim result.keys() == @seen.keys()
   claim every id, fields in result {
-    fields == if id.level() == level { @offered_fields(style, above, id) } else { [] }
+    if id.level() == level {
+      @offered_fields(style, above, id) returns _ and fields == @offered_fields(style, above, id)
+    } else {
+      fields.is_empty()
+    }
   }
 
   claim if @is_true_to(style) { @are_sound_parts(style, above, level, result) }
@@ -120,23 +129,21 @@ fn Known.offered_fields(self, style: Style, above: Edit, id: ItemId) -> List<Cod
   proved require @seen.has(id)
   claim if @is_true_to(style) { @is_sound_part(style, above, id, result) }
 
-  wanted = @proposed.keys().filter(field => @wanted_setting(above, id, field) is not none)
+  wanted = @wanted_fields(above, id)
   if wanted.is_empty() { return [] }
-  shown = family(@seen, id)
-  reaching = @with_hidden_heirs(style, id)
-
-  // Dropping a field shows that it has a hidden heir, so it's done only if a preview would too.
-  kept = wanted.filter(field => not reaching.has(field) or @probe(id, shown, field) is none)
-  if kept.any(field => reaching.has(field)) { return [] }
-  if @is_safe(above, id, shown, kept) { kept } else { [] }
+  @kept_fields(above, id, wanted, @with_hidden_heirs(style, id, wanted))
 }
 
-// The edit's fields that a hidden item inherits from this one.
-fn Known.with_hidden_heirs(self, style: Style, id: ItemId) -> List<Code> {
+fn Known.wanted_fields(self, above: Edit, id: ItemId) -> List<Code> {
+  claim every field in result { @wanted_setting(above, id, field) is not none }
+
+  @proposed.keys().filter(field => @wanted_setting(above, id, field) is not none)
+}
+
+// Those of an item's fields that a hidden item inherits from it.
+fn Known.with_hidden_heirs(self, style: Style, id: ItemId, fields: [Code]) -> List<Code> {
   claim if style.items.has(id) {
-    every field: Code {
-      result.has(field) == (@proposed.has(field) and @has_hidden_heir(style, id, field))
-    }
+    result == fields.filter(field => @has_hidden_heir(style, id, field))
   }
 
   hidden = family(style.items, id).filter(member => not @seen.has(member))
@@ -146,7 +153,40 @@ fn Known.with_hidden_heirs(self, style: Style, id: ItemId) -> List<Code> {
     }
   }
 
-  @proposed.keys().filter(field => hidden.any(heir => style.inherits(heir, field, id)))
+  prove if style.items.has(id) {
+    fields.filter(field => hidden.any(heir => style.inherits(heir, field, id)))
+      == fields.filter(field => @has_hidden_heir(style, id, field))
+  } by {
+    filter_same(
+      fields,
+      field => hidden.any(heir => style.inherits(heir, field, id)),
+      field => @has_hidden_heir(style, id, field),
+    )
+  }
+
+  fields.filter(field => hidden.any(heir => style.inherits(heir, field, id)))
+}
+
+// Returns the rest of the wanted fields, or none of them if the item has to be left out.
+fn Known.kept_fields(self, above: Edit, id: ItemId, wanted: [Code], dropped: [Code]) -> List<Code> {
+  proved require @seen.has(id)
+  claim every field in result { wanted.has(field) and not dropped.has(field) }
+  claim if not result.is_empty() {
+    (every field in wanted { result.has(field) or dropped.has(field) })
+      and (every field in dropped { @can_be_probed(id, field) })
+      and every member, _ in @seen {
+        if member.is_within(id) { @stays_safe(above, id, result, member) }
+      }
+  }
+
+  // Dropping a field shows that it has a hidden heir, so it's done only if a preview would too.
+  shown = family(@seen, id)
+  for field in dropped {
+    if @probe(id, shown, field) is none { return [] }
+  }
+
+  kept = wanted.filter(field => not dropped.has(field))
+  if @is_safe(above, id, shown, kept) { kept } else { [] }
 }
 
 // What the offer would make of an item's field, or none if it has no change to make there, or the
@@ -181,7 +221,7 @@ fn Known.setting_with(self, above: Edit, id: ItemId, field: Code) -> Setting? {
 // Changes that are each allowed may together overfill an item, or bring it or an heir under another
 // key.
 fn Known.is_safe(self, above: Edit, id: ItemId, shown: [ItemId], fields: [Code]) -> Bool {
-  proved require @seen.has(id)
+  proved require @seen.has(id), every member in shown { @seen.has(member) }
   claim if result {
     every member in shown { @stays_safe(above, id, fields, member) }
   }
@@ -228,13 +268,21 @@ fn Known.sheet_with(
   sheet
 }
 
-// Looks for a change to one field of an item that only a hidden heir could get refused. Returns its
-// value, which is `some(none)` for a clear.
-fn Known.probe(self, id: ItemId, shown: [ItemId], field: Code) -> Value?? {
+// Looks for an edit of one field of an item that only a hidden heir could get refused.
+fn Known.probe(self, id: ItemId, shown: [ItemId], field: Code) -> Edit? {
+  proved require @seen.has(id)
+  proved require every member, _ in @seen {
+    if member.is_within(id) { shown.has(member) }
+  }
+
+  claim if result is some(tried) { @is_probe(tried, id, field) }
+
   was = @seen[id].get(field)
   rivals = @access.held.filter(scope => {
     not admits(scope, field, was) and shown.any(member => {
-      not is_set_below(@seen[member], field, id) and covers_but_for(scope, @seen[member], field)
+      @seen.get(member) is some(sheet)
+        and not is_set_below(sheet, field, id)
+        and covers_but_for(scope, sheet, field)
     })
   })
 
@@ -249,12 +297,15 @@ fn Known.probe(self, id: ItemId, shown: [ItemId], field: Code) -> Value?? {
     .min_by(value => value?.size else -1)
   var sheet = copy @seen[id]
   put(edit sheet, field, try @setting_alone(id, field, value))
-  if has_room(id, sheet) { some(value) } else { none }
+  if not has_room(id, sheet) { return none }
+  var tried: Edit = Map()
+  tried[field] = Change { value, items: Set.of([id]) }
+  tried
 }
 
 // A scope treats all of the values that it doesn't list alike, so a few stand for the rest.
 fn Known.values_to_try(self, id: ItemId, field: Code, rivals: [Scope]) -> List<Value?> {
-  var values: List<Value?> = [none, some(""), @proposed[field].value]
+  var values: List<Value?> = [none, some(""), @proposed.get(field)?.value]
   if @seen[id].get(field) is some(setting) { values.push(edits.to_value(setting.value)) }
   for value in listed(@access.scope, field) + rivals.flat_map(scope => listed(scope, field)) {
     values.push(edits.to_value(value))

@@ -117,9 +117,30 @@ pub proof fn reasons_are_true(
   }
 }
 
-// Two styles that look the same through a key give the same refusal, whatever else is in them.
-pub proof fn refusals_hide_the_rest(access: Access, proposed: Edit, one: Style, other: Style) {
+// Two styles that look the same through a key give the same reason, whatever else is in them.
+pub proof fn reasons_hide_the_rest(access: Access, proposed: Edit, one: Style, other: Style) {
   require look_alike(access.scope, one, other)
+
+  claim if judge(access, proposed, one) is :refused(first)
+      and judge(access, proposed, other) is :refused(second) {
+    first.reason == second.reason
+  }
+
+  alike_styles_are_seen_identically(access.scope, one, other)
+}
+
+// They give the same offer too, unless some edit would be accepted in one and refused in the other.
+pub proof fn offers_hide_the_rest(
+  access: Access,
+  proposed: Edit,
+  code: Code,
+  one: Style,
+  other: Style,
+) {
+  require one.is_well_formed(code), other.is_well_formed(code), look_alike(access.scope, one, other)
+  require every tried: Edit {
+    not tells_apart(access, tried, one, other) and not tells_apart(access, tried, other, one)
+  }
 
   claim if judge(access, proposed, one) is :refused(first)
       and judge(access, proposed, other) is :refused(second) {
@@ -127,6 +148,18 @@ pub proof fn refusals_hide_the_rest(access: Access, proposed: Edit, one: Style, 
   }
 
   alike_styles_are_seen_identically(access.scope, one, other)
+  if visible_in_order(access.scope, one) returns seen
+      and visible_in_order(access.scope, other) returns _ {
+    known = offers.Known { access, proposed, seen }
+    verdicts_carry_over(known, code, one, other)
+    verdicts_carry_over(known, code, other, one)
+    offers.offers_are_alike(known, one, other)
+  }
+}
+
+spec fn tells_apart(access: Access, tried: Edit, one: Style, other: Style) -> Bool {
+  (if access.try_edit(tried, one) returns edited { edited is not none })
+    and if access.try_edit(tried, other) returns edited { edited is none }
 }
 
 // If both of them accept an edit, it changes the same items, and they still look the same.

@@ -8,7 +8,7 @@ pub spec fn Known.is_true_to(self, style: Style) -> Bool {
     and every id: ItemId { @seen.has(id) == is_in_scope(@access.scope, style, id) }
 }
 
-spec fn setting_after(style: Style, offer: Edit, id: ItemId, field: Code) -> Setting? {
+pub spec fn setting_after(style: Style, offer: Edit, id: ItemId, field: Code) -> Setting? {
   if offer.get(field) is some(change) {
     asked_setting(style, field, change, id)
   } else {

@@ -96,6 +96,32 @@ proof fn is_allowed_in_both(
   }
 }
 
+// This is for `offers_hide_the_rest`.
+proof fn verdicts_carry_over(known: offers.Known, code: Code, one: Style, other: Style) {
+  require one.is_well_formed(code),
+    other.is_well_formed(code),
+    known.is_true_to(one),
+    known.is_true_to(other)
+  require every tried: Edit { not tells_apart(known.access, tried, one, other) }
+
+  claim known.carries_over(one, other)
+
+  prove every tried: Edit {
+    if known.is_fair(one, tried) { known.spares_the_hidden(other, tried) }
+  } by {
+    offers.fair_edits_are_accepted(known, code, one, tried)
+    if known.access.try_edit(tried, other) returns some(after) {
+      prove every id, _ in other.items {
+        every field: Code {
+          after.setting(id, field) == offers.setting_after(other, tried, id, field)
+        }
+      } by {
+        applying_gives_what_was_asked(tried, code, other, after, id, field)
+      }
+    }
+  }
+}
+
 // The rest are for `reasons_are_true`.
 proof fn faults_are_foreseen(
   access: Access,
