@@ -105,6 +105,16 @@ pub proof fn reasons_are_true(
         faults_are_foreseen(access, proposed, code, style, seen, whole, id)
       }
 
+      prove if refusal.reason is :item_too_large {
+        any id, _ in seen { not fits(whole.items[id]) }
+      }
+
+      prove if refusal.reason is :widens_scope {
+        any id, _ in seen {
+          any scope in access.held { enters(scope, style, whole, id) }
+        }
+      }
+
       if refusal.reason is :out_of_scope {
         prove every id, _ in seen {
           fits(whole.items[id])
