@@ -148,12 +148,6 @@ fn Known.with_hidden_heirs(self, style: Style, id: ItemId, fields: [Code]) -> Li
 
   hidden = family(style.items, id).filter(member => not @seen.has(member))
   prove if style.items.has(id) {
-    every heir: ItemId {
-      hidden.has(heir) == (style.items.has(heir) and heir.is_within(id) and not @seen.has(heir))
-    }
-  }
-
-  prove if style.items.has(id) {
     fields.filter(field => hidden.any(heir => style.inherits(heir, field, id)))
       == fields.filter(field => @has_hidden_heir(style, id, field))
   } by {
@@ -232,12 +226,9 @@ fn Known.is_safe(self, above: Edit, id: ItemId, shown: [ItemId], fields: [Code])
       == if fields.has(field) { some(@wanted_setting(above, id, field) else none) } else { none }
   }
 
-  for at, member in shown {
-    invariant every done in shown[..at] { @stays_safe(above, id, fields, done) }
-
+  for member in shown {
     sheet = @sheet_with(above, id, settings, member)
     if not has_room(member, sheet) or @access.is_widened(@seen[member], sheet) { return false }
-    prove @is_planned(sheet, above, id, fields, member)
   }
 
   true

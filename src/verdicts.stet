@@ -162,6 +162,8 @@ pub proof fn offers_hide_the_rest(
       and visible_in_order(access.scope, other) returns _ {
     known = offers.Known { access, proposed, seen }
     verdicts_carry_over(known, code, one, other)
+
+    // It's needed in both directions, since either style may have the hidden heir.
     verdicts_carry_over(known, code, other, one)
     offers.offers_are_alike(known, one, other)
   }

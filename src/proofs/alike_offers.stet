@@ -250,8 +250,6 @@ proof fn steps_are_alike(known: Known, one: Style, other: Style, above: Edit, le
         offered_fields_are_alike(known, one, other, above, id, fields, second[id])
       }
     }
-
-    prove identical(first, second)
   }
 }
 
@@ -263,9 +261,13 @@ pub proof fn offers_are_alike(known: Known, one: Style, other: Style) {
 
   claim identical(known.offer(one), known.offer(other))
 
+  // The offers begin alike, with nothing.
   nothing_is_sound(known, one, Map())
-  nothing_is_sound(known, other, Map())
+
+  // Each level then adds the same to both, starting with the style.
   steps_are_alike(known, one, other, Map(), :style)
+
+  // Then come the colors, and last the sizes.
   if known.extend(one, Map(), :style) returns to_style {
     steps_are_alike(known, one, other, to_style, :color)
     if known.extend(one, to_style, :color) returns to_colors {

@@ -390,7 +390,6 @@ pub proof fn fair_edits_are_accepted(known: Known, code: Code, style: Style, off
   require style.is_well_formed(code), known.is_true_to(style), known.is_fair(style, offer)
   claim if known.access.try_edit(offer, style) returns edited { edited is not none }
 
-  prove known.access.may_ask(offer, style)
   prove every id, _ in style.items { still_fits(style, offer, id) } by {
     if known.seen.has(id) {
       prove known.is_harmless(style, offer, id)
