@@ -105,7 +105,8 @@ its color's, or else its style's, and the rest is stated in those terms.
 - No route saves a holder's change to the catalog that breaks those rules about scopes and fields,
   or whose key has expired or been revoked. The store also checks this on every write.
 - An edit that meets those rules, and names only fields and items that the holder may, is accepted
-  unless an item would be too large or the key is used up. Those two limits are only tested.
+  unless an item would be too large or the key is used up. An item's size and the limit on history
+  are only tested, and so is that a key isn't called used up too soon.
 
 **Refusals and previews (4)**
 - An edit that's refused leaves the items, the keys and the history untouched.
@@ -123,17 +124,20 @@ its color's, or else its style's, and the rest is stated in those terms.
 - The reply to an accepted or previewed edit names only items in scope, and no key. A repeat under
   an `idempotency-key` gets that reply again, whatever is in scope by then.
 - Take two styles that look the same through a key, whatever is hidden in them. If both refuse an
-  edit, they give the same reason and offer. If both accept it, it changes the same items, and they
-  still look the same. If only one refuses it, then it reaches a hidden item there. So that's all
-  that the verdict on an edit can give away. How long a reply takes can still show that a hidden
-  style exists.
+  edit, they give the same reason. They give the same offer too, unless some edit would be accepted
+  in one and refused in the other. If both accept it, it changes the same items, and they still look
+  the same. If only one refuses it, then it reaches a hidden item there. So that's all that a
+  verdict or an offer can give away. How long a reply takes can still show that something hidden
+  exists.
 
 **Offers (6)**
-- An offer names only sizes in scope, and only fields of the key's, with the values that were sent.
-- Whatever it changes, the whole edit would have changed too, and to the same value.
+- An offer names only items in scope, and only fields of the key's, with the values that were sent.
+- Whatever it changes, directly or by inheritance, the whole edit would have changed too, and to the
+  same value.
 - It's accepted if it's sent back while the style and the holder's keys are as they were, unless the
   key has been used up.
-- That it has all the sizes that it should, and that it fits in a request, are only tested.
+- That it names just the styles, colors and sizes that it should, in order, and that it fits in a
+  request, are only tested.
 
 **Reports and history (7)**
 - A report's `changed` is exactly the items that were added, removed or changed.
@@ -141,6 +145,13 @@ its color's, or else its style's, and the rest is stated in those terms.
   exactly those items. It has no other key.
 - The same is recorded in the history, with its author and time, whoever made the change. An entry
   reads back as it was recorded. Paging and filtering the history are only tested.
+
+**Allowances (8)**
+- No route saves a change to the catalog by a key that has used its 32 MiB.
+- A holder's accepted edit uses just what it grows the style by, and none if it shrinks it. It uses
+  no other key's allowance, and a manager's change uses none. How a style is weighed is only tested.
+- A refused edit uses none. That previews and repeats use none, and that the count outlasts a
+  restart, are only tested.
 
 **Where the proofs stop.** Reading a request, signing in, and the few lines of each handler that
 pass its inputs on and write the answer as JSON, are only tested. So is the new style that a
@@ -152,7 +163,8 @@ rely on each style's being well formed, which is checked at run time.
 
 The store checks on every write that only a manager changes keys, that a key is never altered or
 restored, and that history is only added to. It also checks that a style is well formed: it has only
-its own items, each with its parent and none too large.
+its own items, each with its parent and none too large. And it checks that a holder's change uses
+just as much of their own key's allowance as it adds to the catalog, and that nothing else uses any.
 
 ## What's tested
 
@@ -160,6 +172,7 @@ its own items, each with its parent and none too large.
   3,000 steps, which also add and remove items and revoke keys, compare reports and the history.
 - A holder reads and previews edits in over 100 random pairs of catalogs that look the same to them,
   and calls every route with and without a hidden item. The replies are compared byte for byte.
-- Other tests cover sign-in, races, and crashes during a write.
+  Where a verdict or an offer differs, the model has to find what allows that.
+- Other tests cover sign-in, races, allowances to the byte, and crashes during a write.
 - test/largest.py runs the server at its size limits. There, with 500 keys of ten conditions each,
   an edit that moves 1,000 items for all of them keeps other writers waiting for a few seconds.
