@@ -2,13 +2,14 @@
 
 ## Open questions
 - **Should an offer drop a field for a hidden item that no preview could find?** We take it that it
-  mustn't. Say that a color has no room for a new field, and an edit sets that and one that it has.
-  The color is left out. If a hidden size inherits the new field, dropping it would let the other be
-  offered, and so give that size away, though every preview gets the same answer with it or without.
-  So a field is dropped for a hidden item only if the holder could preview some change of just that
-  field on that item, and have it refused for no other reason. Otherwise the item is left out. The
-  changes that are tried are the one that was sent, the present value, a clear, an empty value, and
-  those that the holder's keys list for the field.
+  mustn't. Say that a color of a hidden style has no room for a new field, and an edit sets that and
+  one that it has. The color is left out. If a hidden size inherits the new field, dropping it would
+  let the other be offered, and so give that size away, though every preview gets the same answer
+  with it or without. So a field is dropped for a hidden item only if the holder could preview some
+  change of just that field on that item, and have it refused for no other reason. Otherwise the
+  item is left out, even if a preview of several fields could have found the hidden one. The changes
+  that are tried are the one that was sent, the present value, a clear, an empty value, and those
+  that the holder's keys list for the field.
 
 ## Decided by the owner
 - Previews, offers and reply times may show that something hidden exists, but never its values.
