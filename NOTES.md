@@ -1,15 +1,7 @@
 # Notes
 
 ## Open questions
-- **Should an offer drop a field for a hidden item that no preview could find?** We take it that it
-  mustn't. Say that a color of a hidden style has no room for a new field, and an edit sets that and
-  one that it has. The color is left out. If a hidden size inherits the new field, dropping it would
-  let the other be offered, and so give that size away, though every preview gets the same answer
-  with it or without. So a field is dropped for a hidden item only if the holder could preview some
-  change of just that field on that item, and have it refused for no other reason. Otherwise the
-  item is left out, even if a preview of several fields could have found the hidden one. The changes
-  that are tried are the one that was sent, the present value, a clear, an empty value, and those
-  that the holder's keys list for the field.
+None.
 
 ## Decided by the owner
 - Previews, offers and reply times may show that something hidden exists, but never its values.
@@ -17,6 +9,15 @@
 - "Own scope" is all of a holder's live keys. Two holders who collude are out of reach.
 - "Only what I asked for" is about results.
 - Managers get both the report and the history.
+- An offer doesn't drop a field for a hidden item that no preview could find. Say that a color of a
+  hidden style has no room for a new field, and an edit sets that and one that it has. The color is
+  left out. If a hidden size inherits the new field, dropping it would let the other be offered, and
+  so give that size away, though every preview gets the same answer with it or without. So a field
+  is dropped for a hidden item only if the holder could preview some change of just that field on
+  that item, and have it refused for no other reason. Otherwise the item is left out, even if a
+  preview of several fields could have found the hidden one. The changes that are tried are the one
+  that was sent, the present value, a clear, an empty value, and those that the holder's keys list
+  for the field.
 
 ## Rules that must always hold
 1. My edit succeeds only if every item that it changes, directly or by inheritance, is within my
@@ -31,6 +32,11 @@
 7. As a manager, I'm shown exactly which keys gain or lose which items through a change.
 8. One key can add no more to the catalog than its allowance, and the edit that reaches it.
    Refusals, previews and idempotent repeats use none of my allowance.
+9. After any undos, in any order, each item's own values are just what they would be if the undone
+   writes had never been made and all others had.
+10. An undo happens whole or not at all, even across a crash, and as a manager I'm shown exactly
+    which keys gain or lose which items through it.
+11. Every saved edit is in the record, and only an undo's mark ever alters a write.
 
 ## Other rules
 - A holder can read every field of an item in scope, including values that it inherits from a style
@@ -53,7 +59,7 @@
     is in scope, and it would then inherit just what the whole edit would give it, from the same
     place.
   - It drops a field that the key lacks, or that would from here change an item that's outside the
-    key before or after. The open question has the one exception.
+    key before or after. The owner's last decision, above, is the one exception.
   - It leaves the item out if what remains would still be refused. Its colors and sizes are still
     considered.
 - A key's terms never change. To extend or narrow one, issue another and revoke the first.
@@ -74,5 +80,21 @@
 - Each key has an allowance of 32 MiB, and managers have none. A saved edit uses the amount by which
   it grows the style's own values in total, counting each as its bytes plus 100. An edit that
   shrinks them is free, and gives nothing back. What a key stored before allowances isn't counted.
-- Once a key has used its allowance, or added 100,000 changes to the history, all of its edits get
-  409 `key_used_up`, even previews and those that would shrink a style. It can still read.
+- Once a key has used its allowance, recorded 128 MiB of writes or added 100,000 changes to the
+  history, all of its edits get 409 `key_used_up`, even previews and those that would shrink a style.
+  It can still read. A write counts as the bytes of its `was` and `now` plus 100, undone or not.
+- A saved edit records a write for each field and item that it names, even if the value stays the
+  same. Adding or removing items records none, and nor does an undo, a refusal, a preview or a
+  repeat. The record is never pruned, and has no edits from before it was introduced.
+- An undo marks each of a key's writes that isn't marked yet. Each of those fields then gets the
+  `now` of its newest write that isn't undone, or else the `was` of its oldest write.
+- Writes from before an item was last removed are listed and marked, but count for nothing.
+- An undo leaves its key live, expired or revoked, gives no allowance back, and can't be undone.
+- An undo is one change, so its reply and the history have one entry for each key that it affects.
+- An undo gets 422 `undo_too_large` if the styles where it has writes to mark now have over 25,000
+  items in all. Otherwise it gets 422 `item_too_large` if it would leave an item too large, and the
+  message names the first such item in the order of a list.
+- A style that neither exists nor has anyone's writes gets 404 from `GET /edits` and `POST /undo`,
+  even among others that do. One that isn't a code at all gets 400.
+- A blank filter never stands for everything on those two routes. A blank key gets 404, and a blank
+  style or `"styles":null` gets 400. A style that's named twice is undone once.
