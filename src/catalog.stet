@@ -68,6 +68,8 @@ pub fn Style.inherits(self, heir: ItemId, field: Code, id: ItemId) -> Bool {
 
 fn Style.sets(self, id: ItemId, field: Code) -> Bool { @items.get(id)?.has(field) == true }
 
+pub fn Style.own_value(self, id: ItemId, field: Code) -> Text? { @items.get(id)?.get(field) }
+
 pub spec fn Style.own_setting(self, id: ItemId, field: Code) -> Setting? {
   Setting { value: try (try @items.get(id)).get(field), from: id.level() }
 }

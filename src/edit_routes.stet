@@ -45,7 +45,9 @@ fn respond(edit state: State, edit tx: Tx, mode: Mode, code: Code, proposed: Edi
   claim if fails or result.status != 200 { identical(state, old state) }
 
   if tx.role == manager_role {
-    after = edited_by_manager(proposed, state.style(code))
+    before = state.style(code)
+    after = edited_by_manager(proposed, before)
+    state.record.add(tx.now, reports.author(tx), code, proposed, before)
     return http.json_of(200, reports.save(edit state, edit tx, mode, code, after))
   }
 
@@ -70,10 +72,10 @@ fn edit_as_holder(
     identical(state.keys, (old state).keys)
       and state.styles.differs_only_at((old state).styles, code)
       and (old state).access(tx.user_id, tx.now) is some(access)
-      and (old state).styles.row(code) is some(before)
+      and (old state).styles.row(code) is some(was)
       and state.styles.row(code) is some(after)
-      and access.allows(before, after)
-      and is_applied(proposed, before, after)
+      and access.allows(was, after)
+      and is_applied(proposed, was, after)
   }
 
   // It's accepted only if some of the key's allowance is left, and pays for what it adds.
@@ -103,9 +105,11 @@ fn edit_as_holder(
 
   reports.check_quota(state, tx.user_id)
   access = state.access(tx.user_id, tx.now) else panic("check_caller found the key live")
-  match verdicts.judge(access, proposed, state.style(code)) {
+  before = state.style(code)
+  match verdicts.judge(access, proposed, before) {
     :accepted(after) => {
       if after.items.is_empty() { panic("an accepted edit names an item that exists") }
+      state.record.add(tx.now, reports.author(tx), code, proposed, before)
       :accepted(reports.save(edit state, edit tx, mode, code, after))
     }
     :refused(refusal) => :refused(refusal)

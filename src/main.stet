@@ -16,6 +16,7 @@ import ./history { History }
 import ./history_routes
 import ./item_routes
 import ./key_routes
+import ./record_routes
 import ./reports { Mode }
 import ./state { State, database, holder_role, manager_role }
 
@@ -36,6 +37,7 @@ fn add_routes(edit router: http.Router<Text>) {
   edit_routes.add_routes(edit router)
   key_routes.add_routes(edit router)
   history_routes.add_routes(edit router)
+  record_routes.add_routes(edit router)
   router.health("/healthz", () => true)
 }
 

@@ -195,6 +195,7 @@ test "a holder can't use a manager's routes" {
       ("GET", "/keys"),
       ("GET", "/keys/{key.id}"),
       ("DELETE", "/keys/{key.id}"),
+      ("GET", "/edits"),
     )
 
     expect key.client.call(method, path, "").status() == 403
@@ -281,7 +282,7 @@ test "an edit reaches the items that inherit the field" {
 
 // All that the server stores, as a manager is shown it.
 fn stored() -> List<Text> {
-  ["/items", "/keys", "/history"].map(path => manager().get(path).body)
+  ["/items", "/keys", "/history", "/edits"].map(path => manager().get(path).body)
 }
 
 test "a bad edit is refused as a whole" {
@@ -840,13 +841,17 @@ test "every route that takes a key's id finds just those that were issued" (typo
     issued: List<Text> = [live.id, expired, revoked.id]
     prefix = live.id.first_bytes(1 + Int(at) % live.id.size)
     for id in issued + [Text(prefix), prefix + typo.first_bytes(100), live.id.upper_ascii()] {
-      statuses = ["/keys/", "/items?key=", "/history?key="].map(
+      statuses = ["/keys/", "/items?key=", "/history?key=", "/edits?key="].map(
         path => manager().get(path + id.percent_encode()).status()
       )
       removal = manager().delete("/keys/{id.percent_encode()}").status()
       in_path = if is_odd_in_path(id) { 400 } else { 404 }
       expect (statuses, removal)
-        == if issued.has(id) { ([200, 200, 200], 204) } else { ([in_path, 404, 404], in_path) }
+        == if issued.has(id) {
+          ([200, 200, 200, 200], 204)
+        } else {
+          ([in_path, 404, 404, 404], in_path)
+        }
     }
   })
 }
@@ -864,6 +869,7 @@ test "whatever fails, a retried edit is saved whole and recorded once" {
     expect setting("runner/red/39", "season") == "autumn from color"
     expect shifts_in(manager().get("/history"), "history")
       == [`mill +["runner/red","runner/red/38","runner/red/39"] -[]`]
+    expect recorded() == [`runner/red season: null to "autumn"`]
   })
 }
 
@@ -1357,5 +1363,144 @@ test "reports and the history agree with the model, key by key" {
     var by_holders = 0
     for seed in 0..100 { by_holders += compare_history_with_model(seed) }
     expect by_holders >= 20
+  })
+}
+
+// Adds two spring styles, and returns two holders' keys for their descriptions and badges.
+fn add_runner_and_tote() -> (Issued, Issued) {
+  runner = add_items(`
+    {"id":"runner","fields":{"season":"spring","description":"Old"}},
+    {"id":"runner/blue"},{"id":"runner/red"},{"id":"runner/red/38"}
+    `)
+  tote = add_items(`{"id":"tote","fields":{"season":"spring","description":"Bag"}}`)
+  expect runner.status() == 201 and tote.status() == 201
+  fields: List<Text> = ["description", "badge"]
+  (issue("agency", fields, spring_things), issue("mill", fields, spring_things))
+}
+
+fn describe(client: TestClient, value: Str?, item: Str) {
+  expect send_change(client, "description", value, item).status() == 200
+}
+
+fn make_three_edits(key: Issued) {
+  describe(key.client, "New", "runner")
+  describe(key.client, "Red", "runner/red")
+  describe(key.client, none, "tote")
+}
+
+// Returns a line for each of a page's writes, as in `tote badge: null to "new", undone by mia`.
+fn writes_in(page: Reply) -> List<Text> {
+  List.filled_by(page.int_at("writes.size"), at => {
+    (item, field) = (page.text_at("writes.{at}.item"), page.text_at("writes.{at}.field"))
+    line = "{item} {field}: {page.json_at("writes.{at}.was")} to {page.json_at("writes.{at}.now")}"
+    if page.json_at("writes.{at}.undone") == "null" { return line }
+    "{line}, undone by {page.text_at("writes.{at}.undone.by.manager")}"
+  })
+}
+
+// Follows the record's pages to the end.
+fn recorded(query: Str = "", limit: Int = 100) -> List<Text> {
+  var lines = List<Text>(), cursor = Text("")
+  loop {
+    page = manager().get("/edits?limit={limit}&after={cursor}&{query}")
+    lines.append(writes_in(page))
+    if page.json_at("next") == "null" {
+      expect cursor.is_empty() or page.int_at("writes.size") > 0
+      return lines
+    }
+
+    expect page.int_at("writes.size") == limit
+    cursor = page.text_at("next")
+  }
+}
+
+test "each saved edit is recorded, and outlasts a restart" {
+  with_server(() => {
+    (a, b) = add_runner_and_tote()
+    make_three_edits(a)
+    expect a.client.post("/edits?preview=true", edit_of([describe_as_new(["tote"])])).status()
+      == 200
+    _ = refused(a, [change("season", "autumn", ["tote"])])
+    kill()
+    start([])
+
+    all: List<Text> = [
+      `tote description: "Bag" to null`,
+      `runner/red description: null to "Red"`,
+      `runner description: "Old" to "New"`,
+    ]
+
+    expect recorded() == all and recorded("key={a.id}") == all
+    for at in 0..3 {
+      expect manager().get("/edits").text_at("writes.{at}.by.key") == a.id
+    }
+
+    expect recorded("style=tote") == all[..1] and recorded("style=runner&key={a.id}") == all[1..]
+    expect manager().get("/edits?key={b.id}").body == `{"writes":[],"next":null}`
+    expect recorded("style=tote&key={b.id}").is_empty()
+    expect manager().get("/edits?style=toet").status() == 404
+    expect a.client.get("/edits").status() == 403
+  })
+}
+
+test "an edit's writes go by item and then by field, in pages of any size" {
+  with_server(() => {
+    (a, _) = add_runner_and_tote()
+    _ = add_items(`{"id":"runner/red-2"}`)
+    describe(a.client, "Bag", "tote")
+    several = edit_of([
+      describe_as_new(["runner/red-2", "runner/red/38", "runner"]),
+      change("badge", none, ["runner/red/38", "runner/blue"]),
+    ])
+
+    once = a.client.with_header("idempotency-key", "once")
+    for _ in 0..2 { expect once.post("/edits", several).status() == 200 }
+    describe(manager(), "", "runner")
+    all: List<Text> = [
+      `runner description: "New" to ""`,
+      `runner description: "Old" to "New"`,
+      `runner/blue badge: null to null`,
+      `runner/red/38 badge: null to null`,
+      `runner/red/38 description: null to "New"`,
+      `runner/red-2 description: null to "New"`,
+      `tote description: "Bag" to "Bag"`,
+    ]
+
+    for limit in 1..=8 {
+      expect recorded("", limit) == all and recorded("key={a.id}", limit) == all[1..]
+      expect recorded("style=runner", limit) == all[..6]
+    }
+
+    // A later edit doesn't move a cursor.
+    next = manager().get("/edits?limit=3").text_at("next")
+    describe(manager(), "Later", "runner")
+    expect writes_in(manager().get("/edits?after={next}")) == all[3..]
+    expect manager().get("/edits?after=junk").body == manager().get("/edits").body
+  })
+}
+
+test "a write has the same time and author as its change in the history" {
+  with_server(() => {
+    _ = add_runner_and_tote()
+    wait(1h)
+    _ = send_change(manager(), "season", "autumn", "tote")
+    (writes, history) = (manager().get("/edits"), manager().get("/history"))
+    for part in ["at", "by"] {
+      expect writes.json_at("writes.0.{part}") == history.json_at("history.0.{part}")
+    }
+  })
+}
+
+test "the record of a style is found while it exists or has writes" {
+  with_server(() => {
+    (a, _) = add_runner_and_tote()
+    describe(a.client, "New", "tote")
+    expect recorded("style=runner").is_empty()
+    for style in ["runner", "tote"] { _ = manager().delete("/items/{style}") }
+    expect recorded("style=tote") == [`tote description: "Bag" to "New"`]
+    statuses = ["style=runner", "style=tot", "key=", "style=", "style=tote/tan"].map(
+      query => manager().get("/edits?{query}").status()
+    )
+    expect statuses == [404, 404, 404, 400, 400]
   })
 }

@@ -97,8 +97,7 @@ pub fn save(edit state: State, edit tx: Tx, mode: Mode, code: Code, take after: 
   before = state.style(code)
   (changed, keys) = effects_on_keys(state, tx.now, before, after)
   if tx.role != manager_role { state.spend(tx.user_id, after.weight() - before.weight()) }
-  by: Author = if tx.role == manager_role { :manager(tx.user_id) } else { :key(tx.user_id) }
-  state.history.record(tx.new_id(), tx.now, by, keys)
+  state.history.record(tx.new_id(), tx.now, author(tx), keys)
   state.put_style(code, after)
   if mode.preview { tx.dry_run() }
   Report {
@@ -106,6 +105,10 @@ pub fn save(edit state: State, edit tx: Tx, mode: Mode, code: Code, take after: 
     changed,
     keys: if tx.role == manager_role { keys } else { none },
   }
+}
+
+pub fn author(tx: Tx) -> Author {
+  if tx.role == manager_role { :manager(tx.user_id) } else { :key(tx.user_id) }
 }
 
 // Returns the items that change, and the keys that gain or lose any.

@@ -6,6 +6,7 @@ import ./access { Access }
 import ./catalog { Style }
 import ./history { History }
 import ./ids { Code, ItemId }
+import ./record { Record }
 import ./scope { Scope, enters }
 
 // A manager signs in under their name, and a holder under the id of their key.
@@ -50,6 +51,7 @@ pub type State {
   pub history: History = History(),
   // How much of its allowance each key has used, by its id.
   pub readonly spent: store.Table<Text, Int> = store.Table(),
+  pub record: Record = Record(),
 }
 
 pub State is store.Tables
@@ -176,9 +178,10 @@ pub State is saved_state.Stored {
 
   fn rules(before: State, after: State, edit tx: Tx) {
     // A new table won't compile until it's listed here.
-    State { styles, keys, history, spent } = after
+    State { styles, keys, history, spent, record } = after
 
     tx.guard_rule("history is only added to", history.only_adds_to(before.history))
+    tx.guard_rule("the record is only added to", record.only_adds_to(before.record))
 
     well_formed = styles.all_changes(before.styles, (code, _, new_style) => {
       style = new_style else return true

@@ -1,4 +1,5 @@
 // Each test breaks a rule in `State.rules` on purpose, as a route with a bug might.
+import ./edits { Change, Edit }
 import ./history { KeyShift }
 import ./ids { ItemId }
 import ./scope { Condition }
@@ -104,6 +105,27 @@ test "not even a manager can remove history" {
     state => state.history.record("2", Moment.epoch(), :key("a"), [shift]),
   )
   expect not is_allowed(before, manager_role, state => state.history = History())
+}
+
+fn describe_boot(value: Text?) -> Edit {
+  change = Change {
+    value: value.map(text => edits.to_value(text)),
+    items: Set.of([:style("boot")]),
+  }
+
+  Map.of_pairs([(Code("description"), change)])
+}
+
+test "not even a manager can remove or alter a write" {
+  var before = shop()
+  before.record.add(Moment.epoch(), :key("a"), "boot", describe_boot("Tall"), Style {})
+  var other = Record()
+  expect not is_allowed(before, manager_role, state => state.record = copy other)
+  other.add(Moment.epoch(), :key("a"), "boot", describe_boot("Short"), Style {})
+  expect not is_allowed(before, manager_role, state => state.record = copy other)
+  expect is_allowed(before, manager_role, state => {
+    state.record.add(Moment.epoch(), :key("a"), "boot", describe_boot("Short"), Style {})
+  })
 }
 
 fn key_for(holder: Code, color: Text, lasts: Duration) -> Key {

@@ -1,0 +1,134 @@
+// The record of every saved edit, with what each field was before it.
+import json { Json }
+import server/store
+import ./api { PageSize }
+import ./catalog { Style }
+import ./edits { Edit }
+import ./history { Author }
+import ./ids { Code, ItemId, in_order }
+
+// The record numbers its entries, in the order that they were saved.
+type Step = Int
+
+// `named` has the fields that the edit wrote on each item, in the order that they're listed.
+data EditRow { at: Moment, by: Author, style: Code, named: List<(ItemId, List<Code>)> }
+
+data EditIndexes {
+  key: store.Index<Text>,
+  style: store.Index<Text>,
+  key_and_style: store.Index<(Text, Text)>,
+}
+
+EditIndexes is store.Indexes<Step, EditRow> {
+  fn add_keys(edit self, _step: Step, row: EditRow) {
+    @style.add(row.style)
+    :key(id) = row.by else return
+    @key.add(id)
+    @key_and_style.add((id, row.style))
+  }
+}
+
+// It's the item's path, the field and the step, so one field's writes lie together, oldest first.
+type WriteId = (Text, Text, Text, Text, Step)
+
+fn write_id(item: ItemId, field: Code, step: Step) -> WriteId {
+  (style, color, size) = item.sort_key()
+  (style, color, size, field, step)
+}
+
+data WriteRow { by: Author, was: Text?, now: Text? }
+
+// The tables are private, so other modules can only add to them.
+pub type Record {
+  last_step: Step = 0,
+  edits: store.Table<Step, EditRow, store.OnDisk, EditIndexes> = store.Table(),
+  writes: store.Table<WriteId, WriteRow, store.OnDisk> = store.Table(),
+}
+
+pub Record is store.Tables
+
+pub fn Record.new() -> Record { Record {} }
+
+// Records an edit of the style `code`, which is `before` until the edit is applied.
+pub fn Record.add(edit self, at: Moment, by: Author, code: Code, proposed: Edit, before: Style) {
+  @last_step += 1
+  named = fields_by_item(proposed)
+  for (item, fields) in named {
+    for field in fields {
+      write = WriteRow { by, was: before.own_value(item, field), now: proposed[field].value }
+      @writes.insert(write_id(item, field, @last_step), write)
+    }
+  }
+
+  @edits.insert(@last_step, EditRow { at, by, style: code, named })
+}
+
+fn fields_by_item(proposed: Edit) -> List<(ItemId, List<Code>)> {
+  fields = proposed.keys().sorted()
+  in_order(edits.targets(proposed))
+    .map(item => (item, fields.filter(field => proposed[field].items.has(item))))
+}
+
+pub fn Record.has_style(self, code: Code) -> Bool { @edits.count_by(it => it.style, code) > 0 }
+
+pub fn Record.only_adds_to(self, before: Record) -> Bool {
+  @edits.all_old_rows(before.edits, _ => false) and @writes.all_old_rows(before.writes, _ => false)
+}
+
+data Mark { at: Moment, by: Author }
+
+data Write {
+  at: Moment,
+  by: Author,
+  item: ItemId,
+  field: Code,
+  was: Text?,
+  now: Text?,
+  undone: Mark?,
+}
+
+Write is Json { writes_null = true }
+
+pub data Page { writes: List<Write>, next: Text? }
+pub Page is Json { writes_null = true }
+
+// A cursor is an edit's step, and how many of its writes were listed. As in the store's own lists,
+// any other text gets the first page.
+fn read_cursor(cursor: Str) -> (Step, Size)? {
+  (step, listed) = cursor.cut('-')
+  (try step.to_int(), try Size.of(try (try listed).to_int()))
+}
+
+// Lists the writes of one key, of one style, of both or of all, the newest edit's first.
+pub fn Record.page(self, key: Text?, style: Code?, cursor: Str, limit: PageSize) -> Page {
+  (first_step, listed) = read_cursor(cursor) else (@last_step, 0)
+  var writes = List<Write>()
+
+  // The first edit may have no writes left, and one more shows whether there's another page.
+  for step in @newest_steps(key, style, first_step, limit + 2) {
+    row = @edits.get(step) else panic("the step was just found")
+    named = row.named.flat_map(((item, fields)) => fields.map(field => (item, field)))
+    for at in (if step == first_step { listed } else { 0 })..named.size {
+      if writes.size == limit { return Page { writes, next: "{step}-{at}" } }
+      writes.push(@write(step, row, named[at].0, named[at].1))
+    }
+  }
+
+  Page { writes, next: none }
+}
+
+fn Record.newest_steps(self, key: Text?, style: Code?, last: Step, count: Int) -> List<Step> {
+  found = match (key, style) {
+    (none, none) => return @edits.all().through(last).reversed().limit(count).keys()
+    (some(id), none) => @edits.all_with_key(it => it.key, id)
+    (none, some(code)) => @edits.all_with_key(it => it.style, code)
+    (some(id), some(code)) => @edits.all_with_key(it => it.key_and_style, (id, code))
+  }
+
+  found.through(last).reversed().limit(count).keys()
+}
+
+fn Record.write(self, step: Step, row: EditRow, item: ItemId, field: Code) -> Write {
+  write = @writes.get(write_id(item, field, step)) else panic("a write is saved with its edit")
+  Write { at: row.at, by: row.by, item, field, was: write.was, now: write.now, undone: none }
+}
