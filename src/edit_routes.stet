@@ -10,7 +10,7 @@ import ./edits { Change, Edit, is_applied }
 import ./ids { Code, ItemId }
 import ./reports { Mode, Report }
 import ./scope { is_in_scope }
-import ./state { State, allowance, database, manager_role }
+import ./state { State, allowance, database, manager_role, max_written }
 import ./verdicts { Reason, Refusal }
 
 pub fn add_routes(edit router: http.Router<Text>) {
@@ -81,6 +81,7 @@ fn edit_as_holder(
   // It's accepted only if some of the key's allowance is left, and pays for what it adds.
   claim if succeeds and result is :accepted(_) and tx.role != manager_role {
     (old state).spent_by(tx.user_id) < allowance
+      and (old state).record.written_by(tx.user_id) < max_written
       and state.spent_by(tx.user_id) - (old state).spent_by(tx.user_id)
         == max(state.style(code).weight() - (old state).style(code).weight(), 0)
   }

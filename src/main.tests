@@ -1504,3 +1504,42 @@ test "the record of a style is found while it exists or has writes" {
     expect statuses == [404, 404, 404, 400, 400]
   })
 }
+
+test "a key is used up by the writes that it records" {
+  set_time_limit(120s)
+  with_server(() => {
+    add_thousand_items("a")
+    key = issue("agency", ["description"], spring_things)
+    for letter in ["a", "b", "c", "d", "e"] {
+      expect key.client.post("/edits", describe_all("a", letter.repeat(16_000))).status() == 200
+    }
+
+    kill()
+    start([])
+    expect is_used_up(key.client.post("/edits", describe_all("a", "f".repeat(16_000))))
+  })
+}
+
+test "only a saved edit's writes count toward that, to the byte" {
+  set_time_limit(120s)
+  with_server(() => {
+    add_thousand_items("a")
+    key = issue("agency", ["description", "badge"], spring_things)
+    long = describe_all("a", "x".repeat(16_000))
+    expect manager().post("/edits", long).status() == 200
+    for _ in 0..4 { expect key.client.post("/edits", long).status() == 200 }
+    expect key.client.post("/edits?preview=true", long).status() == 200
+
+    // Those recorded 128,400,000 bytes of 134,217,728, and these all but 101 of the rest.
+    shorten = edit_of([change("description", "", thousand_items("a")[..361])])
+    once = key.client.with_header("idempotency-key", "once")
+    for _ in 0..2 { expect once.post("/edits", shorten).status() == 200 }
+    describe(key.client, "x".repeat(5_427), "a")
+    _ = refused(key, [describe_as_new(["a", "a/none"])])
+
+    is_last = each(false, true)
+    expect send_change(key.client, "badge", if is_last { "x" } else { "" }, "a").status() == 200
+    expect is_used_up(send_change(key.client, "badge", none, "a/1")) == is_last
+    expect is_used_up(send_change(key.client, "badge", none, "a/1"))
+  })
+}

@@ -38,11 +38,16 @@ fn write_id(item: ItemId, field: Code, step: Step) -> WriteId {
 
 data WriteRow { by: Author, was: Text?, now: Text? }
 
+// How much a write counts toward its key's limit.
+fn WriteRow.weight(self) -> Int { (@was?.size else 0) + (@now?.size else 0) + 100 }
+
 // The tables are private, so other modules can only add to them.
 pub type Record {
   last_step: Step = 0,
   edits: store.Table<Step, EditRow, store.OnDisk, EditIndexes> = store.Table(),
   writes: store.Table<WriteId, WriteRow, store.OnDisk> = store.Table(),
+  // The total weight of each key's writes, by its id.
+  totals: store.Table<Text, Int> = store.Table(),
 }
 
 pub Record is store.Tables
@@ -53,15 +58,20 @@ pub fn Record.new() -> Record { Record {} }
 pub fn Record.add(edit self, at: Moment, by: Author, code: Code, proposed: Edit, before: Style) {
   @last_step += 1
   named = fields_by_item(proposed)
+  var weight = 0
   for (item, fields) in named {
     for field in fields {
       write = WriteRow { by, was: before.own_value(item, field), now: proposed[field].value }
+      weight += write.weight()
       @writes.insert(write_id(item, field, @last_step), write)
     }
   }
 
   @edits.insert(@last_step, EditRow { at, by, style: code, named })
+  if by is :key(id) { @totals.put(id, @written_by(id) + weight) }
 }
+
+pub fn Record.written_by(self, key_id: Str) -> Int { @totals.get(key_id) else 0 }
 
 fn fields_by_item(proposed: Edit) -> List<(ItemId, List<Code>)> {
   fields = proposed.keys().sorted()

@@ -8,7 +8,7 @@ import ./effects { Shift, is_changed, is_exact }
 import ./history { Author, History, KeyShift }
 import ./ids { Code, ItemId, is_in_order }
 import ./scope { Scope, is_in_scope }
-import ./state { State, allowance, manager_role }
+import ./state { State, allowance, manager_role, max_written }
 
 // A preview is answered as the change would be, and saves nothing.
 pub data Mode { preview: Bool = false }
@@ -155,13 +155,18 @@ fn effects_on_keys(
   (found.changed, keys)
 }
 
-// Limits what one key can add to the styles, and how many changes it can add to the history, which
-// is never pruned.
+// Limits what one key can add to the styles, and to the record and the history, which are never
+// pruned.
 pub fn check_quota(state: State, key_id: Str, limit: Int = 100_000) {
   claim if state.spent_by(key_id) >= 32 << 20 { fails }
+  claim if state.record.written_by(key_id) >= 128 << 20 { fails }
 
   if state.spent_by(key_id) >= allowance {
     fail error.conflict("this key has stored too much, so ask for a new one", code: "key_used_up")
+  }
+
+  if state.record.written_by(key_id) >= max_written {
+    fail error.conflict("this key has written too much, so ask for a new one", code: "key_used_up")
   }
 
   if state.history.changes_made_with(key_id) >= limit {

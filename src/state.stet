@@ -16,6 +16,9 @@ pub const manager_role = 1
 // Styles are kept in memory, so this limits how much weight one key's edits can add to them.
 pub const allowance = 32 << 20
 
+// The record is never pruned, so this limits the weight of one key's writes.
+pub const max_written = 128 << 20
+
 pub type EditableFields = Set<Code> where 1 <= it.size <= 100
 
 pub data Key {
@@ -224,7 +227,8 @@ pub State is saved_state.Stored {
 
     // By these two, one key can add no more than its allowance, and the edit that reaches it.
     was_spent = before.spent_by(tx.user_id)
-    has_allowance = was_spent < allowance or styles.all_changes(before.styles, (_, _, _) => false)
+    is_usable = was_spent < allowance and before.record.written_by(tx.user_id) < max_written
+    has_allowance = is_usable or styles.all_changes(before.styles, (_, _, _) => false)
     kept_has_allowance = tx.keeps_rule("a key that's used up changes nothing", has_allowance)
     proved require kept_has_allowance
 
