@@ -11,6 +11,8 @@ pub type Fields = Map<Code, Text>
 
 pub data Style { items: Map<ItemId, Fields> = Map() }
 
+pub type Styles = Map<Code, Style>
+
 // A field's value, and which of the item, its color and its style sets it.
 pub data Setting { value: Text, from: Level }
 

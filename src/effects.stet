@@ -46,6 +46,25 @@ pub fn compare(before: Style, after: Style, scopes: [Scope]) -> Effects {
   Effects { changed, shifts }
 }
 
+// Adds the effects of a change to another style, on the same scopes.
+pub fn Effects.add(edit self, take other: Effects) {
+  require other.shifts.size == @shifts.size
+  claim @changed == old @changed + old other.changed
+  claim @shifts.size == (old @shifts).size
+  claim every at, shift in @shifts {
+    shift.gained == (old @shifts)[at].gained + (old other).shifts[at].gained
+      and shift.lost == (old @shifts)[at].lost + (old other).shifts[at].lost
+  }
+
+  Effects { changed, shifts } = take other
+  @changed.append(changed)
+  for at, shift in take shifts {
+    Shift { gained, lost } = take shift
+    @shifts[at].gained.append(gained)
+    @shifts[at].lost.append(lost)
+  }
+}
+
 fn differences(was: Sheets, now: Sheets) -> List<ItemId> {
   claim every id: ItemId { result.has(id) == (was.get(id) != now.get(id)) }
   claim is_in_order(result)

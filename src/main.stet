@@ -20,12 +20,13 @@ import ./record_routes
 import ./reports { Mode }
 import ./state { State, database, holder_role, manager_role }
 
-// Items and history change only through `reports.save`, so no route skips a report or a preview.
-claim never uses State.put_style except [reports.save]
-claim never uses History.record except [reports.save]
+// Items and history change only through `reports.save_all`, so no route skips a report or a
+// preview.
+claim never uses State.put_style except [reports.save_all]
+claim never uses History.record except [reports.save_all]
 
 // Every route saves in the mode that its request asked for.
-claim before reports.save(_, _, mode, _, _) inside http.run_route {
+claim before reports.save_all(_, _, mode, _) inside http.run_route {
   any http.has_read<Mode>(_, _, asked) returned _ { asked == mode }
 }
 

@@ -71,12 +71,10 @@ pub spec fn State.is_well_formed(self) -> Bool {
 }
 
 // A style that doesn't exist is one with no items.
+pub spec fn State.stored(self, code: Code) -> Style { @styles.row(code) else Style {} }
+
 pub fn State.style(self, code: Code) -> Style {
-  claim if @styles.row(code) is some(style) {
-    identical(result, style)
-  } else {
-    result.items.is_empty()
-  }
+  claim identical(result, @stored(code))
 
   @styles.get(code) else Style {}
 }
