@@ -46,6 +46,12 @@ pub fn Style.weight(self) -> Int {
   @items.map((_, fields) => fields.map((_, value) => value.size + 100).sum()).sum()
 }
 
+pub fn Style.first_too_large(self) -> ItemId? {
+  @items
+    .filter_map((id, fields) => if fits(fields) { none } else { id })
+    .min_by(id => id.sort_key())
+}
+
 pub fn Style.has_parent_of(self, id: ItemId) -> Bool {
   if id.parent() is some(parent) { @items.has(parent) } else { true }
 }

@@ -2,13 +2,12 @@
 import error
 import json { Json }
 import server/http { Request, Response, SignedIn, Staff }
-import server/saved_state { Tx }
 import server/verbs { Verbs }
 import ./catalog { Fields }
 import ./ids { ItemId }
 import ./api { PageSize }
 import ./reports { Mode }
-import ./state { database, manager_role }
+import ./state { assume_manager, database }
 import ./views { Item, Lens, Page }
 
 pub fn add_routes(edit router: http.Router<Text>) {
@@ -37,11 +36,6 @@ fn show(caller: SignedIn<Text>, request: Request, path: http.Rest) -> Item {
     request,
     state => error.found(views.item(state, Lens(state, caller, none, now), id)),
   )
-}
-
-// The proof of the store's rules can't see a route's `Staff` parameter from inside its change.
-fn assume_manager(tx: Tx) {
-  if tx.role != manager_role { panic("only a manager reaches this route") }
 }
 
 data NewItem { id: ItemId, fields: Fields = Map() }

@@ -196,6 +196,7 @@ test "a holder can't use a manager's routes" {
       ("GET", "/keys/{key.id}"),
       ("DELETE", "/keys/{key.id}"),
       ("GET", "/edits"),
+      ("POST", "/undo"),
     )
 
     expect key.client.call(method, path, "").status() == 403
@@ -740,9 +741,11 @@ fn every_write() -> List<Write> {
   add_runner()
   key = issue("agency", ["description"], spring_shoes)
   soften = edit_of([change("description", "Soft", ["runner/red"])])
+  describe(key.client, "Bright", "runner/red")
   terms = `{"holder":"mill","fields":["price"],"expires_at":"2027-04-01T00:00:00Z","scope":[`
   [
     Write { client: key.client, method: "POST", path: "/edits", body: soften },
+    Write { client: manager(), method: "POST", path: "/undo", body: undo_of(key) },
     Write { client: manager(), method: "POST", path: "/items", body: `{"items":[{"id":"boot"}]}` },
     Write { client: manager(), method: "DELETE", path: "/items/runner" },
     Write { client: manager(), method: "POST", path: "/keys", body: terms + red_things + "]}" },
@@ -1505,7 +1508,7 @@ test "the record of a style is found while it exists or has writes" {
   })
 }
 
-test "a key is used up by the writes that it records" {
+test "a key is used up by the writes that it records, even if they're undone" {
   set_time_limit(120s)
   with_server(() => {
     add_thousand_items("a")
@@ -1517,6 +1520,13 @@ test "a key is used up by the writes that it records" {
     kill()
     start([])
     expect is_used_up(key.client.post("/edits", describe_all("a", "f".repeat(16_000))))
+    expect undo(key).int_at("undone") == 5_000
+    for after in ["0", "a/500", "a/950"] {
+      expect not manager().get("/items?limit=100&after={after}").contains("description")
+    }
+
+    expect manager().post("/edits?preview=true", describe_all("a", none)).json_at("changed") == "[]"
+    expect is_used_up(send_change(key.client, "description", "New", "a"))
   })
 }
 
@@ -1541,5 +1551,158 @@ test "only a saved edit's writes count toward that, to the byte" {
     expect send_change(key.client, "badge", if is_last { "x" } else { "" }, "a").status() == 200
     expect is_used_up(send_change(key.client, "badge", none, "a/1")) == is_last
     expect is_used_up(send_change(key.client, "badge", none, "a/1"))
+  })
+}
+
+fn undo_of(key: Issued, styles: [Text] = []) -> Text {
+  body = json.object().put("key", key.id)
+  if styles.is_empty() { body.finish() } else { body.put("styles", styles).finish() }
+}
+
+fn undo(key: Issued, styles: [Text] = []) -> Reply { manager().post("/undo", undo_of(key, styles)) }
+
+fn description(id: Str) -> Text {
+  manager().get("/items/{id}").text_at("fields.description.value")
+}
+
+test "a revoked key's work can be previewed and undone, a style at a time or all at once" {
+  with_server(() => {
+    (a, _) = add_runner_and_tote()
+    make_three_edits(a)
+    _ = manager().delete("/keys/{a.id}")
+    before = stored()
+    expect manager().post("/undo?preview=true", undo_of(a)).body
+      == `{"saved":false,"changed":["runner","runner/blue","runner/red","runner/red/38","tote"],"keys":[],"undone":3}`
+    expect stored() == before
+
+    expect undo(a, ["tote", "tote"]).body
+      == `{"saved":true,"changed":["tote"],"keys":[],"undone":1}`
+    expect description("tote") == "Bag" and description("runner") == "New"
+    first_mark = manager().get("/edits").json_at("writes.0.undone")
+    wait(1h)
+    expect undo(a).int_at("undone") == 2
+    expect setting("runner/red/38", "description") == "Old from style"
+    expect undo(a).body == `{"saved":true,"changed":[],"keys":[],"undone":0}`
+    kill()
+    start([])
+    expect recorded() == [
+      `tote description: "Bag" to null, undone by mia`,
+      `runner/red description: null to "Red", undone by mia`,
+      `runner description: "Old" to "New", undone by mia`,
+    ]
+
+    expect manager().get("/edits").json_at("writes.0.undone") == first_mark
+    expect manager().get("/edits").text_at("writes.1.undone.at").starts_with("2027-03-01T10:")
+    expect manager().get("/keys/{a.id}").text_at("status") == "revoked"
+  })
+}
+
+test "keys that wrote over each other can be undone in either order" {
+  with_server(() => {
+    (a, b) = add_runner_and_tote()
+    describe(a.client, "One", "runner")
+    describe(b.client, "Two", "runner")
+    describe(a.client, "Three", "runner")
+    if each(true, false) {
+      expect undo(a).int_at("undone") == 2 and description("runner") == "Two"
+      _ = undo(b)
+    } else {
+      expect undo(b).body == `{"saved":true,"changed":[],"keys":[],"undone":1}`
+      _ = undo(a)
+    }
+
+    expect description("runner") == "Old"
+  })
+}
+
+test "a manager keeps a key's text by setting it again" {
+  with_server(() => {
+    (a, _) = add_runner_and_tote()
+    for style in ["runner", "tote"] { describe(a.client, "New", style) }
+    describe(manager(), "New", "tote")
+    expect recorded()[0] == `tote description: "New" to "New"`
+    _ = undo(a)
+    expect description("runner") == "Old" and description("tote") == "New"
+  })
+}
+
+test "an undo is one change, in its reply and in the history" {
+  with_server(() => {
+    (a, _) = add_runner_and_tote()
+    _ = issue("shop", ["price"], `{"field":"badge","op":"one_of","values":["new"]}`)
+    for item in ["tote", "runner/red"] { _ = send_change(a.client, "badge", "new", item) }
+    earlier = shifts_in(manager().get("/history"), "history")
+    lost: List<Text> = [`shop +[] -["runner/red","runner/red/38","tote"]`]
+    expect shifts_in(undo(a)) == lost
+    history = manager().get("/history")
+    expect shifts_in(history, "history") == lost + earlier
+    expect history.text_at("history.0.by.manager") == "mia"
+  })
+}
+
+test "an undo that would leave an item too large is refused as a whole" {
+  with_server(() => {
+    (a, _) = add_runner_and_tote()
+    describe(manager(), "x".repeat(10_000), "tote")
+    describe(a.client, none, "tote")
+    describe(a.client, "New", "runner")
+    _ = send_change(manager(), "care", "y".repeat(10_000), "tote")
+    before = stored()
+    reply = manager().post(each("/undo", "/undo?preview=true"), undo_of(a))
+    expect reply.status() == 422 and reply.text_at("error") == "item_too_large"
+    expect reply.text_at("message").contains("tote")
+    expect stored() == before and description("runner") == "New"
+
+    _ = send_change(manager(), "care", none, "tote")
+    expect undo(a).int_at("undone") == 2 and description("tote").size == 10_000
+  })
+}
+
+test "an undo can't give an item a 51st field, but can swap one for another" {
+  with_server(() => {
+    (a, b) = add_runner_and_tote()
+    others = List.filled_by(48, at => change("field{at}", "", ["tote"]))
+    expect manager().post("/edits", edit_of(others)).status() == 200
+    describe(a.client, none, "tote")
+    is_swap = each(true, false)
+    _ = send_change(if is_swap { a.client } else { b.client }, "badge", "new", "tote")
+    expect undo(a).status() == if is_swap { 200 } else { 422 }
+  })
+}
+
+test "a live key goes on after an undo, and a repeat of that leaves its later work alone" {
+  with_server(() => {
+    (a, _) = add_runner_and_tote()
+    describe(a.client, "One", "tote")
+    once = manager().with_header("idempotency-key", "once")
+    first = once.post("/undo", undo_of(a))
+    describe(a.client, "Two", "tote")
+    expect once.post("/undo", undo_of(a)).body == first.body
+    expect recorded()
+      == [`tote description: "Bag" to "Two"`, `tote description: "Bag" to "One", undone by mia`]
+
+    first_mark = manager().get("/edits").json_at("writes.1.undone")
+    wait(24h * 31)
+    expect undo(a).int_at("undone") == 1 and description("tote") == "Bag"
+    expect manager().get("/edits").json_at("writes.1.undone") == first_mark
+    expect manager().get("/edits").json_at("writes.0.undone") != first_mark
+    expect manager().get("/keys/{a.id}").text_at("status") == "expired"
+  })
+}
+
+test "an undo needs a key that was issued, and 1 to 1,000 styles that are known if it names any" {
+  with_server(() => {
+    (a, b) = add_runner_and_tote()
+    make_three_edits(a)
+    before = stored()
+    expect a.client.post("/undo", undo_of(a)).status() == 403
+    for id in ["", "0".repeat(32), "mia"] { expect undo(Issued { ..a, id }).status() == 404 }
+    expect undo(a, ["tote", "toet"]).status() == 404
+    for styles in ["[]", "null", `["tote/tan"]`, json.encode(List.filled(1_001, Text("tote")))] {
+      expect manager().post("/undo", "\{\"key\":\"{a.id}\",\"styles\":{styles}}").status() == 400
+    }
+
+    expect undo(b, List.filled(1_000, Text("tote"))).int_at("undone") == 0
+    expect stored() == before
   })
 }

@@ -1,4 +1,7 @@
-// The record of every saved edit, with what each field was before it.
+// The record of every saved edit, with what each field was before it, and of which were undone.
+//
+// An undo takes back all that a key has written in a style so far, which may be a million writes.
+// So its mark is stored once for the style, and no write's row ever changes.
 import json { Json }
 import server/store
 import ./api { PageSize }
@@ -7,7 +10,7 @@ import ./edits { Edit }
 import ./history { Author }
 import ./ids { Code, ItemId, in_order }
 
-// The record numbers its entries, in the order that they were saved.
+// The record numbers its edits from 1, in the order that they were saved.
 type Step = Int
 
 // `named` has the fields that the edit wrote on each item, in the order that they're listed.
@@ -41,11 +44,18 @@ data WriteRow { by: Author, was: Text?, now: Text? }
 // How much a write counts toward its key's limit.
 fn WriteRow.weight(self) -> Int { (@was?.size else 0) + (@now?.size else 0) + 100 }
 
+data Mark { at: Moment, by: Author }
+
+// It marks a key's writes in a style up to this step, other than those that were marked already.
+data Undo { through: Step, mark: Mark }
+
 // The tables are private, so other modules can only add to them.
 pub type Record {
   last_step: Step = 0,
   edits: store.Table<Step, EditRow, store.OnDisk, EditIndexes> = store.Table(),
   writes: store.Table<WriteId, WriteRow, store.OnDisk> = store.Table(),
+  // These are by the key's id and the style, oldest first.
+  undos: store.Table<(Text, Text), List<Undo>, store.OnDisk> = store.Table(),
   // The total weight of each key's writes, by its id.
   totals: store.Table<Text, Int> = store.Table(),
 }
@@ -81,11 +91,88 @@ fn fields_by_item(proposed: Edit) -> List<(ItemId, List<Code>)> {
 
 pub fn Record.has_style(self, code: Code) -> Bool { @edits.count_by(it => it.style, code) > 0 }
 
-pub fn Record.only_adds_to(self, before: Record) -> Bool {
-  @edits.all_old_rows(before.edits, _ => false) and @writes.all_old_rows(before.writes, _ => false)
+fn Record.undos_of(self, key_id: Str, code: Code) -> List<Undo> {
+  @undos.get((key_id, code)) else []
 }
 
-data Mark { at: Moment, by: Author }
+// Returns none unless an edit has been undone.
+fn Record.mark_on(self, step: Step, by: Author, code: Code) -> Mark? {
+  :key(id) = by else return none
+  @undos_of(id, code).first_where(undo => step <= undo.through)?.mark
+}
+
+// The styles where a key has ever written, in order.
+pub fn Record.styles_of(self, key_id: Str) -> List<Code> {
+  var codes = List<Code>()
+  loop {
+    later =
+      @edits.all_by(it => it.key_and_style).under(key_id).after((key_id, codes.last() else ""))
+    [next] = later.limit(1).values() else return codes
+    codes.push(next.style)
+  }
+}
+
+// Returns the steps of a key's edits in a style that aren't undone.
+pub fn Record.standing_edits(self, key_id: Str, code: Code) -> List<Step> {
+  last_undone = @undos_of(key_id, code).last()?.through
+  @edits.all_with_key(it => it.key_and_style, (key_id, code)).after(last_undone).keys()
+}
+
+// Marks a key's writes in a style as undone, and takes them out of `style`, which may leave an item
+// too large. Returns how many it marked.
+pub fn Record.undo(
+  edit self,
+  at: Moment,
+  by: Author,
+  key_id: Str,
+  code: Code,
+  edit style: Style,
+) -> Int {
+  var count = 0, written = Map<ItemId, Set<Code>>()
+  for step in @standing_edits(key_id, code) {
+    for (item, fields) in @edit_at(step).named {
+      count += fields.size
+      written.get_or_insert(item, Set()).extend(fields)
+    }
+  }
+
+  undo = Undo { through: @last_step, mark: Mark { at, by } }
+  @undos.put((key_id, code), @undos_of(key_id, code) + [undo])
+  for item, fields in written {
+    edit own = style.items.get(item) else continue
+    for field in fields {
+      value = @standing_value(item, field) else continue
+      if value is some(text) { own[field] = text } else { own.swap_remove(field) }
+    }
+  }
+
+  count
+}
+
+// The own value that a field's writes leave it with, which may be none. That's the `now` of the
+// newest that isn't undone, or else the `was` of the oldest. Returns none if it has no writes.
+fn Record.standing_value(self, item: ItemId, field: Code) -> Text?? {
+  (style, color, size) = item.sort_key()
+  var original: Text?? = none
+  for row in @writes.all().under((style, color, size, field)).reversed() {
+    write = row.value()
+    if @mark_on(row.key().4, write.by, item.style_code()) is none { return some(write.now) }
+    original = some(write.was)
+  }
+
+  original
+}
+
+fn Record.edit_at(self, step: Step) -> EditRow { @edits.get(step) else panic("no edit is removed") }
+
+pub fn Record.only_adds_to(self, before: Record) -> Bool {
+  @edits.all_old_rows(before.edits, _ => false)
+    and @writes.all_old_rows(before.writes, _ => false)
+    and @undos.all_changes(before.undos, (_, old_undos, new_undos) => {
+      was = old_undos else return true
+      new_undos is some(now) and now.first_items(was.size) == was
+    })
+}
 
 data Write {
   at: Moment,
@@ -116,7 +203,7 @@ pub fn Record.page(self, key: Text?, style: Code?, cursor: Str, limit: PageSize)
 
   // The first edit may have no writes left, and one more shows whether there's another page.
   for step in @newest_steps(key, style, first_step, limit + 2) {
-    row = @edits.get(step) else panic("the step was just found")
+    row = @edit_at(step)
     named = row.named.flat_map(((item, fields)) => fields.map(field => (item, field)))
     for at in (if step == first_step { listed } else { 0 })..named.size {
       if writes.size == limit { return Page { writes, next: "{step}-{at}" } }
@@ -140,5 +227,6 @@ fn Record.newest_steps(self, key: Text?, style: Code?, last: Step, count: Int) -
 
 fn Record.write(self, step: Step, row: EditRow, item: ItemId, field: Code) -> Write {
   write = @writes.get(write_id(item, field, step)) else panic("a write is saved with its edit")
-  Write { at: row.at, by: row.by, item, field, was: write.was, now: write.now, undone: none }
+  undone = @mark_on(step, row.by, row.style)
+  Write { at: row.at, by: row.by, item, field, was: write.was, now: write.now, undone }
 }

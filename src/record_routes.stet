@@ -1,13 +1,21 @@
-// The route that shows managers what each edit wrote.
+// The routes that show managers what each edit wrote, and undo a key's.
 import error
-import server/http { Request, Staff }
+import format
+import json { Json }
+import server/http { Request, Response, Staff }
+import server/saved_state { Tx }
 import server/verbs { Verbs }
 import ./api { PageSize }
-import ./ids { Code }
+import ./catalog { Styles }
+import ./ids { Code, ItemId }
 import ./record { Page }
-import ./state { State, database }
+import ./reports { Mode, Report }
+import ./state { State, assume_manager, database }
 
-pub fn add_routes(edit router: http.Router<Text>) { router.read("GET /edits", list) }
+pub fn add_routes(edit router: http.Router<Text>) {
+  router.read("GET /edits", list)
+  router.with(api.style_limits, group => group.write("POST /undo", undo))
+}
 
 data Wanted { key: Text?, style: Code?, after: Text = "", limit: PageSize = 50 }
 Wanted is http.Query { null_is_none = false }
@@ -28,4 +36,60 @@ fn check_style(state: State, code: Code) {
   if not state.styles.has(code) and not state.record.has_style(code) {
     fail error.not_found("a style wasn't found")
   }
+}
+
+type Codes = List<Code> where 1 <= it.size <= 1_000
+
+// A null is refused, so that a list that went missing can't widen an undo to every style.
+data SentUndo { key: Text, styles: Codes? }
+SentUndo is Json { null_is_none = false }
+
+fn undo(manager: Staff<Text>, request: Request, mode: Mode, sent: SentUndo) -> Response {
+  api.refuse_unread(request, ["preview"])
+  database.write(request, manager, (state, tx) => {
+    assume_manager(tx)
+    codes = styles_to_undo(state, sent)
+    match undo_in(edit state, edit tx, mode, sent.key, codes) {
+      :undone(reply) => http.json_of(200, reply)
+      :too_large(item) => too_large_reply(item)
+    }
+  })
+}
+
+// Returns the styles where there are writes to mark, in order.
+fn styles_to_undo(state: State, sent: SentUndo) -> List<Code> {
+  check_key(state, sent.key)
+  for code in sent.styles else [] { check_style(state, code) }
+  codes = if sent.styles is some(named) {
+    Set.of(named).keys().sorted()
+  } else {
+    state.record.styles_of(sent.key)
+  }
+
+  codes.filter(code => not state.record.standing_edits(sent.key, code).is_empty())
+}
+
+data Undone is Json { report: format.Flat<Report>, undone: Int }
+type Answer = undone(Undone) | too_large(ItemId)
+
+// If an item is too large, the reply's status has the store discard the marks.
+fn undo_in(edit state: State, edit tx: Tx, mode: Mode, key_id: Str, codes: [Code]) -> Answer {
+  var styles: Styles = Map(), undone = 0
+  for code in codes {
+    var style = state.style(code)
+    undone += state.record.undo(tx.now, reports.author(tx), key_id, code, edit style)
+    if style.first_too_large() is some(item) { return :too_large(item) }
+    styles[code] = style
+  }
+
+  :undone(Undone {
+    report: format.Flat(reports.save_all(edit state, edit tx, mode, styles)),
+    undone,
+  })
+}
+
+// An `error.Error` can't hold an item's name.
+fn too_large_reply(item: ItemId) -> Response {
+  message = "that would leave {item} with more than 50 fields or 16 KiB of its own"
+  http.json(422, json.object().put("error", "item_too_large").put("message", message).finish())
 }

@@ -13,6 +13,11 @@ import ./scope { Scope, enters }
 pub const holder_role = 0
 pub const manager_role = 1
 
+// The proof of the store's rules can't see a route's `Staff` parameter from inside its change.
+pub fn assume_manager(tx: Tx) {
+  if tx.role != manager_role { panic("only a manager reaches this route") }
+}
+
 // Styles are kept in memory, so this limits how much weight one key's edits can add to them.
 pub const allowance = 32 << 20
 
