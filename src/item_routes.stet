@@ -63,6 +63,7 @@ fn remove(manager: Staff<Text>, request: Request, mode: Mode, path: http.Rest) -
     assume_manager(tx)
     var style = state.style(id.style_code())
     if not style.items.has(id) { fail error.not_found() }
+    for item in ids.family(style.items, id) { state.record.note_removal(item) }
     style.remove(id)
     http.json_of(200, reports.save(edit state, edit tx, mode, id.style_code(), style))
   })

@@ -1706,3 +1706,37 @@ test "an undo needs a key that was issued, and 1 to 1,000 styles that are known 
     expect stored() == before
   })
 }
+
+test "writes from before an item was removed never reach a new one with its id" {
+  with_server(() => {
+    (a, b) = add_runner_and_tote()
+    describe(a.client, "Blue", "runner/blue")
+    if each(true, false) {
+      _ = manager().delete("/items/runner/blue")
+    } else {
+      _ = manager().delete("/items/runner")
+      _ = add_items(`{"id":"runner","fields":{"season":"spring"}}`)
+    }
+
+    _ = add_items(`{"id":"runner/blue","fields":{"description":"Fresh"}}`)
+    describe(b.client, "Later", "runner/blue")
+    _ = undo(b)
+    expect description("runner/blue") == "Fresh"
+    expect undo(a).body == `{"saved":true,"changed":[],"keys":[],"undone":1}`
+    expect recorded("key={a.id}") == [`runner/blue description: null to "Blue", undone by mia`]
+  })
+}
+
+test "an undo never brings an item back, and a previewed removal doesn't hinder it" {
+  with_server(() => {
+    (a, _) = add_runner_and_tote()
+    make_three_edits(a)
+    for path in ["tote", "runner/red", "runner?preview=true"] {
+      _ = manager().delete("/items/{path}")
+    }
+
+    expect undo(a, ["tote"]).body == `{"saved":true,"changed":[],"keys":[],"undone":1}`
+    expect undo(a).int_at("undone") == 2 and description("runner") == "Old"
+    expect ids_in(manager().get("/items")) == ["runner", "runner/blue"]
+  })
+}

@@ -56,6 +56,8 @@ pub type Record {
   writes: store.Table<WriteId, WriteRow, store.OnDisk> = store.Table(),
   // These are by the key's id and the style, oldest first.
   undos: store.Table<(Text, Text), List<Undo>, store.OnDisk> = store.Table(),
+  // The last step before each item was last removed, by its path.
+  removals: store.Table<(Text, Text, Text), Step, store.OnDisk> = store.Table(),
   // The total weight of each key's writes, by its id.
   totals: store.Table<Text, Int> = store.Table(),
 }
@@ -88,6 +90,11 @@ fn fields_by_item(proposed: Edit) -> List<(ItemId, List<Code>)> {
   in_order(edits.targets(proposed))
     .map(item => (item, fields.filter(field => proposed[field].items.has(item))))
 }
+
+// The item's writes so far are still listed and marked, but no longer count toward its values.
+pub fn Record.note_removal(edit self, item: ItemId) { @removals.put(item.sort_key(), @last_step) }
+
+fn Record.last_removal(self, item: ItemId) -> Step { @removals.get(item.sort_key()) else 0 }
 
 pub fn Record.has_style(self, code: Code) -> Bool { @edits.count_by(it => it.style, code) > 0 }
 
@@ -150,11 +157,14 @@ pub fn Record.undo(
 }
 
 // The own value that a field's writes leave it with, which may be none. That's the `now` of the
-// newest that isn't undone, or else the `was` of the oldest. Returns none if it has no writes.
+// newest that isn't undone, or else the `was` of the oldest. Returns none if it has no writes
+// since the item was last removed.
 fn Record.standing_value(self, item: ItemId, field: Code) -> Text?? {
-  (style, color, size) = item.sort_key()
+  counted = @writes.all()
+    .after(write_id(item, field, @last_removal(item)))
+    .through(write_id(item, field, @last_step))
   var original: Text?? = none
-  for row in @writes.all().under((style, color, size, field)).reversed() {
+  for row in counted.reversed() {
     write = row.value()
     if @mark_on(row.key().4, write.by, item.style_code()) is none { return some(write.now) }
     original = some(write.was)
