@@ -63,7 +63,10 @@ fn main() {
 
   // Check the settings first, since opening the data may upgrade it, and that can't be undone.
   http_config.validate(host)
-  with saved_state.Store = saved_state_disk.open(database) {
+
+  // An undo is one change, and may write some 500 MB. Each route has its own limits on size.
+  options = saved_state.Options { max_change_bytes: system.no_limit }
+  with saved_state.Store = saved_state_disk.open(database, options) {
     cores.each(config.core_count(port), _ => {
       http.serve(
         host,

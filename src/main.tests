@@ -1740,3 +1740,32 @@ test "an undo never brings an item back, and a previewed removal doesn't hinder 
     expect ids_in(manager().get("/items")) == ["runner", "runner/blue"]
   })
 }
+
+test "an undo covers styles that now have at most 25,000 items, where it has writes to mark" {
+  set_time_limit(120s)
+  with_server(() => {
+    (a, _) = add_runner_and_tote()
+    large = List.filled_by(25, at => "large{at}")
+    for style in large {
+      add_thousand_items(style)
+      describe(a.client, "New", "{style}/1")
+    }
+
+    expect manager().post("/undo?preview=true", undo_of(a)).int_at("undone") == 25
+
+    // This is refused for its size first, though it would also overfill an item.
+    _ = add_items(`{"id":"bag","fields":{"season":"spring","description":"Bag"}}`)
+    describe(a.client, none, "bag")
+    _ = send_change(manager(), "care", "x".repeat(16_378), "bag")
+    before = stored()
+    reply = manager().post(each("/undo", "/undo?preview=true"), undo_of(a))
+    expect reply.status() == 422 and reply.text_at("error") == "undo_too_large"
+    expect stored() == before
+
+    _ = send_change(manager(), "care", none, "bag")
+    expect undo(a, ["bag"]).int_at("undone") == 1
+    describe(a.client, "New", "tote")
+    _ = manager().delete("/items/tote")
+    expect undo(a, large + ["bag", "runner", "tote"]).int_at("undone") == 26
+  })
+}

@@ -12,9 +12,15 @@ import ./record { Page }
 import ./reports { Mode, Report }
 import ./state { State, assume_manager, database }
 
+const max_items_per_undo = 25_000
+
+// An undo may rewrite 25 of the largest styles, and move all of their items for every key, which
+// takes about a minute and 5 GB.
+const undo_limits = http.Options { cpu: 60s, time_limit: 10m, memory: 8 << 30 }
+
 pub fn add_routes(edit router: http.Router<Text>) {
   router.read("GET /edits", list)
-  router.with(api.style_limits, group => group.write("POST /undo", undo))
+  router.with(undo_limits, group => group.write("POST /undo", undo))
 }
 
 data Wanted { key: Text?, style: Code?, after: Text = "", limit: PageSize = 50 }
@@ -49,6 +55,7 @@ fn undo(manager: Staff<Text>, request: Request, mode: Mode, sent: SentUndo) -> R
   database.write(request, manager, (state, tx) => {
     assume_manager(tx)
     codes = styles_to_undo(state, sent)
+    check_size(state, codes)
     match undo_in(edit state, edit tx, mode, sent.key, codes) {
       :undone(reply) => http.json_of(200, reply)
       :too_large(item) => too_large_reply(item)
@@ -67,6 +74,20 @@ fn styles_to_undo(state: State, sent: SentUndo) -> List<Code> {
   }
 
   codes.filter(code => not state.record.standing_edits(sent.key, code).is_empty())
+}
+
+fn check_size(state: State, codes: [Code]) {
+  var items = 0
+  for code in codes {
+    items += state.style(code).items.size
+    if items > max_items_per_undo {
+      fail error.new(
+        422,
+        "an undo covers at most 25,000 items, so name fewer styles",
+        code: "undo_too_large",
+      )
+    }
+  }
 }
 
 data Undone is Json { report: format.Flat<Report>, undone: Int }
