@@ -8,6 +8,7 @@ import ./api
 import ./catalog { Style }
 import ./edits { Change, Edit, is_applied }
 import ./ids { Code, ItemId }
+import ./record { Record }
 import ./reports { Mode, Report }
 import ./scope { is_in_scope }
 import ./state { State, allowance, database, manager_role, max_written }
@@ -47,7 +48,7 @@ fn respond(edit state: State, edit tx: Tx, mode: Mode, code: Code, proposed: Edi
   if tx.role == manager_role {
     before = state.style(code)
     after = edited_by_manager(proposed, before)
-    state.record.add(tx.now, reports.author(tx), code, proposed, before)
+    record_edit(edit state.record, tx, mode, code, proposed, before)
     return http.json_of(200, reports.save(edit state, edit tx, mode, code, after))
   }
 
@@ -110,10 +111,17 @@ fn edit_as_holder(
   match verdicts.judge(access, proposed, before) {
     :accepted(after) => {
       if after.items.is_empty() { panic("an accepted edit names an item that exists") }
-      state.record.add(tx.now, reports.author(tx), code, proposed, before)
+      record_edit(edit state.record, tx, mode, code, proposed, before)
       :accepted(reports.save(edit state, edit tx, mode, code, after))
     }
     :refused(refusal) => :refused(refusal)
+  }
+}
+
+// A preview's writes would only be discarded, and there may be 50,000 of them.
+fn record_edit(edit record: Record, tx: Tx, mode: Mode, code: Code, proposed: Edit, before: Style) {
+  if not mode.preview {
+    record.add(tx.now, reports.author(tx), code, proposed, before)
   }
 }
 

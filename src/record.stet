@@ -175,6 +175,21 @@ fn Record.standing_value(self, item: ItemId, field: Code) -> Text?? {
 
 fn Record.edit_at(self, step: Step) -> EditRow { @edits.get(step) else panic("no edit is removed") }
 
+// Whether the record has each removal between two versions of a style, and gives each own value
+// that differs. So no route can change an item in a way that an undo wouldn't know of.
+pub fn Record.accounts_for(self, before: Style, after: Style) -> Bool {
+  before.items.all((item, was) => {
+    now = after.items.get(item) else return @last_removal(item) == @last_step
+    differing = was.keys().filter(field => was.get(field) != now.get(field))
+      + now.keys().filter(field => not was.has(field))
+    differing.all(field => @standing_value(item, field) is some(value) and value == now.get(field))
+  })
+}
+
+pub fn Record.has_same_marks(self, before: Record) -> Bool {
+  @undos.all_changes(before.undos, (_, _, _) => false)
+}
+
 pub fn Record.only_adds_to(self, before: Record) -> Bool {
   @edits.all_old_rows(before.edits, _ => false)
     and @writes.all_old_rows(before.writes, _ => false)

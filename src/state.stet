@@ -199,6 +199,14 @@ pub State is saved_state.Stored {
       well_formed,
     )
 
+    is_recorded = tx.saves_nothing()
+      or styles.all_changes(before.styles, (_, old_style, new_style) => {
+        was = old_style else return true
+        record.accounts_for(was, new_style else Style {})
+      })
+
+    tx.guard_rule("an item changes only as the record says", is_recorded)
+
     only_revoked = keys.all_changes(before.keys, (_, old_key, new_key) => {
       was = old_key else return true
       new_key == Key { ..was, is_revoked: true }
@@ -214,6 +222,7 @@ pub State is saved_state.Stored {
     if tx.role == manager_role { return }
 
     tx.guard_rule("only a manager changes keys", keys.all_changes(before.keys, (_, _, _) => false))
+    tx.guard_rule("only a manager undoes writes", record.has_same_marks(before.record))
 
     granted = before.access(tx.user_id, tx.now)
     within_key = styles.all_changes(before.styles, (_, old_style, new_style) => {

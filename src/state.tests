@@ -45,11 +45,25 @@ test "a holder can't issue a key" {
   expect not is_allowed(State {}, holder_role, state => state.keys.put("new", red_key()))
 }
 
+// Saves the boot, and records the edit that makes it so.
+fn put_boot(edit state: State, style: Style) {
+  (boot, before) = (ItemId.style("boot"), state.style("boot"))
+  var proposed: Edit = Map()
+  for field in [Code("color"), "description", "price"] {
+    value = style.own_value(boot, field).map(text => edits.to_value(text))
+    proposed[field] = Change { value, items: Set.of([boot]) }
+  }
+
+  state.record.add(Moment.epoch(), :key("red-key"), "boot", proposed, before)
+  if style.items.is_empty() { state.record.note_removal(boot) }
+  state.put_style("boot", style)
+}
+
 fn holder_may_save(before: State, style: Style) -> Bool {
   is_allowed(before, holder_role, state => {
     growth = max(style.weight() - before.style("boot").weight(), 0)
     state.spent.put("red-key", before.spent_by("red-key") + growth)
-    state.put_style("boot", style)
+    put_boot(edit state, style)
   })
 }
 
@@ -85,7 +99,7 @@ test "a holder's change has to be paid for exactly, from an allowance that isn't
   before.spent.put("red-key", was_spent)
   if description is some(text) { after = boot_with([("color", "red"), ("description", text)]) }
   expect is_valid == is_allowed(before, holder_role, state => {
-    state.put_style("boot", after)
+    put_boot(edit state, after)
     state.spent.put("red-key", now_spent)
   })
 }
@@ -128,6 +142,40 @@ test "not even a manager can remove or alter a write" {
   })
 }
 
+test "not even a manager can change or remove an item behind the record's back" {
+  var before = shop()
+  put_boot(edit before, boot_with([("color", "red"), ("price", "1")]))
+  style = each(
+    boot_with([("color", "tan"), ("price", "1")]),
+    boot_with([("color", "red")]),
+    boot_with([("color", "red"), ("price", "1"), ("description", "")]),
+    Style {},
+  )
+
+  expect not is_allowed(before, manager_role, state => state.put_style("boot", style))
+  expect is_allowed(before, manager_role, state => put_boot(edit state, style))
+}
+
+fn mark_boot(edit state: State, manager: Text) {
+  var style = state.style("boot")
+  _ = state.record.undo(Moment.epoch(), :manager(manager), "red-key", "boot", edit style)
+}
+
+test "only a manager marks writes, and nobody alters a mark" {
+  var before = shop()
+  put_boot(edit before, before.style("boot"))
+  expect is_allowed(before, manager_role, state => mark_boot(edit state, "mia"))
+  expect not is_allowed(before, holder_role, state => mark_boot(edit state, "mia"))
+
+  var marked = copy before
+  mark_boot(edit marked, "mia")
+  expect not is_allowed(marked, manager_role, state => state.record = copy before.record)
+  expect not is_allowed(marked, manager_role, state => {
+    state.record = copy before.record
+    mark_boot(edit state, "max")
+  })
+}
+
 fn key_for(holder: Code, color: Text, lasts: Duration) -> Key {
   Key {
     ..red_key(),
@@ -167,5 +215,5 @@ test "not even a manager can save a style that's malformed" {
 
   var style = boot_with([])
   style.items[id] = Map.of_pairs([(Code("note"), "x".repeat(bytes))])
-  expect is_allowed(shop(), manager_role, state => state.put_style("boot", style)) == is_valid
+  expect is_allowed(shop(), manager_role, state => put_boot(edit state, style)) == is_valid
 }
