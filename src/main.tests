@@ -1769,3 +1769,144 @@ test "an undo covers styles that now have at most 25,000 items, where it has wri
     expect undo(a, large + ["bag", "runner", "tote"]).int_at("undone") == 26
   })
 }
+
+test "whatever fails, an undo of several styles is saved whole or not at all, and once" {
+  with_server(() => {
+    (a, _) = add_runner_and_tote()
+    _ = issue("shop", ["price"], `{"field":"description","op":"one_of","values":["Old","Bag"]}`)
+    make_three_edits(a)
+    before = stored()
+    once = manager().with_header("idempotency-key", "once")
+    first = simulate(() => once.post("/undo", undo_of(a)))
+    between = stored()
+    expect once.post("/undo", undo_of(a)).int_at("undone") == 3
+    expect between == stored() or (between == before and first.end is not :status(200))
+    expect description("runner/red") == "Old" and description("tote") == "Bag"
+    expect recorded().count(line => line.ends_with("undone by mia")) == 3
+    expect shifts_in(manager().get("/history"), "history") == [
+      `shop +["runner","runner/blue","runner/red","runner/red/38","tote"] -[]`,
+      `shop +[] -["tote"]`,
+      `shop +[] -["runner","runner/blue","runner/red","runner/red/38"]`,
+    ]
+  })
+}
+
+test "an edit that races with two undos is undone once or left standing" {
+  with_server(() => {
+    (a, b) = add_runner_and_tote()
+    describe(b.client, "One", "tote")
+    describe(a.client, "Two", "tote")
+    counts = simulate(only: [], () => tasks.map_index(4, at => match at {
+      0 => {
+        describe(a.client, "Three", "tote")
+        0
+      }
+      1 => undo(b).int_at("undone")
+      else => undo(a).int_at("undone")
+    }))
+
+    is_left = not recorded()[0].ends_with("undone by mia")
+    expect counts.sum() == if is_left { 2 } else { 3 }
+    expect description("tote") == if is_left { "Three" } else { "Bag" }
+  })
+}
+
+data Shown { value: Text, from: Text }
+data ShownItem is json.Json { id: Text, fields: Map<Text, Shown> }
+
+// The catalog that the server has, with each item's own values.
+fn served_catalog() -> model.Catalog {
+  var catalog = model.Catalog { absent: Set.of(model.paths) }
+  for item in json.decode<List<ShownItem>>(manager().get("/items").json_at("items")) {
+    catalog.absent.swap_remove(item.id)
+    for field, shown in item.fields {
+      if shown.from == ["style", "color", "size"][item.id.count("/")] {
+        catalog.own[(item.id, field)] = shown.value
+      }
+    }
+  }
+
+  catalog
+}
+
+// Adds an item that's missing, or else removes one.
+fn remove_or_add(edit rng: random.Rng, catalog: model.Catalog) -> model.Event {
+  added = model.paths.first_where(path => catalog.adding(path) is not none) else {
+    path = model.pick(edit rng, model.paths)
+    expect manager().delete("/items/{path}").status() == 200
+    return :removed(path)
+  }
+
+  (field, value) = (model.pick(edit rng, model.fields), model.pick(edit rng, model.values))
+  item = json.object().put("id", added).object("fields", json.object().put(field, value))
+  expect add_items(item.finish()).status() == 201
+  :added(added, model.Change { field, value, paths: [added] })
+}
+
+fn line_of(write: model.Write, is_undone: Bool) -> Text {
+  was = write.was.map(text => json.quote(text)) else "null"
+  now = write.now.map(text => json.quote(text)) else "null"
+  "{write.item} {write.field}: {was} to {now}{if is_undone { ", undone by mia" } else { "" }}"
+}
+
+// Mixes random edits, removals, additions and undos. Returns how many undos changed an item.
+fn compare_undos_with_model(seed: Int) -> Int {
+  var rng = random.new(u64(seed)), events = List<model.Event>(), effective = 0
+  var writes = List<(Size, List<model.Write>)>()
+  first = model.random_catalog(edit rng)
+  add_model_items(first)
+  keys = ["agency", "mill", "shop"].map(holder => model.Key {
+    holder,
+    fields: model.fields,
+    tests: [
+      model.Test { field: model.pick(edit rng, model.fields), is_wanted: false, values: ["z"] },
+    ],
+  })
+
+  issued = keys.map(key => issue_model_key(key))
+  for _ in 0..80 {
+    before = first.replayed(events)
+    who = rng.below(keys.size)
+    kind = rng.below(12)
+    if kind == 0 or (kind < 4 and not before.absent.is_empty()) {
+      events.push(remove_or_add(edit rng, before))
+    } else if kind == 11 {
+      reply = undo(issued[who])
+      expect reply.int_at("undone") == model.undo(edit events, who)
+      after = first.replayed(events)
+      expect reply.json_at("changed") == json.encode(model.changed(before, after))
+      expect shifts_in(reply) == model_shifts(keys, before, after)
+      if before != after { effective += 1 }
+    } else {
+      changes = model.random_edit(edit rng)
+      client = if kind == 10 { manager() } else { issued[who].client }
+      if client.post("/edits", model_edit(changes)).status() == 200 {
+        writes.push((events.size, before.writes_of(changes)))
+        events.push(:edited(model.Edited { by: if kind == 10 { none } else { who }, changes }))
+      }
+    }
+
+    expect served_catalog() == first.replayed(events)
+  }
+
+  for who, key in issued {
+    expect recorded("key={key.id}", limit: 7) == writes.reversed().flat_map(((at, named)) => {
+      :edited(made) = events[at] else panic("only an edit has writes")
+      if made.by == who { named.map(write => line_of(write, made.is_undone)) } else { [] }
+    })
+
+    _ = manager().delete("/keys/{key.id}")
+  }
+
+  _ = manager().delete("/items/s")
+  effective
+}
+
+test "after any undos, items are as if the undone writes had never been made" {
+  set_time_limit(120s)
+  with_server(() => {
+    var effective = 0
+    for seed in 0..60 { effective += compare_undos_with_model(seed) }
+    expect effective >= 100
+  })
+}

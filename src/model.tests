@@ -230,3 +230,47 @@ pub fn random_edit(edit rng: random.Rng) -> List<Change> {
 
   changes
 }
+
+// Something that was done to the catalog. `by` is a key's position, or none for a manager.
+pub data Edited { by: Int?, changes: List<Change>, is_undone: Bool = false }
+pub type Event = edited(Edited) | removed(Text) | added(Text, Change)
+
+// The catalog as it would be if the undone edits had never been made, and all the rest had.
+pub fn Catalog.replayed(self, events: [Event]) -> Catalog {
+  var catalog = copy self
+  for event in events {
+    catalog = match event {
+      :edited(made) => if made.is_undone { catalog } else { catalog.edited(made.changes) }
+      :removed(path) => catalog.without(path)
+      :added(path, own) => (catalog.adding(path) else panic("it was added")).edited([own])
+    }
+  }
+
+  catalog
+}
+
+// Marks a key's edits as undone, and returns how many writes they have.
+pub fn undo(edit events: List<Event>, key: Int) -> Int {
+  var count = 0
+  for edit event in events {
+    if edit event is :edited(made) and made.by == key and not made.is_undone {
+      made.is_undone = true
+      count += made.changes.sum(change => change.paths.size)
+    }
+  }
+
+  count
+}
+
+pub data Write { item: Text, field: Text, was: Text?, now: Text? }
+
+pub fn Catalog.writes_of(self, changes: [Change]) -> List<Write> {
+  changes
+    .flat_map(change => change.paths.map(item => Write {
+      item,
+      field: change.field,
+      was: @own.get((item, change.field)),
+      now: change.value,
+    }))
+    .sorted_by(write => (write.item[..], write.field[..]))
+}
