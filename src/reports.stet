@@ -73,6 +73,10 @@ pub fn save(edit state: State, edit tx: Tx, mode: Mode, code: Code, take after: 
   claim every id: ItemId { result.changed.has(id) == is_changed(was, old after, id) }
   claim (result.keys is not none) == (tx.role == manager_role)
 
+  // It's one change, and this is its report.
+  claim save_all.calls.size == 1
+  claim last save_all returned report and identical(report, result)
+
   // What's reported is all that's done to the catalog.
   claim state.styles.differs_only_at((old state).styles, code)
   claim identical(
@@ -143,7 +147,23 @@ pub fn save_all(edit state: State, edit tx: Tx, mode: Mode, take styles: Styles)
 
   (changed, keys) = effects_on_keys(state, tx.now, styles)
   state.history.record(tx.new_id(), tx.now, author(tx), keys)
-  for code, after in take styles { state.put_style(code, after) }
+  codes = styles.keys()
+  for done, code in codes {
+    invariant every later in codes[done..] { identical(styles.get(later), (old styles).get(later)) }
+    invariant every other: Code {
+      identical(
+        state.styles.row(other),
+        if codes[..done].has(other) and (old styles).get(other) is some(after) {
+          if after.items.is_empty() { none } else { some(after) }
+        } else {
+          (old state).styles.row(other)
+        },
+      )
+    }
+
+    state.put_style(code, styles.swap_remove(code) else panic("each code comes once"))
+  }
+
   if mode.preview { tx.dry_run() }
   Report {
     saved: not mode.preview,
@@ -168,7 +188,30 @@ fn effects_on_scopes(state: State, styles: Styles, scopes: [Scope]) -> Effects {
     shifts: List.filled(scopes.size, Shift { gained: [], lost: [] }),
   }
 
-  for code in styles.keys().sorted() {
+  codes = styles.keys().sorted()
+  for done, code in codes {
+    invariant all.shifts.size == scopes.size
+    invariant every id: ItemId {
+      all.changed.has(id)
+        == any other in codes[..done] { is_changed(state.stored(other), styles[other], id) }
+    }
+
+    invariant every at in 0..scopes.size {
+      every id: ItemId {
+        all.shifts[at].gained.has(id) == any other in codes[..done] {
+          enters(scopes[at], state.stored(other), styles[other], id)
+        }
+      }
+    }
+
+    invariant every at in 0..scopes.size {
+      every id: ItemId {
+        all.shifts[at].lost.has(id) == any other in codes[..done] {
+          enters(scopes[at], styles[other], state.stored(other), id)
+        }
+      }
+    }
+
     all.add(effects.compare(state.style(code), styles[code], scopes))
   }
 
