@@ -7,6 +7,7 @@ import server/verbs { Verbs }
 import ./api
 import ./catalog { Style }
 import ./edits { Change, Edit, is_applied }
+import ./history { Author }
 import ./ids { Code, ItemId }
 import ./record { Record }
 import ./reports { Mode, Report }
@@ -45,6 +46,19 @@ fn respond(edit state: State, edit tx: Tx, mode: Mode, code: Code, proposed: Edi
   // An edit that's refused, in any way and whoever sent it, changes nothing.
   claim if fails or result.status != 200 { identical(state, old state) }
 
+  // Any other is in the record, unless it's a preview.
+  claim if succeeds and result.status == 200 {
+    is_recorded(
+      state.record,
+      (old state).record,
+      old tx,
+      mode,
+      code,
+      proposed,
+      (old state).stored(code),
+    )
+  }
+
   if tx.role == manager_role {
     before = state.style(code)
     after = edited_by_manager(proposed, before)
@@ -77,6 +91,18 @@ fn edit_as_holder(
       and state.styles.row(code) is some(after)
       and access.allows(was, after)
       and is_applied(proposed, was, after)
+  }
+
+  claim if succeeds and result is :accepted(_) {
+    is_recorded(
+      state.record,
+      (old state).record,
+      old tx,
+      mode,
+      code,
+      proposed,
+      (old state).stored(code),
+    )
   }
 
   // It's accepted only if some of the key's allowance is left, and pays for what it adds.
@@ -118,8 +144,28 @@ fn edit_as_holder(
   }
 }
 
+spec fn is_recorded(
+  after: Record,
+  before: Record,
+  tx: Tx,
+  mode: Mode,
+  code: Code,
+  proposed: Edit,
+  style: Style,
+) -> Bool {
+  opaque
+  by = if tx.role == manager_role { Author.manager(tx.user_id) } else { Author.key(tx.user_id) }
+  if mode.preview {
+    identical(after, before)
+  } else {
+    after.ends_with(tx.now, by, code, proposed, style)
+  }
+}
+
 // A preview's writes would only be discarded, and there may be 50,000 of them.
 fn record_edit(edit record: Record, tx: Tx, mode: Mode, code: Code, proposed: Edit, before: Style) {
+  claim is_recorded(record, old record, tx, mode, code, proposed, before)
+
   if not mode.preview {
     record.add(tx.now, reports.author(tx), code, proposed, before)
   }

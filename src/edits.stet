@@ -25,6 +25,10 @@ pub type Edit = Map<Code, Change>
 
 // The items that an edit names. It reaches those that inherit from them too.
 pub fn targets(proposed: Edit) -> Set<ItemId> {
+  claim every id: ItemId {
+    result.has(id) == any _, change in proposed { change.items.has(id) }
+  }
+
   var all = Set<ItemId>()
   for _, change in proposed { all.add_all(change.items) }
   all

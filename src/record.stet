@@ -5,7 +5,7 @@
 import json { Json }
 import server/store
 import ./api { PageSize }
-import ./catalog { Style }
+import ./catalog { Fields, Style }
 import ./edits { Edit }
 import ./history { Author }
 import ./ids { Code, ItemId, in_order }
@@ -66,13 +66,78 @@ pub Record is store.Tables
 
 pub fn Record.new() -> Record { Record {} }
 
+// Whether the newest edit is this one, with a true write for each field and item that it names.
+pub spec fn Record.ends_with(
+  self,
+  at: Moment,
+  by: Author,
+  code: Code,
+  proposed: Edit,
+  before: Style,
+) -> Bool {
+  opaque
+  @edits.row(@last_step) is some(row)
+    and (row.at, row.by, row.style) == (at, by, code)
+    and (every item: ItemId {
+      every field: Code {
+        lists(row.named, item, field) == names(proposed, item, field)
+      }
+    })
+    and every item: ItemId {
+      every field: Code {
+        if names(proposed, item, field) { @has_true_write(by, proposed, before, item, field) }
+      }
+    }
+}
+
+spec fn names(proposed: Edit, item: ItemId, field: Code) -> Bool {
+  proposed.get(field) is some(change) and change.items.has(item)
+}
+
+spec fn lists(named: [(ItemId, List<Code>)], item: ItemId, field: Code) -> Bool {
+  any (other, fields) in named { other == item and fields.has(field) }
+}
+
+spec fn Record.has_true_write(
+  self,
+  by: Author,
+  proposed: Edit,
+  before: Style,
+  item: ItemId,
+  field: Code,
+) -> Bool {
+  @writes.row(write_id(item, field, @last_step)) is some(write)
+    and write.by == by
+    and write.was == before.own_setting(item, field)?.value
+    and write.now == proposed.get(field)?.value
+}
+
 // Records an edit of the style `code`, which is `before` until the edit is applied.
 pub fn Record.add(edit self, at: Moment, by: Author, code: Code, proposed: Edit, before: Style) {
+  claim @ends_with(at, by, code, proposed, before) and @last_step == old @last_step + 1
+
+  // It alters no earlier write or mark.
+  claim identical(@undos, old @undos) and identical(@removals, old @removals)
+  claim (old @edits).row(@last_step) is none and @edits.differs_only_at(old @edits, @last_step)
+  claim every id: WriteId {
+    (old @writes).row(id) is none or identical(@writes.row(id), (old @writes).row(id))
+  }
+
   @last_step += 1
   named = fields_by_item(proposed)
   var weight = 0
-  for (item, fields) in named {
-    for field in fields {
+  for done, (item, fields) in named {
+    invariant every (earlier, written) in named[..done] {
+      every field in written { @has_true_write(by, proposed, before, earlier, field) }
+    }
+
+    for next, field in fields {
+      invariant every (earlier, written) in named[..done] {
+        every other in written { @has_true_write(by, proposed, before, earlier, other) }
+      }
+
+      invariant every other in fields[..next] { @has_true_write(by, proposed, before, item, other) }
+
       write = WriteRow { by, was: before.own_value(item, field), now: proposed[field].value }
       weight += write.weight()
       @writes.insert(write_id(item, field, @last_step), write)
@@ -86,15 +151,27 @@ pub fn Record.add(edit self, at: Moment, by: Author, code: Code, proposed: Edit,
 pub fn Record.written_by(self, key_id: Str) -> Int { @totals.get(key_id) else 0 }
 
 fn fields_by_item(proposed: Edit) -> List<(ItemId, List<Code>)> {
-  fields = proposed.keys().sorted()
-  in_order(edits.targets(proposed))
-    .map(item => (item, fields.filter(field => proposed[field].items.has(item))))
+  claim every item: ItemId {
+    every field: Code { lists(result, item, field) == names(proposed, item, field) }
+  }
+
+  in_order(edits.targets(proposed)).map(item => (item, fields_on(proposed, item)))
+}
+
+fn fields_on(proposed: Edit, item: ItemId) -> List<Code> {
+  claim every field: Code { result.has(field) == names(proposed, item, field) }
+
+  proposed.keys().filter(field => proposed[field].items.has(item)).sorted()
 }
 
 // The item's writes so far are still listed and marked, but no longer count toward its values.
 pub fn Record.note_removal(edit self, item: ItemId) { @removals.put(item.sort_key(), @last_step) }
 
-fn Record.last_removal(self, item: ItemId) -> Step { @removals.get(item.sort_key()) else 0 }
+fn Record.last_removal(self, item: ItemId) -> Step {
+  claim result == (@removals.row(item.sort_key()) else 0)
+
+  @removals.get(item.sort_key()) else 0
+}
 
 pub fn Record.has_style(self, code: Code) -> Bool { @edits.count_by(it => it.style, code) > 0 }
 
@@ -102,8 +179,16 @@ fn Record.undos_of(self, key_id: Str, code: Code) -> List<Undo> {
   @undos.get((key_id, code)) else []
 }
 
+spec fn Record.is_undone(self, step: Step, by: Author, code: Code) -> Bool {
+  by is :key(id)
+    and @undos.row((id, code)) is some(undos)
+    and any undo in undos { step <= undo.through }
+}
+
 // Returns none unless an edit has been undone.
 fn Record.mark_on(self, step: Step, by: Author, code: Code) -> Mark? {
+  claim (result is not none) == @is_undone(step, by, code)
+
   :key(id) = by else return none
   @undos_of(id, code).first_where(undo => step <= undo.through)?.mark
 }
@@ -135,6 +220,20 @@ pub fn Record.undo(
   code: Code,
   edit style: Style,
 ) -> Int {
+  // It marks all that this key has written in this style, and nothing else.
+  claim every step: Step {
+    every author: Author {
+      every other: Code {
+        @is_undone(step, author, other)
+          == ((old self).is_undone(step, author, other)
+            or (author == :key(key_id) and other == code and step <= @last_step))
+      }
+    }
+  }
+
+  claim identical(self, Record { ..old self, undos: @undos })
+  claim @can_restore(old style, style)
+
   var count = 0, written = Map<ItemId, Set<Code>>()
   for step in @standing_edits(key_id, code) {
     for (item, fields) in @edit_at(step).named {
@@ -145,32 +244,173 @@ pub fn Record.undo(
 
   undo = Undo { through: @last_step, mark: Mark { at, by } }
   @undos.put((key_id, code), @undos_of(key_id, code) + [undo])
-  for item, fields in written {
-    edit own = style.items.get(item) else continue
-    for field in fields {
-      value = @standing_value(item, field) else continue
-      if value is some(text) { own[field] = text } else { own.swap_remove(field) }
-    }
-  }
-
+  @restore(written, edit style)
   count
 }
 
-// The own value that a field's writes leave it with, which may be none. That's the `now` of the
-// newest that isn't undone, or else the `was` of the oldest. Returns none if it has no writes
-// since the item was last removed.
+// Whether two styles have the same items, and each own value that differs is the one that the
+// record gives.
+spec fn Record.can_restore(self, before: Style, after: Style) -> Bool {
+  every item: ItemId {
+    after.items.has(item) == before.items.has(item) and every field: Code {
+      after.own_setting(item, field) == before.own_setting(item, field)
+        or @gives(item, field, after.own_setting(item, field)?.value)
+    }
+  }
+}
+
+// Gives each of these fields the value that its writes leave it with.
+fn Record.restore(self, written: Map<ItemId, Set<Code>>, edit style: Style) {
+  claim every item: ItemId { style.items.has(item) == (old style).items.has(item) }
+  claim every item, own in style.items {
+    if written.get(item) is some(fields) {
+      @is_restored(item, fields, (old style).items[item], own)
+    } else {
+      identical(own, (old style).items[item])
+    }
+  }
+
+  for item, fields in written {
+    invariant every other: ItemId { style.items.has(other) == (old style).items.has(other) }
+    invariant every other, own in style.items {
+      if written.get(other) is some(named) and not _rest.has(other) {
+        @is_restored(other, named, (old style).items[other], own)
+      } else {
+        identical(own, (old style).items[other])
+      }
+    }
+
+    if edit style.items.get(item) is some(own) { @restore_item(item, fields, edit own) }
+  }
+}
+
+spec fn Record.is_restored(
+  self,
+  item: ItemId,
+  fields: Set<Code>,
+  was: Fields,
+  now: Fields,
+) -> Bool {
+  every field: Code {
+    if fields.has(field) and @has_writes(item, field) {
+      @gives(item, field, now.get(field))
+    } else {
+      now.get(field) == was.get(field)
+    }
+  }
+}
+
+fn Record.restore_item(self, item: ItemId, fields: Set<Code>, edit own: Fields) {
+  claim @is_restored(item, fields, old own, own)
+
+  for field in fields {
+    invariant every other: Code {
+      if fields.has(other) and not _rest.has(other) and @has_writes(item, other) {
+        @gives(item, other, own.get(other))
+      } else {
+        own.get(other) == (old own).get(other)
+      }
+    }
+
+    value = @standing_value(item, field) else continue
+    if value is some(text) { own[field] = text } else { own.swap_remove(field) }
+  }
+}
+
+// The write of a field at a step, if there's one and the item hasn't been removed since.
+spec fn Record.counted_write(self, item: ItemId, field: Code, step: Step) -> WriteRow? {
+  if (@removals.row(item.sort_key()) else 0) < step {
+    @writes.row(write_id(item, field, step))
+  } else {
+    none
+  }
+}
+
+spec fn Record.stands(self, item: ItemId, field: Code, step: Step) -> Bool {
+  @counted_write(item, field, step) is some(write)
+    and not @is_undone(step, write.by, item.style_code())
+}
+
+spec fn Record.has_writes(self, item: ItemId, field: Code) -> Bool {
+  opaque
+  any step: Step { @counted_write(item, field, step) is not none }
+}
+
+// Whether a value is the `now` of a field's newest write that isn't undone, or the `was` of its
+// oldest if they all are.
+spec fn Record.gives(self, item: ItemId, field: Code, value: Text?) -> Bool {
+  opaque
+  any step: Step {
+    @counted_write(item, field, step) is some(write)
+      and (every later: Step { later <= step or not @stands(item, field, later) })
+      and if @stands(item, field, step) {
+        value == write.now
+      } else {
+        value == write.was and every earlier: Step {
+          step <= earlier or @counted_write(item, field, earlier) is none
+        }
+      }
+  }
+}
+
+// The own value that a field's writes leave it with, which may be none. Returns none if it has no
+// writes that count.
 fn Record.standing_value(self, item: ItemId, field: Code) -> Text?? {
-  counted = @writes.all()
-    .after(write_id(item, field, @last_removal(item)))
-    .through(write_id(item, field, @last_step))
+  claim (result is not none) == @has_writes(item, field)
+  claim if result is some(value) { @gives(item, field, value) }
+
+  (style, color, size) = item.sort_key()
+  removed = @last_removal(item)
   var original: Text?? = none
-  for row in counted.reversed() {
-    write = row.value()
-    if @mark_on(row.key().4, write.by, item.style_code()) is none { return some(write.now) }
+  spec var oldest: Step? = none
+  for row in @writes.all().under((style, color, size, field)).reversed() {
+    invariant every step: Step {
+      (_rest.rows_left().get(write_id(item, field, step)) is not none)
+        == (@writes.row(write_id(item, field, step)) is not none
+          and if oldest is some(seen) { step < seen })
+    }
+
+    invariant if oldest is some(seen) {
+      @counted_write(item, field, seen) is some(last)
+        and original == some(last.was)
+        and every step: Step { step < seen or not @stands(item, field, step) }
+    } else {
+      original is none
+    }
+
+    (step, write) = (row.key().4, row.value())
+    prove row.key() == write_id(item, field, step)
+    prove every other: Step {
+      if other > step { write_id(item, field, step) < write_id(item, field, other) }
+    }
+
+    if step <= removed { break }
+    prove identical(@counted_write(item, field, step), some(write))
+    prove every later: Step { later <= step or not @stands(item, field, later) }
+    if @mark_on(step, write.by, item.style_code()) is none { return some(write.now) }
     original = some(write.was)
+    spec oldest = step
   }
 
   original
+}
+
+// The harm to avoid: an undo never puts a field back past someone's write that isn't undone.
+pub proof fn standing_work_is_never_lost(
+  record: Record,
+  before: Style,
+  after: Style,
+  item: ItemId,
+  field: Code,
+  step: Int,
+) {
+  require record.can_restore(before, after), record.stands(item, field, step)
+
+  claim after.own_setting(item, field) == before.own_setting(item, field) or any newest: Step {
+    newest >= step
+      and record.stands(item, field, newest)
+      and after.own_setting(item, field)?.value == record.counted_write(item, field, newest)?.now
+  }
 }
 
 fn Record.edit_at(self, step: Step) -> EditRow { @edits.get(step) else panic("no edit is removed") }

@@ -95,8 +95,33 @@ type Answer = undone(Undone) | too_large(ItemId)
 
 // If an item is too large, the reply's status has the store discard the marks.
 fn undo_in(edit state: State, edit tx: Tx, mode: Mode, key_id: Str, codes: [Code]) -> Answer {
+  // It's one change, whose report is the reply's. If it's refused, no item changes.
+  claim if result is :undone(reply) {
+    reports.save_all.calls.size == 1
+      and last reports.save_all returned report
+      and identical(report, reply.report.value)
+  } else {
+    identical(state.styles, (old state).styles) and identical(state.history, (old state).history)
+  }
+
+  // It adds and removes no item, and leaves the keys and what they've used as they were.
+  claim every code: Code {
+    every id: ItemId {
+      state.stored(code).items.has(id) == (old state).stored(code).items.has(id)
+    }
+  }
+
+  claim identical(state.keys, (old state).keys) and identical(state.spent, (old state).spent)
+  claim every id: Text {
+    state.record.written_by(id) == (old state).record.written_by(id)
+  }
+
   var styles: Styles = Map(), undone = 0
   for code in codes {
+    invariant every done, after in styles {
+      every id: ItemId { after.items.has(id) == state.stored(done).items.has(id) }
+    }
+
     var style = state.style(code)
     undone += state.record.undo(tx.now, reports.author(tx), key_id, code, edit style)
     if style.first_too_large() is some(item) { return :too_large(item) }
