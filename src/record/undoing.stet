@@ -79,7 +79,6 @@ fn Record.restore(self, written: Map<ItemId, Set<Code>>, edit style: Style) {
   }
 
   for item, fields in written {
-    invariant every other: ItemId { style.items.has(other) == (old style).items.has(other) }
     invariant every other, own in style.items {
       if written.get(other) is some(named) and not _rest.has(other) {
         @is_restored(other, named, (old style).items[other], own)
@@ -172,6 +171,8 @@ fn Record.standing_value(self, item: ItemId, field: Code) -> Text?? {
   var original: Text?? = none
   spec var oldest: Step? = none
   for row in @writes.all().under((style, color, size, field)).reversed() {
+    // The writes that are left are those before the oldest so far, and none from that one on
+    // stands.
     invariant every step: Step {
       (_rest.rows_left().get(write_id(item, field, step)) is not none)
         == (@writes.row(write_id(item, field, step)) is not none
@@ -193,8 +194,6 @@ fn Record.standing_value(self, item: ItemId, field: Code) -> Text?? {
     }
 
     if step <= removed { break }
-    prove identical(@counted_write(item, field, step), some(write))
-    prove every later: Step { later <= step or not @stands(item, field, later) }
     if @mark_on(step, write.by, item.style_code()) is none { return some(write.now) }
     original = some(write.was)
     spec oldest = step
