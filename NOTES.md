@@ -66,7 +66,8 @@ None.
 - A key can't be issued with an expiry after the year 9999 in UTC. One that's stored with such an
   expiry still works, and shows it with a longer year, as in `+010000-01-01T00:59:59.000Z`.
 - For a day, a write that repeats an `idempotency-key` gets its first reply again, even if the items
-  in that have since left the key's scope. A repeat of `POST /keys` gets 409, and no token.
+  in that have since left the key's scope. A repeat of `POST /keys` gets 409, and no token. If the
+  first reply was over 64 MiB, as only a vast undo's can be, a repeat gets 409 `already_done`.
 - Reads ignore unknown names in a query.
 - The id of a key that was never issued gets 404 wherever it's used, and an expired or revoked key
   is still found. A blank `?key=` on the history is no filter at all.

@@ -59,7 +59,9 @@ fn main() {
   host = settings.host("HOST") else "127.0.0.1"
   port = settings.port("PORT") else 8080
   managers = config.tokens_from_env("MANAGER_TOKENS")
-  http_config = http.Config { staff_role: manager_role }
+
+  // An undo lists up to 2.5 MB of items for each key, and a repeat should get that reply again.
+  http_config = http.Config { staff_role: manager_role, max_kept_response: 64 << 20 }
 
   // Check the settings first, since opening the data may upgrade it, and that can't be undone.
   http_config.validate(host)

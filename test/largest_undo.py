@@ -15,7 +15,8 @@ import urllib.error
 import urllib.request
 from datetime import datetime, timedelta, timezone
 
-CARE_BYTES, FIELD_COUNT, OTHER_KEYS = (16_335, 49, 499) if "--every-limit" in sys.argv else (3_000, 2, 3)
+AT_EVERY_LIMIT = "--every-limit" in sys.argv
+CARE_BYTES, FIELD_COUNT, OTHER_KEYS = (16_335, 49, 499) if AT_EVERY_LIMIT else (3_000, 2, 3)
 MANAGER = "a-long-token-for-this-script"
 STYLES = [f"{n:032}" for n in range(25)]
 FIELDS = [f"text{n:028}" for n in range(FIELD_COUNT)]
@@ -29,8 +30,10 @@ def start():
     return server
 
 
-def call(method, path, body=None, token=MANAGER):
+def call(method, path, body=None, token=MANAGER, once=None):
     headers = {"authorization": f"Bearer {token}", "content-type": "application/json"}
+    if once:
+        headers["idempotency-key"] = once
     data = None if body is None else json.dumps(body).encode()
     request = urllib.request.Request(os.environ["URL"] + path, data, headers, method=method)
     return json.load(urllib.request.urlopen(request, timeout=600))
@@ -68,7 +71,7 @@ def is_undone(other_key):
 
 def undo(path, body):
     began = time.monotonic()
-    report = call("POST", path, body)
+    report = call("POST", path, body, once=path)
     seconds = time.monotonic() - began
     print(f"{path}: {seconds:.1f} s, {report['undone']:,} writes", flush=True)
     every_item = [item for style in STYLES for item in items_of(style)]
@@ -91,7 +94,7 @@ try:
     killer = threading.Timer(0.8 * undo("/undo?preview=true", body), server.kill)
     killer.start()
     try:
-        call("POST", "/undo", body)
+        call("POST", "/undo", body, once="/undo")
     except urllib.error.HTTPError:
         raise
     except (OSError, http.client.HTTPException):
@@ -103,5 +106,7 @@ try:
         server = restart(server)
     assert is_undone(other_keys[-1])
     assert call("POST", "/undo", body)["undone"] == 0
+    if not AT_EVERY_LIMIT:
+        undo("/undo", body)  # This is a repeat, and its reply of 10 MB was kept.
 finally:
     server.kill()
