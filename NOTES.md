@@ -82,8 +82,9 @@ None.
   it grows the style's own values in total, counting each as its bytes plus 100. An edit that
   shrinks them is free, and gives nothing back. What a key stored before allowances isn't counted.
 - Once a key has used its allowance, recorded 128 MiB of writes or added 100,000 changes to the
-  history, all of its edits get 409 `key_used_up`, even previews and those that would shrink a style.
-  It can still read. A write counts as the bytes of its `was` and `now` plus 100, undone or not.
+  history, all of its edits get 409 `key_used_up`, even previews and those that would shrink a
+  style. It can still read. A write counts as the bytes of its `was` and `now` plus 100, undone or
+  not.
 - A saved edit records a write for each field and item that it names, even if the value stays the
   same. Adding or removing items records none, and nor does an undo, a refusal, a preview or a
   repeat. The record is never pruned, and has no edits from before it was introduced.

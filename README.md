@@ -6,7 +6,8 @@ A **style** has **colors**, and a color has **sizes**. All three are items, name
 `runner/red` and `runner/red/38`, and each inherits the fields that it doesn't set. A **key** names
 the fields that it may edit, and its **scope** is conditions on an item's fields. A holder's edit is
 judged by everything that it would change. It's accepted whole, or refused with a narrower offer.
-Managers are shown which keys gain or lose items through each change.
+Managers are shown which keys gain or lose items through each change. Every edit is recorded, and a
+manager can undo a key's work without losing anyone else's.
 
 ## Run it
 
@@ -51,6 +52,15 @@ The manager asks what would happen if that color went back to its style's season
     # {"saved":false,"changed":["runner/moss","runner/moss/38"],
     #  "keys":[{"key":"…","holder":"agency","gained":["runner/moss","runner/moss/38"],"lost":[]}]}
 
+The manager sees what the agency wrote, and takes it back:
+
+    call $MANAGER '/edits?style=runner'
+    # {"writes":[{"at":"…","by":{"key":"ID"},"item":"runner/red","field":"description",
+    #             "was":null,"now":"Soft","undone":null}],"next":null}
+
+    call $MANAGER /undo '{"key": "ID"}'
+    # {"saved":true,"changed":["runner/red","runner/red/38"],"keys":[],"undone":1}
+
 ## Routes
 
 | Route | Who | What it does |
@@ -58,6 +68,8 @@ The manager asks what would happen if that color went back to its style's season
 | `GET /items` | both | Lists items, for a holder just those in scope. A manager may add `?key=ID` |
 | `GET /items/ID` | both | Shows each field's `value`, and whether it's `from` the style, color or size |
 | `POST /edits` | both | Sets fields on items of one style. A `null` value makes an item inherit again |
+| `GET /edits` | manager | Lists each field that an edit wrote, newest edit first. Takes `?key=ID` and `?style=CODE` |
+| `POST /undo` | manager | Undoes the writes of a `key`, in all styles or in up to 1,000 `styles` |
 | `POST /items` | manager | Adds items of one style, parents first |
 | `DELETE /items/ID` | manager | Removes an item, and those within it |
 | `POST /keys` | manager | Issues a key. An item has to meet every condition, each `one_of` or `none_of` |
@@ -67,7 +79,7 @@ The manager asks what would happen if that color went back to its style's season
 | `GET /my-key` | holder | Shows the key's own terms |
 | `GET /healthz` | anyone | Says whether the server is ready |
 
-- The three routes that change items take `?preview=true`, which saves nothing. They reply with the
+- The four routes that change items take `?preview=true`, which saves nothing. They reply with the
   items that `changed`, and tell a manager which `keys` gained or lost any.
 - A write gets 400 if its query has a name that the route doesn't take, such as a misspelled
   `preview`, or `preview` on a key's route. So does a `DELETE` that has a body.
@@ -75,11 +87,14 @@ The manager asks what would happen if that color went back to its style's season
   `next` is null.
 - A refused edit's `error` is `out_of_scope`, `field_not_allowed`, `widens_scope` or
   `item_too_large`. Its `offer` is null if no part of it can be offered.
-- A key's edits may add 32 MiB to the catalog. After the one that reaches that, they get 409
-  `key_used_up`, and a manager has to issue a new key.
+- A key's edits may add 32 MiB to the catalog, and 128 MiB to the record. After the one that reaches
+  either, they get 409 `key_used_up`, and a manager has to issue a new key.
+- An undo leaves each field as if the key's writes had never been made, so a manager keeps one of
+  its texts by setting that again first. It gets 422 `undo_too_large` if its styles have over 25,000
+  items, and 422 `item_too_large` if it would overfill an item. Then nothing is undone.
 - A write that repeats an `idempotency-key` header isn't done twice.
 
-NOTES.md has the finer rules, the limits on sizes and the open question.
+NOTES.md has the finer rules, the limits on sizes and the owner's decisions.
 
 ## What a key doesn't prevent
 
@@ -109,7 +124,7 @@ its color's, or else its style's, and the rest is stated in those terms.
   are only tested, and so is that a key isn't called used up too soon.
 
 **Refusals and previews (4)**
-- An edit that's refused leaves the items, the keys and the history untouched.
+- An edit that's refused leaves the items, the keys, the history and the record untouched.
 - A holder's 403 gives as its `error` a fault that the edit really has. It may have others too.
 - Any route that changes items tells the store to discard the change if its request is a preview,
   and the reply's `saved` says so. That the store does discard it is only tested. So is a refusal to
@@ -147,11 +162,27 @@ its color's, or else its style's, and the rest is stated in those terms.
   reads back as it was recorded. Paging and filtering the history are only tested.
 
 **Allowances (8)**
-- No route saves a change to the catalog by a key that has used its 32 MiB.
+- No route saves a change to the catalog by a key that has used its 32 MiB, or whose writes have
+  been counted up to 128 MiB. That count is only tested.
 - A holder's accepted edit uses just what it grows the style by, and none if it shrinks it. It uses
   no other key's allowance, and a manager's change uses none. How a style is weighed is only tested.
 - A refused edit uses none. That previews and repeats use none, and that the count outlasts a
   restart, are only tested.
+
+**The record and undoing (9 to 11)**
+- A saved edit adds one entry to the record, with its author and time. That has a write for just the
+  fields and items that it names, each with the item's own value before and the value that was sent.
+  It alters no earlier write or mark, and a preview adds nothing. Listing the record, with its
+  order, filters and pages, is only tested.
+- Undoing a key in a style marks all that the key has written there so far, and nothing else.
+- Each field that it restores gets the `now` of its newest write that isn't undone, or else the
+  `was` of its oldest, counting only those since the item was last removed. So it never goes back
+  past anyone's write that isn't undone. It leaves other fields alone. Finding the key's styles and
+  fields is only tested, and so are the number `undone` and the limits that refuse an undo.
+- An undo adds and removes no item, alters no key and gives no allowance back.
+- It's saved as one change, whose report is the reply and is exact as above, across all of its
+  styles. That the store saves a change whole or not at all, and discards a refused undo's marks, is
+  only tested. So is rule 9 as a whole, over any series of edits, removals and undos.
 
 **Where the proofs stop.** Reading a request, signing in, and the few lines of each handler that
 pass its inputs on and write the answer as JSON, are only tested. So is the new style that a
@@ -166,6 +197,10 @@ restored, and that history is only added to. It also checks that a style is well
 its own items, each with its parent and none too large. And it checks that a holder's change uses
 just as much of their own key's allowance as it adds to the catalog, and that nothing else uses any.
 
+It checks too that no write or mark in the record is altered or removed, and that only a manager
+adds marks. An item's own value may change only to the one that the record gives, and an item may be
+removed only if the record notes that.
+
 ## What's tested
 
 - A plain model says what each of 4,500 random edits should get, including the exact offer. Another
@@ -173,6 +208,13 @@ just as much of their own key's allowance as it adds to the catalog, and that no
 - A holder reads and previews edits in over 100 random pairs of catalogs that look the same to them,
   and calls every route with and without a hidden item. The replies are compared byte for byte.
   Where a verdict or an offer differs, the model has to find what allows that.
-- Other tests cover sign-in, races, allowances to the byte, and crashes during a write.
+- Another 4,800 steps mix edits, removals, additions and undos. After each, every item has to be
+  what the model gets by replaying all but the undone edits.
+- Other tests cover sign-in, races, allowances to the byte, and crashes during an edit or an undo.
 - test/largest.py runs the server at its size limits. There, with 500 keys of ten conditions each,
   an edit that moves 1,000 items for all of them keeps other writers waiting for a few seconds.
+- test/largest_undo.py undoes writes on 25,000 items, and kills the server partway.
+  slow/undo_at_every_limit.sh, which the gate doesn't run, does that with full items, 1,225,000
+  writes and 499 keys that gain every item. That undo takes about 5 GB, and keeps other writers
+  waiting for up to a minute. A server that's short of memory refuses it whole, and `styles` can
+  then split it.

@@ -15,7 +15,7 @@ import ./state { State, assume_manager, database }
 const max_items_per_undo = 25_000
 
 // An undo may rewrite 25 of the largest styles, and move all of their items for every key, which
-// takes about a minute and 5 GB.
+// takes up to a minute and 5 GB.
 const undo_limits = http.Options { cpu: 60s, time_limit: 10m, memory: 8 << 30 }
 
 pub fn add_routes(edit router: http.Router<Text>) {
