@@ -46,7 +46,8 @@ fn respond(edit state: State, edit tx: Tx, mode: Mode, code: Code, proposed: Edi
   // An edit that's refused, in any way and whoever sent it, changes nothing.
   claim if fails or result.status != 200 { identical(state, old state) }
 
-  // Any other is in the record, unless it's a preview.
+  // Any other is in the record once, unless it's a preview.
+  claim Record.add.calls.size <= 1
   claim if succeeds and result.status == 200 {
     is_recorded(
       state.record,
