@@ -1,7 +1,10 @@
 # Notes
 
 ## Open questions
-None.
+- Should a holder be shown their key's writes on items that are no longer in its scope? The ticket
+  that opened `GET /edits` to holders asks for the key's writes, but rule 5 says that no list shows
+  an item outside the key. Rule 5 is kept, so those writes are left out. Once a manager moves a
+  style to another season, or removes it, only a manager can look up its old texts.
 
 ## Decided by the owner
 - Previews, offers and reply times may show that something hidden exists, but never its values.
@@ -37,6 +40,9 @@ None.
 10. An undo happens whole or not at all, even across a crash, and as a manager I'm shown exactly
     which keys gain or lose which items through it.
 11. Every saved edit is in the record, and only an undo's mark ever alters a write.
+12. I'm never shown a write that was made by a manager or with another key, even another of my own.
+13. If I follow `next` to the end of my writes while nothing changes, I get the same writes in the
+    same order, whatever `limit` I use.
 
 ## Other rules
 - A holder can read every field of an item in scope, including values that it inherits from a style
@@ -96,7 +102,14 @@ None.
 - An undo gets 422 `undo_too_large` if the styles where it has writes to mark now have over 25,000
   items in all. Otherwise it gets 422 `item_too_large` if it would leave an item too large, and the
   message names the first such item in the order of a list.
-- A style that neither exists nor has anyone's writes gets 404 from `GET /edits` and `POST /undo`,
-  even among others that do. One that isn't a code at all gets 400.
+- A manager gets 404 from `GET /edits` and `POST /undo` for a style that neither exists nor has
+  anyone's writes, even among others that do. Anyone gets 400 for one that isn't a code at all.
 - A blank filter never stands for everything on those two routes. A blank key gets 404, and a blank
   style or `"styles":null` gets 400. A style that's named twice is undone once.
+- A holder's `GET /edits` lists the writes of the key in use, undone or not, on the items that are
+  in its scope now. An item that was removed is left out just as a hidden one is. Its writes are
+  listed again if it comes back into scope, even as a new item with the same id.
+- A holder gets 403 there for any `?key=`, even a blank one. They get 404 for a style that has
+  neither an item in their scope nor a write of their key's, whether or not it exists.
+- A holder's `next` there counts only their key's edits, so that it says nothing of anyone else's.
+  It isn't interchangeable with a manager's, or with another key's.
