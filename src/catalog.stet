@@ -93,6 +93,16 @@ pub spec fn Style.setting(self, id: ItemId, field: Code) -> Setting? {
   }
 }
 
+// One field of an item's sheet, for when the rest isn't needed.
+pub fn Style.look_up(self, id: ItemId, field: Code) -> Setting? {
+  for level in [Level.size, :color, :style] {
+    source = id.up_to(level)
+    if @own_value(source, field) is some(value) { return Setting { value, from: source.level() } }
+  }
+
+  none
+}
+
 pub fn Style.sheet(self, id: ItemId) -> Sheet {
   claim every field: Code { result.get(field) == @setting(id, field) }
 

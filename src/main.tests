@@ -195,7 +195,7 @@ test "a holder can't use a manager's routes" {
       ("GET", "/keys"),
       ("GET", "/keys/{key.id}"),
       ("DELETE", "/keys/{key.id}"),
-      ("GET", "/edits"),
+      ("GET", "/edits?key={key.id}"),
       ("POST", "/undo"),
     )
 
@@ -1401,11 +1401,13 @@ fn writes_in(page: Reply) -> List<Text> {
   })
 }
 
+fn recorded(query: Str = "", limit: Int = 100) -> List<Text> { listed(manager(), query, limit) }
+
 // Follows the record's pages to the end.
-fn recorded(query: Str = "", limit: Int = 100) -> List<Text> {
+fn listed(client: TestClient, query: Str = "", limit: Int = 100) -> List<Text> {
   var lines = List<Text>(), cursor = Text("")
   loop {
-    page = manager().get("/edits?limit={limit}&after={cursor}&{query}")
+    page = client.get("/edits?limit={limit}&after={cursor}&{query}")
     lines.append(writes_in(page))
     if page.json_at("next") == "null" {
       expect cursor.is_empty() or page.int_at("writes.size") > 0
@@ -1442,7 +1444,7 @@ test "each saved edit is recorded, and outlasts a restart" {
     expect manager().get("/edits?key={b.id}").body == `{"writes":[],"next":null}`
     expect recorded("style=tote&key={b.id}").is_empty()
     expect manager().get("/edits?style=toet").status() == 404
-    expect a.client.get("/edits").status() == 403
+    expect listed(a.client) == all
   })
 }
 
@@ -1908,5 +1910,212 @@ test "after any undos, items are as if the undone writes had never been made" {
     var effective = 0
     for seed in 0..60 { effective += compare_undos_with_model(seed) }
     expect effective >= 100
+  })
+}
+
+const no_writes = `{"writes":[],"next":null}`
+
+test "a holder is shown just the writes of the key that they're using" {
+  with_server(() => {
+    (a, b) = add_runner_and_tote()
+    a2 = issue("agency", ["description", "badge"], spring_things)
+    describe(a.client, "New", "runner")
+    describe(b.client, "Other", "tote")
+    expect send_change(a2.client, "badge", "new", "tote").status() == 200
+    describe(manager(), "Legal", "runner/red")
+    kill()
+    start([])
+
+    page = a.client.get("/edits")
+    expect writes_in(page) == [`runner description: "Old" to "New"`]
+    expect page.text_at("writes.0.by.key") == a.id and page.json_at("next") == "null"
+    expect page.body == manager().get("/edits?key={a.id}").body
+    expect listed(a2.client) == [`tote badge: null to "new"`]
+    expect recorded().size == 4
+  })
+}
+
+fn make_two_edits(key: Issued) {
+  both = edit_of([
+    describe_as_new(["runner/red", "runner/blue"]),
+    change("badge", "new", ["runner/red"]),
+  ])
+
+  expect key.client.post("/edits", both).status() == 200
+  describe(key.client, none, "tote")
+}
+
+test "a holder's writes come in pages, in the same order as a manager's" {
+  with_server(() => {
+    (a, _) = add_runner_and_tote()
+    make_two_edits(a)
+    all: List<Text> = [
+      `tote description: "Bag" to null`,
+      `runner/blue description: null to "New"`,
+      `runner/red badge: null to "new"`,
+      `runner/red description: null to "New"`,
+    ]
+
+    first = a.client.get("/edits?limit=2")
+    expect writes_in(first) == all[..2]
+    rest = "/edits?limit=2&after={first.text_at("next")}"
+    second = a.client.get(rest)
+    expect writes_in(second) == all[2..] and second.json_at("next") == "null"
+    for limit in 1..=5 { expect listed(a.client, "", limit) == all }
+
+    // A later edit doesn't move a cursor.
+    describe(a.client, "Later", "runner")
+    expect a.client.get(rest).body == second.body
+    for odd in ["junk", "4-1", "9223372036854775807-1"] {
+      expect a.client.get("/edits?after={odd}").body == a.client.get("/edits").body
+    }
+
+    for past_the_end in ["0-0", "1-3"] {
+      expect a.client.get("/edits?after={past_the_end}").body == no_writes
+    }
+
+    for limit in [0, 101] { expect a.client.get("/edits?limit={limit}").status() == 400 }
+  })
+}
+
+test "a holder can ask for their writes in one style" {
+  with_server(() => {
+    (a, b) = add_runner_and_tote()
+    make_two_edits(a)
+    expect listed(a.client, "style=tote") == listed(a.client)[..1]
+    for limit in 1..=4 {
+      expect listed(a.client, "style=runner", limit) == listed(a.client)[1..]
+    }
+
+    statuses = ["toet", "Tote", ""].map(style => a.client.get("/edits?style={style}").status())
+    expect statuses == [404, 400, 400]
+    for path in ["/edits", "/edits?style=tote"] { expect b.client.get(path).body == no_writes }
+  })
+}
+
+test "a holder is shown which of their writes were undone, when and by whom" {
+  with_server(() => {
+    (a, _) = add_runner_and_tote()
+    for item in ["runner", "tote"] { describe(a.client, "New", item) }
+    wait(1h)
+    expect undo(a, ["tote"]).status() == 200
+    expect listed(a.client)
+      == [`tote description: "Bag" to "New", undone by mia`, `runner description: "Old" to "New"`]
+    expect a.client.get("/edits").text_at("writes.0.undone.at").starts_with("2027-03-01T10:")
+  })
+}
+
+test "a holder can't name a key or undo, and can't list writes once their key has ended" {
+  with_server(() => {
+    (a, b) = add_runner_and_tote()
+    describe(a.client, "New", "runner")
+    for id in [a.id, b.id, "never-issued", ""] {
+      expect a.client.get("/edits?key={id}").status() == 403
+    }
+
+    expect a.client.post("/undo", undo_of(a)).status() == 403
+    _ = manager().delete("/keys/{a.id}")
+    expect a.client.get("/edits").status() == 401 and b.client.get("/edits").status() == 200
+    wait(31 * 24h)
+    expect b.client.get("/edits").status() == 401 and anonymous().get("/edits").status() == 401
+  })
+}
+
+test "a key that's used up can still read all that it wrote" {
+  set_time_limit(120s)
+  with_server(() => {
+    add_thousand_items("a")
+    key = issue("agency", ["description"], spring_things)
+    for letter in ["a", "b", "c", "d", "e"] {
+      expect key.client.post("/edits", describe_all("a", letter.repeat(16_000))).status() == 200
+    }
+
+    expect is_used_up(send_change(key.client, "description", "New", "a"))
+    var cursor = Text("")
+    for number in 0..50 {
+      page = key.client.get("/edits?limit=100&after={cursor}")
+      expect page.int_at("writes.size") == 100
+      expect page.text_at("writes.0.item") == thousand_items("a").sorted()[number % 10 * 100]
+      expect page.text_at("writes.0.now") == ["e", "d", "c", "b", "a"][number / 10].repeat(16_000)
+      if number < 49 {
+        cursor = page.text_at("next")
+      } else {
+        expect page.json_at("next") == "null"
+      }
+    }
+  })
+}
+
+fn move_to(season: Str, item: Str) {
+  expect send_change(manager(), "season", season, item).status() == 200
+}
+
+test "a holder isn't shown their writes on an item while it's outside their key, or removed" {
+  with_server(() => {
+    (a, _) = add_runner_and_tote()
+    make_two_edits(a)
+    for _ in 0..5 { describe(a.client, "Again", "runner/blue") }
+    all = listed(a.client)
+    rest = "/edits?after={a.client.get("/edits?limit=8").text_at("next")}"
+
+    is_removed = each(false, true)
+    if is_removed {
+      _ = manager().delete("/items/runner/blue")
+    } else {
+      move_to("autumn", "runner/blue")
+    }
+
+    shown = all.filter(line => not line.starts_with("runner/blue"))
+    for limit in 1..=4 {
+      expect listed(a.client, "", limit) == shown
+      expect listed(a.client, "style=runner", limit) == shown[1..]
+    }
+
+    expect writes_in(a.client.get(rest)) == all[8..]
+    expect recorded("key={a.id}") == all
+
+    if is_removed {
+      _ = add_items(`{"id":"runner/blue"}`)
+    } else {
+      move_to("spring", "runner/blue")
+    }
+
+    expect listed(a.client) == all
+  })
+}
+
+test "a holder's list of writes doesn't show whether a hidden style exists" {
+  with_server(() => {
+    (a, b) = add_runner_and_tote()
+    describe(a.client, "New", "tote")
+    unknown = b.client.get("/edits?style=toet").body
+    if each(false, true) { _ = manager().delete("/items/tote") } else { move_to("autumn", "tote") }
+    expect a.client.get("/edits?style=tote").body == no_writes
+    hidden = b.client.get("/edits?style=tote")
+    expect hidden.status() == 404 and hidden.body == unknown
+
+    // One size in scope is enough for a style to be found.
+    move_to("autumn", "runner")
+    expect b.client.get("/edits?style=runner").body == unknown
+    move_to("spring", "runner/red/38")
+    expect b.client.get("/edits?style=runner").body == no_writes
+  })
+}
+
+test "a holder's cursors don't show how many edits others have made" {
+  with_server(() => {
+    (a, b) = add_runner_and_tote()
+    _ = add_items(`{"id":"clog"}`)
+    cursors = [(a, 0), (b, 3)].map(((key, others)) => {
+      for _ in 0..3 {
+        for _ in 0..others { describe(manager(), "Secret", "clog") }
+        describe(key.client, "New", "tote")
+      }
+
+      expect listed(key.client, "", 1) == recorded("key={key.id}")
+      [1, 2].map(limit => key.client.get("/edits?limit={limit}").text_at("next"))
+    })
+
+    expect cursors[0] == cursors[1]
   })
 }

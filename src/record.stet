@@ -177,6 +177,10 @@ fn Record.last_removal(self, item: ItemId) -> Step {
 
 pub fn Record.has_style(self, code: Code) -> Bool { @edits.count_by(it => it.style, code) > 0 }
 
+pub fn Record.has_written_in(self, key_id: Str, code: Code) -> Bool {
+  @edits.count_by(it => it.key_and_style, (key_id, code)) > 0
+}
+
 fn Record.undos_of(self, key_id: Str, code: Code) -> List<Undo> {
   @undos.get((key_id, code)) else []
 }

@@ -1,8 +1,8 @@
-// The routes that show managers what each edit wrote, and undo a key's.
+// The routes that show what each edit wrote, and let a manager undo a key's.
 import error
 import format
 import json { Json }
-import server/http { Request, Response, Staff }
+import server/http { Request, Response, SignedIn, Staff }
 import server/saved_state { Tx }
 import server/verbs { Verbs }
 import ./api { PageSize }
@@ -10,7 +10,8 @@ import ./catalog { Styles }
 import ./ids { Code, ItemId }
 import ./record { Page }
 import ./reports { Mode, Report }
-import ./state { State, assume_manager, database }
+import ./state { State, assume_manager, database, manager_role }
+import ./views { Lens }
 
 const max_items_per_undo = 25_000
 
@@ -26,12 +27,33 @@ pub fn add_routes(edit router: http.Router<Text>) {
 data Wanted { key: Text?, style: Code?, after: Text = "", limit: PageSize = 50 }
 Wanted is http.Query { null_is_none = false }
 
-fn list(_: Staff<Text>, request: Request, wanted: Wanted) -> Page {
+fn list(caller: SignedIn<Text>, request: Request, wanted: Wanted) -> Page {
+  now = Clock.now()
   database.read(request, state => {
+    if caller.role != manager_role { return own_writes(state, caller, wanted, now) }
     if wanted.key is some(id) { check_key(state, id) }
     if wanted.style is some(code) { check_style(state, code) }
     state.record.page(wanted.key, wanted.style, wanted.after, wanted.limit)
   })
+}
+
+// A holder is shown no item that's outside their key now, even one that they once edited. Nor are
+// they told whether a style exists, unless they can see it.
+fn own_writes(state: State, holder: SignedIn<Text>, wanted: Wanted, now: Moment) -> Page {
+  lens = Lens(state, holder, wanted.key, now)
+  if wanted.style is some(code)
+      and not state.record.has_written_in(holder.id, code)
+      and not lens.has_style(state, code) {
+    fail no_such_style()
+  }
+
+  state.record.own_page(
+    holder.id,
+    wanted.style,
+    wanted.after,
+    wanted.limit,
+    item => lens.has_item(state, item),
+  )
 }
 
 fn check_key(state: State, id: Str) {
@@ -39,10 +61,10 @@ fn check_key(state: State, id: Str) {
 }
 
 fn check_style(state: State, code: Code) {
-  if not state.styles.has(code) and not state.record.has_style(code) {
-    fail error.not_found("a style wasn't found")
-  }
+  if not state.styles.has(code) and not state.record.has_style(code) { fail no_such_style() }
 }
+
+fn no_such_style() -> error.Error { error.not_found("a style wasn't found") }
 
 type Codes = List<Code> where 1 <= it.size <= 1_000
 

@@ -44,6 +44,11 @@ pub fn covers(scope: Scope, sheet: Sheet) -> Bool {
   scope.all(condition => condition.holds(sheet.get(condition.field)))
 }
 
+pub fn covers_item(scope: Scope, style: Style, id: ItemId) -> Bool {
+  style.items.has(id)
+    and scope.all(condition => condition.holds(style.look_up(id, condition.field)))
+}
+
 // Whether a setting meets all of the scope's conditions on its field.
 pub fn admits(scope: Scope, field: Code, setting: Setting?) -> Bool {
   scope.all(condition => condition.field != field or condition.holds(setting))

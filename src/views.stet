@@ -6,7 +6,7 @@ import server/http { SignedIn }
 import ./api { PageSize }
 import ./catalog { Sheet, Sheets, Style, has_sorted_fields, with_sorted_fields }
 import ./ids { Code, ItemId, in_order }
-import ./scope { Scope, is_in_scope, visible }
+import ./scope { Scope, covers_item, is_in_scope, visible }
 import ./state { State, manager_role }
 
 // The scope that limits what a caller is shown, or none for all of the catalog. It's private, so a
@@ -67,6 +67,18 @@ pub fn item(state: State, lens: Lens, id: ItemId) -> Item? {
 
   sheets = shown(lens, state.style(id.style_code()))
   Item { id, fields: with_sorted_fields(try sheets.get(id)) }
+}
+
+pub fn Lens.has_item(self, state: State, id: ItemId) -> Bool {
+  state.styles.read(id.style_code(), style => @has_item_of(style, id)) == true
+}
+
+pub fn Lens.has_style(self, state: State, code: Code) -> Bool {
+  state.styles.read(code, style => style.items.any((id, _) => @has_item_of(style, id))) == true
+}
+
+fn Lens.has_item_of(self, style: Style, id: ItemId) -> Bool {
+  if @scope is some(scope) { covers_item(scope, style, id) } else { style.items.has(id) }
 }
 
 pub spec fn is_listed(state: State, lens: Lens, after: ItemId?, id: ItemId) -> Bool {

@@ -1,4 +1,4 @@
-// The record as managers are shown it.
+// The record as managers and holders are shown it.
 part of record
 
 data Write {
@@ -16,11 +16,11 @@ Write is Json { writes_null = true }
 pub data Page { writes: List<Write>, next: Text? }
 pub Page is Json { writes_null = true }
 
-// A cursor is an edit's step, and how many of its writes were listed. As in the store's own lists,
-// any other text gets the first page.
-fn read_cursor(cursor: Str) -> (Step, Size)? {
-  (step, listed) = cursor.cut('-')
-  (try step.to_int(), try Size.of(try (try listed).to_int()))
+// A cursor is an edit's number, and how many of its writes were passed. As in the store's own
+// lists, any other text gets the first page.
+fn read_cursor(cursor: Str) -> (Int, Size)? {
+  (number, listed) = cursor.cut('-')
+  (try number.to_int(), try Size.of(try (try listed).to_int()))
 }
 
 // Lists the writes of one key, of one style, of both or of all, the newest edit's first.
@@ -50,6 +50,73 @@ fn Record.newest_steps(self, key: Text?, style: Code?, last: Step, count: Int) -
   }
 
   found.through(last).reversed().limit(count).keys()
+}
+
+// Lists one key's writes on the items that are shown, in the same order as `page`. Its cursors
+// number just that key's edits, since a step would show how many edits others had made.
+pub fn Record.own_page(
+  self,
+  key_id: Str,
+  style: Code?,
+  cursor: Str,
+  limit: PageSize,
+  is_shown: pure fn(ItemId) -> Bool,
+) -> Page {
+  (first_step, passed) = match read_cursor(cursor) {
+    some((number, count)) => (@step_of(key_id, number), count)
+    none => (@last_step, 0)
+  }
+
+  own_edits = match style {
+    none => @edits.all_with_key(it => it.key, key_id)
+    some(code) => @edits.all_with_key(it => it.key_and_style, (key_id, code))
+  }
+
+  var writes = List<Write>()
+  for found in own_edits.through(first_step).reversed() {
+    (step, row) = (found.key(), found.value())
+    for (at, item, field) in row.shown_writes(is_shown) {
+      if step == first_step and at < passed { continue }
+      if writes.size == limit {
+        return Page { writes, next: "{@number_of(key_id, step)}-{at}" }
+      }
+
+      writes.push(@write(step, row, item, field))
+    }
+  }
+
+  Page { writes, next: none }
+}
+
+// Each has its position among all of the edit's writes, so that a cursor keeps its place as items
+// enter or leave the scope.
+fn EditRow.shown_writes(self, is_shown: pure fn(ItemId) -> Bool) -> List<(Int, ItemId, Code)> {
+  var shown = List<(Int, ItemId, Code)>(), passed = 0
+  for (item, fields) in @named {
+    if is_shown(item) {
+      for at, field in fields { shown.push((passed + at, item, field)) }
+    }
+
+    passed += fields.size
+  }
+
+  shown
+}
+
+// How many edits a key had made by this step.
+fn Record.number_of(self, key_id: Str, step: Step) -> Int {
+  @edits.all_with_key(it => it.key, key_id).through(step).count()
+}
+
+// The first step by which a key had made this many edits, or one past the last if it hasn't yet.
+fn Record.step_of(self, key_id: Str, number: Int) -> Step {
+  var low = 0, high = @last_step + 1
+  while low < high {
+    middle = (low + high) / 2
+    if @number_of(key_id, middle) < number { low = middle + 1 } else { high = middle }
+  }
+
+  low
 }
 
 fn Record.write(self, step: Step, row: EditRow, item: ItemId, field: Code) -> Write {
