@@ -1077,6 +1077,7 @@ test "no route shows a holder that a hidden item exists" {
     }
 
     worlds.also_get(["/items/{hidden}", "/items?limit=1&after={hidden}", "/items?limit=4"])
+    worlds.also_get(["/edits?limit=1", "/edits?style=clog", "/edits?style=runner"])
   })
 }
 
@@ -1851,9 +1852,25 @@ fn line_of(write: model.Write, is_undone: Bool) -> Text {
   "{write.item} {write.field}: {was} to {now}{if is_undone { ", undone by mia" } else { "" }}"
 }
 
-// Mixes random edits, removals, additions and undos. Returns how many undos changed an item.
-fn compare_undos_with_model(seed: Int) -> Int {
-  var rng = random.new(u64(seed)), events = List<model.Event>(), effective = 0
+// The lines for a key's writes on these items, the newest edit's first. Each edit's writes come
+// with its position among the events.
+fn model_lines(
+  events: [model.Event],
+  writes: [(Size, List<model.Write>)],
+  who: Int,
+  items: [Text],
+) -> List<Text> {
+  writes.reversed().flat_map(((at, named)) => {
+    :edited(made) = events[at] else panic("only an edit has writes")
+    if made.by != who { return [] }
+    named.filter(write => items.has(write.item)).map(write => line_of(write, made.is_undone))
+  })
+}
+
+// Mixes random edits, removals, additions and undos. Returns how many undos changed an item, and
+// how many of the holders' lists had some of their writes but not all.
+fn compare_undos_with_model(seed: Int) -> (Int, Int) {
+  var rng = random.new(u64(seed)), events = List<model.Event>(), effective = 0, partial = 0
   var writes = List<(Size, List<model.Write>)>()
   first = model.random_catalog(edit rng)
   add_model_items(first)
@@ -1866,7 +1883,7 @@ fn compare_undos_with_model(seed: Int) -> Int {
   })
 
   issued = keys.map(key => issue_model_key(key))
-  for _ in 0..80 {
+  for step in 0..80 {
     before = first.replayed(events)
     who = rng.below(keys.size)
     kind = rng.below(12)
@@ -1888,28 +1905,30 @@ fn compare_undos_with_model(seed: Int) -> Int {
       }
     }
 
-    expect served_catalog() == first.replayed(events)
+    catalog = first.replayed(events)
+    expect served_catalog() == catalog
+
+    shown = model_lines(events, writes, who, catalog.in_scope(keys[who]))
+    query = if step % 2 == 0 and not shown.is_empty() { "style=s" } else { "" }
+    expect listed(issued[who].client, query, limit: 1 + step % 7) == shown
+    if 0 < shown.size < model_lines(events, writes, who, model.paths).size { partial += 1 }
   }
 
   for who, key in issued {
-    expect recorded("key={key.id}", limit: 7) == writes.reversed().flat_map(((at, named)) => {
-      :edited(made) = events[at] else panic("only an edit has writes")
-      if made.by == who { named.map(write => line_of(write, made.is_undone)) } else { [] }
-    })
-
+    expect recorded("key={key.id}", limit: 7) == model_lines(events, writes, who, model.paths)
     _ = manager().delete("/keys/{key.id}")
   }
 
   _ = manager().delete("/items/s")
-  effective
+  (effective, partial)
 }
 
 test "after any undos, items are as if the undone writes had never been made" {
   set_time_limit(120s)
   with_server(() => {
-    var effective = 0
-    for seed in 0..60 { effective += compare_undos_with_model(seed) }
-    expect effective >= 100
+    counts = List.filled_by(60, seed => compare_undos_with_model(seed))
+    expect counts.sum(((effective, _)) => effective) >= 100
+    expect counts.sum(((_, partial)) => partial) >= 100
   })
 }
 
@@ -2117,5 +2136,23 @@ test "a holder's cursors don't show how many edits others have made" {
     })
 
     expect cursors[0] == cursors[1]
+  })
+}
+
+test "a list that races with a move out of scope and with others' edits has all or none of a style" {
+  with_server(() => {
+    (a, b) = add_runner_and_tote()
+    make_two_edits(a)
+    all = listed(a.client)
+    _ = simulate(only: [], () => tasks.map_index(4, at => match at {
+      0 => move_to("autumn", "runner")
+      1 => describe(b.client, "Other", "tote")
+      else => {
+        lines = listed(a.client)
+        expect lines == all or lines == all[..1]
+      }
+    }))
+
+    expect listed(a.client) == all[..1]
   })
 }
