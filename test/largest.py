@@ -86,6 +86,20 @@ def edit_as_holder(token):
     assert len(call(200, "GET", "/items?limit=100", None, token, "list items")["items"]) == 100
 
 
+def list_own_writes(token):
+    """The largest edit's writes are listed, and then passed over while their items are hidden."""
+    cursor, listed = "", []
+    for _ in range(3):
+        page = call(200, "GET", f"/edits?limit=100&after={cursor}", None, token, "list own writes")
+        listed += [(write["item"], write["field"]) for write in page["writes"]]
+        cursor = page["next"]
+    assert listed == [(size, text) for size in SEEN[:6] for text in TEXTS]
+    call(200, "POST", "/edits", edit(TAGS[-1:], "other", [STYLE]))
+    page = call(200, "GET", f"/edits?style={STYLE}", None, token, "skip them all")
+    assert page == {"writes": [], "next": None}
+    call(200, "POST", "/edits", edit(TAGS[-1:], CHOICES[1], [STYLE]))
+
+
 def offer_many_colors(token):
     """Each full color has a hidden size, which inherits half of the fields that are edited."""
     style = "t" * 32
@@ -139,6 +153,7 @@ try:
     moves = [(len(entry["gained"]), len(entry["lost"])) for entry in every("history")]
     assert moves == [(999, 0)] * 500 + [(0, 999)] * 500
     assert len({key["id"] for key in every("keys")}) == 500
+    list_own_writes(token)
     assert len(call(200, "DELETE", f"/items/{STYLE}", label="remove the style")["keys"]) == 500
     offer_many_colors(token)
     server.terminate()
