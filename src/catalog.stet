@@ -95,6 +95,8 @@ pub spec fn Style.setting(self, id: ItemId, field: Code) -> Setting? {
 
 // One field of an item's sheet, for when the rest isn't needed.
 pub fn Style.look_up(self, id: ItemId, field: Code) -> Setting? {
+  claim result == @setting(id, field)
+
   for level in [Level.size, :color, :style] {
     source = id.up_to(level)
     if @own_value(source, field) is some(value) { return Setting { value, from: source.level() } }

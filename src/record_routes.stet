@@ -10,6 +10,7 @@ import ./catalog { Styles }
 import ./ids { Code, ItemId }
 import ./record { Page }
 import ./reports { Mode, Report }
+import ./scope { is_in_scope }
 import ./state { State, assume_manager, database, manager_role }
 import ./views { Lens }
 
@@ -40,6 +41,16 @@ fn list(caller: SignedIn<Text>, request: Request, wanted: Wanted) -> Page {
 // A holder is shown no item that's outside their key now, even one that they once edited. Nor are
 // they told whether a style exists, unless they can see it.
 fn own_writes(state: State, holder: SignedIn<Text>, wanted: Wanted, now: Moment) -> Page {
+  proved require holder.role != manager_role
+  claim if wanted.key is not none or state.live_row(holder.id, now) is none { fails }
+  claim if succeeds and state.live_row(holder.id, now) is some(key) {
+    every write in result.writes {
+      write.by == :key(holder.id)
+        and is_in_scope(key.scope, state.stored(write.item.style_code()), write.item)
+        and state.record.has_write(write)
+    }
+  }
+
   lens = Lens(state, holder, wanted.key, now)
   if wanted.style is some(code)
       and not state.record.has_written_in(holder.id, code)

@@ -45,6 +45,8 @@ pub fn covers(scope: Scope, sheet: Sheet) -> Bool {
 }
 
 pub fn covers_item(scope: Scope, style: Style, id: ItemId) -> Bool {
+  claim result == is_in_scope(scope, style, id)
+
   style.items.has(id)
     and scope.all(condition => condition.holds(style.look_up(id, condition.field)))
 }

@@ -70,10 +70,14 @@ pub fn item(state: State, lens: Lens, id: ItemId) -> Item? {
 }
 
 pub fn Lens.has_item(self, state: State, id: ItemId) -> Bool {
+  claim result == shows(self, state.stored(id.style_code()), id)
+
   state.styles.read(id.style_code(), style => @has_item_of(style, id)) == true
 }
 
 pub fn Lens.has_style(self, state: State, code: Code) -> Bool {
+  claim result == any id: ItemId { shows(self, state.stored(code), id) }
+
   state.styles.read(code, style => style.items.any((id, _) => @has_item_of(style, id))) == true
 }
 

@@ -1,7 +1,7 @@
 // The record as managers and holders are shown it.
 part of record
 
-data Write {
+pub data Write {
   at: Moment,
   by: Author,
   item: ItemId,
@@ -62,6 +62,10 @@ pub fn Record.own_page(
   limit: PageSize,
   is_shown: pure fn(ItemId) -> Bool,
 ) -> Page {
+  claim every write in result.writes {
+    write.by == :key(key_id) and is_shown(write.item) and @has_write(write)
+  }
+
   (first_step, passed) = match read_cursor(cursor) {
     some((number, count)) => (@step_of(key_id, number), count)
     none => (@last_step, 0)
@@ -75,6 +79,7 @@ pub fn Record.own_page(
   var writes = List<Write>()
   for found in own_edits.through(first_step).reversed() {
     (step, row) = (found.key(), found.value())
+    if row.by != :key(key_id) { panic("an index by key has only that key's edits") }
     for (at, item, field) in row.shown_writes(is_shown) {
       if step == first_step and at < passed { continue }
       if writes.size == limit {
@@ -91,6 +96,8 @@ pub fn Record.own_page(
 // Each has its position among all of the edit's writes, so that a cursor keeps its place as items
 // enter or leave the scope.
 fn EditRow.shown_writes(self, is_shown: pure fn(ItemId) -> Bool) -> List<(Int, ItemId, Code)> {
+  claim every (_, item, _) in result { is_shown(item) }
+
   var shown = List<(Int, ItemId, Code)>(), passed = 0
   for (item, fields) in @named {
     if is_shown(item) {
@@ -119,7 +126,22 @@ fn Record.step_of(self, key_id: Str, number: Int) -> Step {
   low
 }
 
+// Whether a write is shown as it was recorded, and is marked just if it has been undone.
+pub spec fn Record.has_write(self, shown: Write) -> Bool {
+  opaque
+  any step: Step {
+    @edits.row(step) is some(row)
+      and (shown.at, shown.by) == (row.at, row.by)
+      and @writes.row(write_id(shown.item, shown.field, step)) is some(write)
+      and (shown.was, shown.now) == (write.was, write.now)
+      and (shown.undone is not none) == @is_undone(step, row.by, row.style)
+  }
+}
+
 fn Record.write(self, step: Step, row: EditRow, item: ItemId, field: Code) -> Write {
+  claim result.by == row.by and result.item == item
+  claim if identical(@edits.row(step), some(row)) { @has_write(result) }
+
   write = @writes.get(write_id(item, field, step)) else panic("a write is saved with its edit")
   undone = @mark_on(step, row.by, row.style)
   Write { at: row.at, by: row.by, item, field, was: write.was, now: write.now, undone }
