@@ -6,8 +6,8 @@ A **style** has **colors**, and a color has **sizes**. All three are items, name
 `runner/red` and `runner/red/38`, and each inherits the fields that it doesn't set. A **key** names
 the fields that it may edit, and its **scope** is conditions on an item's fields. A holder's edit is
 judged by everything that it would change. It's accepted whole, or refused with a narrower offer.
-Managers are shown which keys gain or lose items through each change. Every edit is recorded, and a
-manager can undo a key's work without losing anyone else's.
+Managers are shown which keys gain or lose items through each change. Every edit is recorded. A holder
+can look up what their key wrote, and a manager can undo a key's work without losing anyone else's.
 
 ## Run it
 
@@ -61,6 +61,12 @@ The manager sees what the agency wrote, and takes it back:
     call $MANAGER /undo '{"key": "ID"}'
     # {"saved":true,"changed":["runner/red","runner/red/38"],"keys":[],"undone":1}
 
+The agency looks up what its key wrote, what was there before, and what was taken back:
+
+    call $KEY /edits
+    # {"writes":[{"at":"…","by":{"key":"ID"},"item":"runner/red","field":"description",
+    #             "was":null,"now":"Soft","undone":{"at":"…","by":{"manager":"mia"}}}],"next":null}
+
 ## Routes
 
 | Route | Who | What it does |
@@ -68,7 +74,7 @@ The manager sees what the agency wrote, and takes it back:
 | `GET /items` | both | Lists items, for a holder just those in scope. A manager may add `?key=ID` |
 | `GET /items/ID` | both | Shows each field's `value`, and whether it's `from` the style, color or size |
 | `POST /edits` | both | Sets fields on items of one style. A `null` value makes an item inherit again |
-| `GET /edits` | manager | Lists each field that an edit wrote, newest edit first. Takes `?key=ID` and `?style=CODE` |
+| `GET /edits` | both | Lists each field that an edit wrote, newest edit first. Takes `?style=CODE`, and a manager may add `?key=ID` |
 | `POST /undo` | manager | Undoes the writes of a `key`, in all styles or in up to 1,000 `styles` |
 | `POST /items` | manager | Adds items of one style, parents first |
 | `DELETE /items/ID` | manager | Removes an item, and those within it |
@@ -89,6 +95,9 @@ The manager sees what the agency wrote, and takes it back:
   `item_too_large`. Its `offer` is null if no part of it can be offered.
 - A key's edits may add 32 MiB to the catalog, and 128 MiB to the record. After the one that reaches
   either, they get 409 `key_used_up`, and a manager has to issue a new key.
+- A holder's `GET /edits` has just the writes of the key that they're using, even once it's used up.
+  It leaves out those on items that have since left the key's scope or been removed, which a manager
+  can still look up.
 - An undo leaves each field as if the key's writes had never been made, so a manager keeps one of
   its texts by setting that again first. It gets 422 `undo_too_large` if its styles have over 25,000
   items, and 422 `item_too_large` if it would overfill an item. Then nothing is undone.
@@ -172,8 +181,8 @@ its color's, or else its style's, and the rest is stated in those terms.
 **The record and undoing (9 to 11)**
 - A saved edit adds one entry to the record, with its author and time. That has a write for just the
   fields and items that it names, each with the item's own value before and the value that was sent.
-  It alters no earlier write or mark, and a preview adds nothing. Listing the record, with its
-  order, filters and pages, is only tested.
+  It alters no earlier write or mark, and a preview adds nothing. A manager's list of the record,
+  with its order, filters and pages, is only tested.
 - Undoing a key in a style marks all that the key has written there so far, and nothing else.
 - Each field that it restores gets the `now` of its newest write that isn't undone, or else the
   `was` of its oldest, counting only those since the item was last removed. So it never goes back
@@ -183,6 +192,14 @@ its color's, or else its style's, and the rest is stated in those terms.
 - It's saved as one change, whose report is the reply and is exact as above, across all of its
   styles. That the store saves a change whole or not at all, and discards a refused undo's marks, is
   only tested. So is rule 9 as a whole, over any series of edits, removals and undos.
+
+**A holder's list of writes (5, 12 and 13)**
+- Each write in it is on an item that's in their live key's scope now. It has the time, author,
+  `was` and `now` that were recorded, and is marked just if it has been undone.
+- It's refused if they name a key, or theirs has expired or been revoked.
+- That each write was made with the key in use is checked on every call.
+- That none is missing is only tested. So are the order, the pages, `?style=`, a mark's time and
+  name, and that a cursor or a 404 gives nothing away.
 
 **Where the proofs stop.** Reading a request, signing in, and the few lines of each handler that
 pass its inputs on and write the answer as JSON, are only tested. So is the new style that a
@@ -209,10 +226,14 @@ removed only if the record notes that.
   and calls every route with and without a hidden item. The replies are compared byte for byte.
   Where a verdict or an offer differs, the model has to find what allows that.
 - Another 4,800 steps mix edits, removals, additions and undos. After each, every item has to be
-  what the model gets by replaying all but the undone edits.
+  what the model gets by replaying all but the undone edits. One holder's list of writes, in pages
+  of 1 to 7, has to be the model's too.
 - Other tests cover sign-in, races, allowances to the byte, and crashes during an edit or an undo.
 - test/largest.py runs the server at its size limits. There, with 500 keys of ten conditions each,
   an edit that moves 1,000 items for all of them keeps other writers waiting for a few seconds.
+- A holder's list has to pass over their writes on hidden items. Measured by hand, the most that a
+  key can have takes 0.1 s as 27 large edits, and 3 to 6 s as 1,340,000 small ones. Other requests
+  go on meanwhile.
 - test/largest_undo.py undoes writes on 25,000 items, and kills the server partway.
   slow/undo_at_every_limit.sh, which the gate doesn't run, does that with full items, 1,225,000
   writes and 499 keys that gain every item. That undo takes about 5 GB, and keeps other writers
