@@ -128,9 +128,10 @@ its color's, or else its style's, and the rest is stated in those terms.
 - It brings no item into the scope of any live key that has the same holder.
 - No route saves a holder's change to the catalog that breaks those rules about scopes and fields,
   or whose key has expired or been revoked. The store also checks this on every write.
-- An edit that meets those rules, and names only fields and items that the holder may, is accepted
-  unless an item would be too large or the key is used up. An item's size and the limit on history
-  are only tested, and so is that a key isn't called used up too soon.
+- An edit that meets those rules is accepted, unless:
+  - it names a field that the key lacks, or an item outside its scope;
+  - it clears a field on an item whose parent is outside the scope;
+  - an item would be too large, or the key is used up. When those limits are reached is only tested.
 
 **Refusals and previews (4)**
 - An edit that's refused leaves the items, the keys, the history and the record untouched.
@@ -147,12 +148,12 @@ its color's, or else its style's, and the rest is stated in those terms.
   if it's in scope, and otherwise treats it as one that doesn't exist.
 - The reply to an accepted or previewed edit names only items in scope, and no key. A repeat under
   an `idempotency-key` gets that reply again, whatever is in scope by then.
-- Take two styles that look the same through a key, whatever is hidden in them. If both refuse an
-  edit, they give the same reason. They give the same offer too, unless some edit would be accepted
-  in one and refused in the other. If both accept it, it changes the same items, and they still look
-  the same. If only one refuses it, then it reaches a hidden item there. So that's all that a
-  verdict or an offer can give away. How long a reply takes can still show that something hidden
-  exists.
+- A verdict or an offer can give away only that an edit would reach a hidden item. How long a reply
+  takes isn't covered. Take two styles that look the same through a key, and send both one edit:
+  - If both accept it, it changes the same items, and they still look the same.
+  - If only one refuses it, then it reaches a hidden item there.
+  - If both refuse it, they give the same reason. They give the same offer too, unless some other
+    edit would be accepted in one and refused in the other.
 
 **Offers (6)**
 - An offer names only items in scope, and only fields of the key's, with the values that were sent.
@@ -160,8 +161,8 @@ its color's, or else its style's, and the rest is stated in those terms.
   same value.
 - It's accepted if it's sent back while the style and the holder's keys are as they were, unless the
   key has been used up.
-- That it names just the styles, colors and sizes that it should, in order, and that it fits in a
-  request, are only tested.
+- It's only tested that an offer is made when it should be, names all the items that it should, in
+  order, and fits in a request.
 
 **Reports and history (7)**
 - A report's `changed` is exactly the items that were added, removed or changed.
@@ -171,8 +172,8 @@ its color's, or else its style's, and the rest is stated in those terms.
   reads back as it was recorded. Paging and filtering the history are only tested.
 
 **Allowances (8)**
-- No route saves a change to the catalog by a key that has used its 32 MiB, or whose writes have
-  been counted up to 128 MiB. That count is only tested.
+- No route saves a change to the catalog by a key that has used its 32 MiB, or recorded 128 MiB of
+  writes. Adding up those writes is only tested.
 - A holder's accepted edit uses just what it grows the style by, and none if it shrinks it. It uses
   no other key's allowance, and a manager's change uses none. How a style is weighed is only tested.
 - A refused edit uses none. That previews and repeats use none, and that the count outlasts a
@@ -184,12 +185,13 @@ its color's, or else its style's, and the rest is stated in those terms.
   It alters no earlier write or mark, and a preview adds nothing. A manager's list of the record,
   with its order, filters and pages, is only tested.
 - Undoing a key in a style marks all that the key has written there so far, and nothing else.
-- Each field that it restores gets the `now` of its newest write that isn't undone, or else the
-  `was` of its oldest, counting only those since the item was last removed. So it never goes back
-  past anyone's write that isn't undone. It leaves other fields alone. Finding the key's styles and
-  fields is only tested, and so are the number `undone` and the limits that refuse an undo.
+- An undo never puts a field back past anyone's write that isn't undone. A field that it restores
+  gets the `now` of its newest write that isn't undone, or else the `was` of its oldest. Only writes
+  since the item was last removed count.
+- That it restores just the fields that the key wrote, in all of the styles asked for, is only
+  tested. So are the number `undone` and the limits that refuse an undo.
 - An undo adds and removes no item, alters no key and gives no allowance back.
-- It's saved as one change, whose report is the reply and is exact as above, across all of its
+- An undo is saved as one change, whose report is the reply and is exact as above, across all of its
   styles. That the store saves a change whole or not at all, and discards a refused undo's marks, is
   only tested. So is rule 9 as a whole, over any series of edits, removals and undos.
 
@@ -197,8 +199,8 @@ its color's, or else its style's, and the rest is stated in those terms.
 - Each write in it is on an item that's in their live key's scope now. It has the time, author,
   `was` and `now` that were recorded, and is marked just if it has been undone.
 - It's refused if they name a key, or theirs has expired or been revoked.
-- That each write was made with the key in use is checked on every call.
-- That none is missing is only tested. So are the order, the pages, `?style=`, a mark's time and
+- The server checks on every call that each write was made with the key in use.
+- That no write is missing is only tested. So are the order, the pages, `?style=`, a mark's time and
   name, and that a cursor or a 404 gives nothing away.
 
 **Where the proofs stop.** Reading a request, signing in, and the few lines of each handler that
@@ -206,6 +208,10 @@ pass its inputs on and write the answer as JSON, are only tested. So is the new 
 manager's route hands over to be saved. The proofs take the library's word for how the store's
 tables and indexes work. Those of pages, offers, refusals' reasons and two styles that look the same
 rely on each style's being well formed, which is checked at run time.
+
+Nothing is proved about time or memory. An edit that needs over 10 s of CPU gets 422 `over_cpu` in
+place of its verdict or offer, and saves nothing. REVIEWS.md has a case that's within the limits on
+size.
 
 ## What's checked at run time
 
