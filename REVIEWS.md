@@ -63,3 +63,67 @@ Each of these follows from README.md or NOTES.md, and each was seen.
 - Large inputs. A holder's page of a catalog of 1,110,000 items took 0.8 s. Undoing 25,000 styles
   took 1.4 s, 1,315,861 small edits 4.8 s, and the undo at every limit 26 s. Undoing one key again
   and again on 1,000 items slows down, from 0.01 s to 1.6 s by the 300th time.
+
+## 2027-01-09, a second review, of commit 22d6806
+One small bug was found: an offer that NOTES.md calls for isn't made. No data was lost, nothing
+hidden was shown, and no edit was wrongly accepted. The code hasn't changed since the review above,
+so its bug is still open.
+
+### Bug: no offer is made, for a key that excludes the empty value
+**Input.**
+1. Add the style `t`, with season "spring" and brand "acme". Add the color `t/moss`, with season
+   "autumn" and description "Own".
+2. Issue key A, which edits `brand` and `description` where `season` is one of "spring" and `brand`
+   is none of "", that is, spring items that have a brand.
+3. Issue two more keys to the same holder, which edit `description`. One is for where `brand` is one
+   of "nike". The other is for where `brand` is one of "puma" and `season` is one of "winter".
+4. With A, send this to `POST /edits`:
+
+       {"changes": {"brand": {"value": "nike", "items": ["t"]},
+                    "description": {"value": "New", "items": ["t"]}}}
+
+**Right answer.** 403 `widens_scope`, with an offer of description "New" on `t`. The hidden color
+inherits `brand`. By the owner's last decision in NOTES.md, that field is dropped and the rest is
+offered if a preview could find the color, trying the values "that the holder's keys list for the
+field". "puma" is one. Its preview on `t` gets 403, and gets 200 once `t/moss` is removed.
+
+**What it did.** It gave 403 `widens_scope` with `"offer":null`, which says that no part can be
+offered, though a preview of the description alone gets 200. If A excludes the brand "none" in place
+of "", the offer is made.
+
+### For the owner to decide
+Each of these was seen. All but the last follow from README.md or NOTES.md.
+- **An offer can split fields that belong together.** A style cost 100 EUR, and its hidden color had
+  its own `price` but inherited `currency`. A holder sent 16000 and "JPY", and was offered just the
+  price. Sending that back as it was left the style at 16000 EUR.
+- **`none_of` lets other spellings through.** A key for any brand but "nike" edited styles whose
+  brands were "Nike" and "nike ", with a space. So a slip in the catalog opens an item to the key.
+- **A key reads every field, even from a hidden style.** A key for spring descriptions got 404 for
+  an autumn style, but read that style's `cost` on its spring color. Only NOTES.md says so, and not
+  README.md's "What a key doesn't prevent".
+- **A removal can't be looked up or taken back.** A manager removed a style that no key covered and
+  nobody had edited. Neither the record nor the history had its texts, or who removed it.
+- **A key's limits count changes to the history, and not their size.** With 499 other keys that test
+  `badge`, each edit of that on a style of 1,000 items stored about 1 MB. One holder stored 288 MB
+  in a minute, by 273 edits. The key may make 100,000, which at that rate is about 100 GB.
+- **An expired key works again if the clock is set back.** In a simulation, a key got 401, and then
+  saved an edit after a restart with the clock a day earlier. Only revoking a key is stored.
+
+### What was tried, and held
+- 245,000 random previews through the built server, against a new model of verdicts and exact offers
+  that was written from NOTES.md. They had empty values, full items and up to five keys to a holder.
+  Of 94,000 offers, one differed, which is the bug above.
+- Keys that end while a request's body is arriving, or expire while its edit waits for another. Odd
+  expiry dates, 25 spellings of `?preview`, and an `idempotency-key` that's used for a preview and
+  then an edit, for another request, or 16 times at once. Of 80 keys asked for in a race, 50 were
+  issued.
+- Previews of edits, removals and undos, racing with 45,000 reads, none of which saw one.
+- One holder who sends previews on up to 400 connections, with memory limits down to 512 MB. Many of
+  theirs got 500 or 503, but others' edits and revoking the key took 0.3 s at most.
+- Each data file removed, emptied, halved or with a bit flipped. The server refused to start, said
+  `damaged`, or lost nothing. Data reached through a link worked, and replacing it while in use made
+  writes get 503. Revoking worked at a limit on file size, and undoing too with memory nearly full.
+- SIGTERM during an undo of 1,225,000 writes, which saved none of it, and then all of it on a retry.
+  The history kept its order when the clock was set back.
+- A holder's page of 1,150,000 items with about 35 fields each, none in scope, took 2.6 s. With 16
+  such lists at once, one took 17 s, and other reads went on.
