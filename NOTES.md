@@ -1,10 +1,7 @@
 # Notes
 
 ## Open questions
-- Should a holder be shown their key's writes on items that are no longer in its scope? The ticket
-  that opened `GET /edits` to holders asks for the key's writes, but rule 5 says that no list shows
-  an item outside the key. Rule 5 is kept, so those writes are left out. Once a manager moves a
-  style to another season, or removes it, only a manager can look up its old texts.
+None.
 
 ## Decided by the owner
 - Previews, offers and reply times may show that something hidden exists, but never its values.
@@ -12,6 +9,7 @@
 - "Own scope" is all of a holder's live keys. Two holders who collude are out of reach.
 - "Only what I asked for" is about results.
 - Managers get both the report and the history.
+- A holder isn't shown their writes on items that have left their scope. A manager looks those up.
 - An offer doesn't drop a field for a hidden item that no preview could find. Say that a color of a
   hidden style has no room for a new field, and an edit sets that and one that it has. The color is
   left out. If a hidden size inherits the new field, dropping it would let the other be offered, and
