@@ -1054,6 +1054,28 @@ test "an offer doesn't give away a hidden size that another key keeps from previ
   })
 }
 
+fn condition(field: Str, op: Str, values: [Text]) -> Text {
+  json.object().put("field", field).put("op", op).put("values", values).finish()
+}
+
+test "an offer drops a field whose hidden heir would be found by a value that another key lists" {
+  with_server(() => {
+    _ = add_items(`
+      {"id":"t","fields":{"season":"spring","brand":"acme"}},
+      {"id":"t/moss","fields":{"season":"autumn","description":"Own"}}
+      `)
+    branded = condition("brand", "none_of", [each("none", "")])
+    key = issue("agency", ["brand", "description"], "{spring_things},{branded}")
+    _ = issue("agency", ["description"], condition("brand", "one_of", ["nike"]))
+    winter = condition("season", "one_of", ["winter"])
+    _ = issue("agency", ["description"], "{condition("brand", "one_of", ["puma"])},{winter}")
+    reply = refused(key, [change("brand", "nike", ["t"]), describe_as_new(["t"])])
+    expect reply.text_at("error") == "widens_scope"
+    expect reply.json_at("offer") == edit_of([describe_as_new(["t"])])
+    expect key.client.post("/edits", reply.json_at("offer")).status() == 200
+  })
+}
+
 // The holder calls every route, in one world that has the hidden items and one that doesn't.
 test "no route shows a holder that a hidden item exists" {
   (items, hidden) = each(
