@@ -1118,8 +1118,7 @@ fn add_model_items(catalog: model.Catalog) {
 
 fn issue_model_key(key: model.Key) -> Issued {
   conditions = key.tests.map(test => {
-    op = if test.is_wanted { "one_of" } else { "none_of" }
-    json.object().put("field", test.field).put("op", op).put("values", test.values).finish()
+    condition(test.field, if test.is_wanted { "one_of" } else { "none_of" }, test.values)
   })
 
   issue(key.holder, key.fields, conditions.join(","))
@@ -1226,6 +1225,31 @@ test "the server agrees with a plain model" {
     }
 
     for offered in ["s", "s/a", "s/b"] { expect endings.count(other => other == offered) >= 10 }
+  })
+}
+
+test "offers agree with the model, whichever values a holder's keys list" {
+  set_time_limit(120s)
+  with_server(() => {
+    var rng = random.new(0), offered = List<Bool>()
+    for _ in 0..1_000 {
+      (catalog, keys, changes) = model.random_probing(edit rng)
+      if catalog.accepts(keys[0], keys, changes) { continue }
+      add_model_items(catalog)
+      issued = keys.map(key => issue_model_key(key))
+      offer = catalog.offer(keys[0], keys, changes)
+      expect issued[0].client.post("/edits", model_edit(changes)).json_at("offer")
+        == if offer.is_empty() { "null" } else { model_edit(offer) }
+      if catalog.in_scope(keys[0]).has(changes[1].paths[0]) {
+        offered.push(offer.any(part => part.paths.has(changes[1].paths[0])))
+      }
+
+      for key in issued { _ = manager().delete("/keys/{key.id}") }
+      _ = manager().delete("/items/s")
+    }
+
+    // The item that was named has to be both offered and left out, or agreeing would show little.
+    for outcome in [true, false] { expect offered.count(other => other == outcome) >= 50 }
   })
 }
 

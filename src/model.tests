@@ -132,15 +132,20 @@ fn Catalog.loses_an_item(self, key: Key, part: Change) -> Bool {
   not gained(key, @edited([part]), self).is_empty()
 }
 
-// Whether some change of this field on this item would be accepted if nothing were hidden in it.
+// Whether one of the changes that NOTES.md names for this field on this item would be accepted if
+// nothing were hidden in it.
 fn Catalog.can_probe(self, key: Key, all_keys: [Key], part: Change) -> Bool {
   seen = @in_scope(key)
   hidden = paths.filter(path => path.starts_with(part.paths[0]) and not seen.has(path))
   bare = Catalog { own: @own, absent: @absent.union(Set.of(hidden)) }
-  single_changes().any(single => {
-    Change { ..single, value: part.value } == part
-      and not changed(bare, bare.edited([single])).is_empty()
-      and bare.accepts(key, all_keys, [single])
+  var tries: List<Text?> = [part.value, @look_up(part.paths[0], part.field)?.0, none, some("")]
+  for test in all_keys.filter(other => other.holder == key.holder).flat_map(held => held.tests) {
+    if test.field == part.field { tries.append(test.values.map(value => some(value))) }
+  }
+
+  tries.any(value => {
+    single = Change { ..part, value }
+    not changed(bare, bare.edited([single])).is_empty() and bare.accepts(key, all_keys, [single])
   })
 }
 
@@ -229,6 +234,41 @@ pub fn random_edit(edit rng: random.Rng) -> List<Change> {
   }
 
   changes
+}
+
+const brands: List<Text> = ["", "x", "y", "z", "zz"]
+
+fn random_brand_tests(edit rng: random.Rng, count: Size) -> List<Test> {
+  List.filled_by(count, _ => {
+    Test { field: "brand", is_wanted: rng.below(2) == 0, values: pick_two(edit rng, brands) }
+  })
+}
+
+// An edit of a brand and a note, where a hidden item inherits just the brand. So whether the note
+// is offered turns on which brands the holder could preview. The first key is the one in use.
+pub fn random_probing(edit rng: random.Rng) -> (Catalog, List<Key>, List<Change>) {
+  var catalog = Catalog {}
+  hidden = pick(edit rng, ["s/a", "s/a/1"])
+  catalog.own[("s", "season")] = "x"
+  catalog.own[(hidden, "season")] = "y"
+  catalog.own[(hidden, "note")] = "x"
+  for path in ["s", "s/a", "s/a/2"] {
+    if rng.below(2) == 0 { catalog.own[(path, "brand")] = pick(edit rng, brands) }
+  }
+
+  keys = List.filled_by(2 + rng.below(4), at => {
+    season = if at == 0 or rng.below(2) == 0 { "x" } else { "z" }
+    tests = random_brand_tests(edit rng, rng.below(2) + min(at, 1))
+    Key {
+      holder: if at == 1 and rng.below(2) == 0 { "mill" } else { "agency" },
+      fields,
+      tests: tests + [Test { field: "season", is_wanted: true, values: [season] }],
+    }
+  })
+
+  named: List<Text> = [pick(edit rng, ["s", "s/a"])]
+  brand = Change { field: "brand", value: pick(edit rng, brands), paths: named }
+  (catalog, keys, [brand, Change { field: "note", value: "y", paths: named }])
 }
 
 // Something that was done to the catalog. `by` is a key's position, or none for a manager.
