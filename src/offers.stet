@@ -10,7 +10,7 @@ import ./edits {
   own_value_after,
 }
 import ./ids { Code, ItemId, Level, family }
-import ./scope { Scope, admits, covers_but_for, enters, is_in_scope, listed }
+import ./scope { admits, covers_but_for, enters, is_in_scope, listed }
 
 // What the holder knows already: their keys, their edit, and the items in scope, in order.
 pub data Known { access: Access, proposed: Edit, seen: Sheets }
@@ -278,7 +278,7 @@ fn Known.probe(self, id: ItemId, shown: [ItemId], field: Code) -> Edit? {
   })
 
   // If the shortest of these doesn't fit, then none does.
-  value = try @values_to_try(id, field, rivals)
+  value = try @values_to_try(id, field)
     .filter(value => {
       setting = @setting_alone(id, field, value) else return false
       setting != was
@@ -294,11 +294,11 @@ fn Known.probe(self, id: ItemId, shown: [ItemId], field: Code) -> Edit? {
   tried
 }
 
-// A scope treats all of the values that it doesn't list alike, so a few stand for the rest.
-fn Known.values_to_try(self, id: ItemId, field: Code, rivals: [Scope]) -> List<Value?> {
+// The changes that NOTES.md has a probe try.
+fn Known.values_to_try(self, id: ItemId, field: Code) -> List<Value?> {
   var values: List<Value?> = [none, some(""), @proposed.get(field)?.value]
   if @seen[id].get(field) is some(setting) { values.push(edits.to_value(setting.value)) }
-  for value in listed(@access.scope, field) + rivals.flat_map(scope => listed(scope, field)) {
+  for value in @access.held.flat_map(scope => listed(scope, field)) {
     values.push(edits.to_value(value))
   }
 
