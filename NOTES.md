@@ -41,6 +41,8 @@ None.
 12. I'm never shown a write that was made by a manager or with another key, even another of my own.
 13. If I follow `next` to the end of my writes while nothing changes, I get the same writes in the
     same order, whatever `limit` I use.
+14. Within the limits, my edit never runs out of time. If it's refused, it gets its reason and any
+    offer.
 
 ## Other rules
 - A holder can read every field of an item in scope, including values that it inherits from a style

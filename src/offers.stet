@@ -10,10 +10,17 @@ import ./edits {
   own_value_after,
 }
 import ./ids { Code, ItemId, Level, family }
-import ./scope { admits, covers_but_for, enters, is_in_scope, listed }
+import ./listings { Listing }
+import ./scope { admits, covers_but_for, enters, is_in_scope }
 
 // What the holder knows already: their keys, their edit, and the items in scope, in order.
-pub data Known { access: Access, proposed: Edit, seen: Sheets }
+// `listings` has one for each field of the edit.
+pub data Known { access: Access, proposed: Edit, seen: Sheets, listings: Map<Code, Listing> }
+
+pub fn Known.new(access: Access, proposed: Edit, take seen: Sheets) -> Known {
+  listings = Map.of(proposed.keys(), field => (field, Listing(access, field)))
+  Known { access, proposed, seen, listings }
+}
 
 type Parts = Map<ItemId, List<Code>>
 
@@ -269,7 +276,10 @@ fn Known.probe(self, id: ItemId, shown: [ItemId], field: Code) -> Edit? {
   claim if result is some(tried) { @is_probe(tried, id, field) }
 
   was = @seen[id].get(field)
-  rivals = @access.held.filter(scope => {
+
+  // These are positions, since a scope may have 500 values to copy.
+  rivals = List.filled_by(@access.held.size, at => at).filter(at => {
+    scope = @access.held[at]
     not admits(scope, field, was) and shown.any(member => {
       @seen.get(member) is some(sheet)
         and not is_set_below(sheet, field, id)
@@ -278,12 +288,12 @@ fn Known.probe(self, id: ItemId, shown: [ItemId], field: Code) -> Edit? {
   })
 
   // If the shortest of these doesn't fit, then none does.
-  value = try @values_to_try(id, field)
+  value = try @values_to_try(id, field, rivals)
     .filter(value => {
       setting = @setting_alone(id, field, value) else return false
       setting != was
         and admits(@access.scope, field, setting)
-        and not rivals.any(scope => admits(scope, field, setting))
+        and not rivals.any(at => admits(@access.held[at], field, setting))
     })
     .min_by(value => value?.size else -1)
   var sheet = copy @seen[id]
@@ -294,11 +304,12 @@ fn Known.probe(self, id: ItemId, shown: [ItemId], field: Code) -> Edit? {
   tried
 }
 
-// The changes that NOTES.md has a probe try.
-fn Known.values_to_try(self, id: ItemId, field: Code) -> List<Value?> {
+// The changes that NOTES.md has a probe try. Of the values that keys list, only the best is needed.
+fn Known.values_to_try(self, id: ItemId, field: Code, rivals: [Int]) -> List<Value?> {
   var values: List<Value?> = [none, some(""), @proposed.get(field)?.value]
-  if @seen[id].get(field) is some(setting) { values.push(edits.to_value(setting.value)) }
-  for value in @access.held.flat_map(scope => listed(scope, field)) {
+  present = @seen[id].get(field)?.value
+  if present is some(value) { values.push(edits.to_value(value)) }
+  if @listings[field].shortest(rivals, present) is some(value) {
     values.push(edits.to_value(value))
   }
 

@@ -36,7 +36,7 @@ pub fn judge(access: Access, proposed: Edit, style: Style) -> Verdict {
   }
 
   if access.try_edit(proposed, style) is some(after) { return :accepted(after) }
-  known = offers.Known { access, proposed, seen: visible_in_order(access.scope, style) }
+  known = offers.Known(access, proposed, visible_in_order(access.scope, style))
   :refused(Refusal { reason: reason_for(access, proposed, known.seen), offer: known.offer(style) })
 }
 
@@ -160,7 +160,7 @@ pub proof fn offers_hide_the_rest(
   alike_styles_are_seen_identically(access.scope, one, other)
   if visible_in_order(access.scope, one) returns seen
       and visible_in_order(access.scope, other) returns _ {
-    known = offers.Known { access, proposed, seen }
+    known = offers.Known(access, proposed, seen)
     verdicts_carry_over(known, code, one, other)
 
     // It's needed in both directions, since either style may have the hidden heir.
@@ -307,7 +307,7 @@ pub proof fn offers_are_accepted(access: Access, proposed: Edit, code: Code, sty
   }
 
   if judge(access, proposed, style) is :refused(refusal) {
-    known = offers.Known { access, proposed, seen: visible_in_order(access.scope, style) }
+    known = offers.Known(access, proposed, visible_in_order(access.scope, style))
     offers.fair_edits_are_accepted(known, code, style, refusal.offer)
   }
 }
