@@ -40,8 +40,7 @@ pub fn compare(before: Style, after: Style, scopes: [Scope]) -> Effects {
     every id: ItemId { is_covered(scope, now, id) == is_in_scope(scope, after, id) }
   }
 
-  touched = touched_fields(was, now, changed)
-  shifts = scopes.map(scope => shift_of(scope, was, now, changed, touched))
+  shifts = shifts_of(scopes, was, now, changed, touched_fields(was, now, changed))
 
   Effects { changed, shifts }
 }
@@ -102,31 +101,66 @@ fn differing_fields(one: Sheet, other: Sheet) -> Set<Code> {
 
 // Only an item that changed can cross a scope's edge, and only if the scope tests a field that did.
 // Most edits are to fields that no key tests, so they cost little however many keys there are.
-fn shift_of(
-  scope: Scope,
+fn shifts_of(
+  scopes: [Scope],
   was: Sheets,
   now: Sheets,
   changed: [ItemId],
   touched: Set<Code>,
-) -> Shift {
+) -> List<Shift> {
   proved require every id: ItemId { changed.has(id) or was.get(id) == now.get(id) }
   proved require every id in changed {
     every field: Code { touched.has(field) or is_same(was, now, id, field) }
   }
 
-  claim every id: ItemId {
-    result.gained.has(id) == (is_covered(scope, now, id) and not is_covered(scope, was, id))
-      and result.lost.has(id) == (is_covered(scope, was, id) and not is_covered(scope, now, id))
+  claim result.size == scopes.size
+  claim every at in 0..scopes.size {
+    every id: ItemId {
+      result[at].gained.has(id) == crosses_into(scopes[at], was, now, id)
+        and result[at].lost.has(id) == crosses_into(scopes[at], now, was, id)
+    }
   }
 
-  if not scope.any(condition => touched.has(condition.field)) {
-    return Shift { gained: [], lost: [] }
+  is_affected = scopes.map(scope => scope.any(condition => touched.has(condition.field)))
+  var shifts = List.filled(scopes.size, Shift { gained: [], lost: [] })
+
+  // An item is tested against all of the scopes at once, while it's in the processor's cache. With
+  // the loops the other way around, the largest edit takes much longer.
+  for done, id in changed {
+    invariant shifts.size == scopes.size and every at in 0..scopes.size {
+      is_shift_among(changed[..done], shifts[at], scopes[at], was, now)
+    }
+
+    for at, scope in scopes {
+      invariant shifts.size == scopes.size and every other in 0..scopes.size {
+        tested = if other < at { changed[..done + 1] } else { changed[..done] }
+        is_shift_among(tested, shifts[other], scopes[other], was, now)
+      }
+
+      if not is_affected[at] { continue }
+      (was_in, is_in) = (is_covered(scope, was, id), is_covered(scope, now, id))
+      if is_in and not was_in { shifts[at].gained.push(id) }
+      if was_in and not is_in { shifts[at].lost.push(id) }
+    }
   }
 
-  crossing = changed.filter(id => is_covered(scope, was, id) != is_covered(scope, now, id))
-  Shift {
-    gained: crossing.filter(id => is_covered(scope, now, id)),
-    lost: crossing.filter(id => not is_covered(scope, now, id)),
+  shifts
+}
+
+spec fn crosses_into(scope: Scope, was: Sheets, now: Sheets, id: ItemId) -> Bool {
+  is_covered(scope, now, id) and not is_covered(scope, was, id)
+}
+
+spec fn is_shift_among(
+  ids: [ItemId],
+  shift: Shift,
+  scope: Scope,
+  was: Sheets,
+  now: Sheets,
+) -> Bool {
+  every id: ItemId {
+    shift.gained.has(id) == (ids.has(id) and crosses_into(scope, was, now, id))
+      and shift.lost.has(id) == (ids.has(id) and crosses_into(scope, now, was, id))
   }
 }
 
