@@ -203,13 +203,28 @@ fn Record.edit_at(self, step: Step) -> EditRow { @edits.get(step) else panic("no
 
 // Whether the record has each removal between two versions of a style, and gives each own value
 // that differs. So no route can change an item in a way that an undo wouldn't know of.
-pub fn Record.accounts_for(self, before: Style, after: Style) -> Bool {
+pub fn Record.accounts_for(self, earlier: Record, before: Style, after: Style) -> Bool {
+  // An edit that was added since `earlier` is known to stand. Finding that out for each of its
+  // writes would read all of its key's marks each time.
+  has_new_edit = @last_step > earlier.last_step and @has_same_marks(earlier)
   before.items.all((item, was) => {
     now = after.items.get(item) else return @last_removal(item) == @last_step
     differing = was.keys().filter(field => was.get(field) != now.get(field))
       + now.keys().filter(field => not was.has(field))
-    differing.all(field => @standing_value(item, field) is some(value) and value == now.get(field))
+    differing.all(field => {
+      if has_new_edit and @newest_write(item, field) is some(write) {
+        return write.now == now.get(field)
+      }
+
+      @standing_value(item, field) is some(value) and value == now.get(field)
+    })
   })
+}
+
+// What the record's last edit wrote to a field, unless the item has been removed since.
+fn Record.newest_write(self, item: ItemId, field: Code) -> WriteRow? {
+  if @last_removal(item) >= @last_step { return none }
+  @writes.get(write_id(item, field, @last_step))
 }
 
 pub fn Record.has_same_marks(self, before: Record) -> Bool {

@@ -202,7 +202,7 @@ pub State is saved_state.Stored {
     is_recorded = tx.saves_nothing()
       or styles.all_changes(before.styles, (_, old_style, new_style) => {
         was = old_style else return true
-        record.accounts_for(was, new_style else Style {})
+        record.accounts_for(before.record, was, new_style else Style {})
       })
 
     tx.guard_rule("an item changes only as the record says", is_recorded)

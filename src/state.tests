@@ -176,6 +176,20 @@ test "only a manager marks writes, and nobody alters a mark" {
   })
 }
 
+test "a new write accounts for just its own value, and only while it counts" {
+  tall = boot_with([("color", "red"), ("description", "Tall")])
+  saved = each(tall, boot_with([("color", "red"), ("description", "Short")]))
+  then = each("nothing", "undo", "removal")
+  is_valid = is_allowed(shop(), manager_role, state => {
+    put_boot(edit state, tall)
+    if then == "undo" { mark_boot(edit state, "mia") }
+    if then == "removal" { state.record.note_removal(:style("boot")) }
+    state.put_style("boot", saved)
+  })
+
+  expect is_valid == (saved == tall and then == "nothing")
+}
+
 fn key_for(holder: Code, color: Text, lasts: Duration) -> Key {
   Key {
     ..red_key(),
