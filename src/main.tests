@@ -1603,6 +1603,43 @@ test "only a saved edit's writes count toward that, to the byte" {
   })
 }
 
+// Adds the style `big`, and 499 keys that each cover its 1,000 items while its badge is "a".
+fn add_watched_style() {
+  add_thousand_items("big")
+  expect send_change(manager(), "badge", "a", "big").status() == 200
+  for at in 0..499 {
+    _ = issue("mill{at / 50}", ["price"], condition("badge", "one_of", ["a"]))
+  }
+}
+
+test "a key is used up by the history that it adds, even if its edits are undone" {
+  set_time_limit(120s)
+  with_server(() => {
+    add_watched_style()
+    key = issue("agency", ["badge"], spring_things)
+    for count in 1..=28 {
+      body = edit_of([change("badge", if count % 2 == 1 { "b" } else { "a" }, ["big"])])
+      for path in ["/edits?preview=true", "/edits"] {
+        reply = key.client.post(path, body)
+        expect if count < 28 { reply.status() == 200 } else { is_used_up(reply) }
+      }
+
+      if count == 13 {
+        kill()
+        start([])
+      }
+    }
+
+    expect key.client.get("/items/big").text_at("fields.badge.value") == "b"
+    expect send_change(manager(), "badge", "a", "big").status() == 200
+    expect undo(key).status() == 200
+    expect is_used_up(send_change(key.client, "badge", "b", "big"))
+    expect manager().delete("/keys/{key.id}").status() == 204
+    renewed = issue("agency", ["badge"], spring_things)
+    expect send_change(renewed.client, "badge", "b", "big").status() == 200
+  })
+}
+
 fn undo_of(key: Issued, styles: [Text] = []) -> Text {
   body = json.object().put("key", key.id)
   if styles.is_empty() { body.finish() } else { body.put("styles", styles).finish() }
