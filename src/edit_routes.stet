@@ -12,7 +12,7 @@ import ./ids { Code, ItemId }
 import ./record { Record }
 import ./reports { Mode, Report }
 import ./scope { is_in_scope }
-import ./state { State, allowance, database, manager_role, max_written }
+import ./state { State, allowance, database, manager_role, max_history, max_written }
 import ./verdicts { Reason, Refusal }
 
 pub fn add_routes(edit router: http.Router<Text>) {
@@ -110,6 +110,7 @@ fn edit_as_holder(
   claim if succeeds and result is :accepted(_) and tx.role != manager_role {
     (old state).spent_by(tx.user_id) < allowance
       and (old state).record.written_by(tx.user_id) < max_written
+      and (old state).history.added_by(tx.user_id) < max_history
       and state.spent_by(tx.user_id) - (old state).spent_by(tx.user_id)
         == max(state.style(code).weight() - (old state).style(code).weight(), 0)
   }

@@ -12,6 +12,9 @@ pub type Author = manager(Text) | key(Text)
 // What one change did to the items that one key covers.
 pub data KeyShift { key: Text, holder: Code, gained: List<ItemId>, lost: List<ItemId> }
 
+// How much an entry counts toward the limit of the key whose edit made it.
+fn KeyShift.weight(self) -> Int { 100 + 10 * (@gained.size + @lost.size) }
+
 data ChangeRow { at: Moment, by: Author, items: List<ItemId> }
 data ChangeIndexes { by_key: store.Index<Text> }
 
@@ -33,6 +36,8 @@ pub type History {
   changes: store.Table<Text, ChangeRow, store.OnDisk, ChangeIndexes> = store.Table(),
   // These are by the change's id and the key's.
   shifts: store.Table<(Text, Text), ShiftRow, store.OnDisk, ShiftIndexes> = store.Table(),
+  // The total weight of the shifts that each key's edits have made, by its id.
+  totals: store.Table<Text, Int> = store.Table(),
 }
 
 pub History is store.Tables
@@ -71,6 +76,16 @@ pub fn History.record(edit self, change_id: Str, at: Moment, by: Author, shifts:
         and any shift in shifts { shift.key == id.1 })
   }
 
+  // A key pays for each entry that it adds, and for nobody else's.
+  claim every id: Text {
+    @added_by(id) - (old self).added_by(id)
+      == if by == :key(id) {
+        shifts.sum(shift => 100 + 10 * (shift.gained.size + shift.lost.size))
+      } else {
+        0
+      }
+  }
+
   if shifts.is_empty() { return }
   var positions = Map<ItemId, Size>()
   for done, shift in shifts {
@@ -95,7 +110,12 @@ pub fn History.record(edit self, change_id: Str, at: Moment, by: Author, shifts:
   }
 
   @changes.insert(change_id, ChangeRow { at, by, items: positions.keys() })
+  if by is :key(id) {
+    @totals.put(id, @added_by(id) + shifts.sum(shift => shift.weight()))
+  }
 }
+
+pub fn History.added_by(self, key_id: Str) -> Int { @totals.get(key_id) else 0 }
 
 spec fn is_numbered(positions: Map<ItemId, Size>) -> Bool {
   every id, at in positions { at < positions.size and positions.keys()[at] == id }
@@ -120,6 +140,10 @@ pub fn History.changes_made_with(self, key_id: Str) -> Int {
 pub fn History.only_adds_to(self, before: History) -> Bool {
   @changes.all_old_rows(before.changes, _ => false)
     and @shifts.all_old_rows(before.shifts, _ => false)
+}
+
+pub fn History.has_same_shifts(self, before: History) -> Bool {
+  @shifts.all_changes(before.shifts, (_, _, _) => false)
 }
 
 data Entry {

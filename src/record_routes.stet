@@ -149,6 +149,12 @@ fn undo_in(edit state: State, edit tx: Tx, mode: Mode, key_id: Str, codes: [Code
     state.record.written_by(id) == (old state).record.written_by(id)
   }
 
+  claim if (old tx).role == manager_role {
+    every id: Text {
+      state.history.added_by(id) == (old state).history.added_by(id)
+    }
+  }
+
   var styles: Styles = Map(), undone = 0
   for code in codes {
     invariant every done, after in styles {

@@ -145,6 +145,13 @@ pub fn save_all(edit state: State, edit tx: Tx, mode: Mode, take styles: Styles)
         }
   }
 
+  // A manager's change counts toward no key's limit on history.
+  claim if (old tx).role == manager_role {
+    every id: Text {
+      state.history.added_by(id) == (old state).history.added_by(id)
+    }
+  }
+
   (changed, keys) = effects_on_keys(state, tx.now, styles)
   state.history.record(tx.new_id(), tx.now, author(tx), keys)
   codes = styles.keys()
@@ -262,6 +269,7 @@ fn effects_on_keys(state: State, now: Moment, styles: Styles) -> (List<ItemId>, 
 pub fn check_quota(state: State, key_id: Str, limit: Int = 100_000) {
   claim if state.spent_by(key_id) >= 32 << 20 { fails }
   claim if state.record.written_by(key_id) >= 128 << 20 { fails }
+  claim if state.history.added_by(key_id) >= 128 << 20 { fails }
 
   if state.spent_by(key_id) >= allowance {
     fail error.conflict("this key has stored too much, so ask for a new one", code: "key_used_up")

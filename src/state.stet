@@ -24,6 +24,9 @@ pub const allowance = 32 << 20
 // The record is never pruned, so this limits the weight of one key's writes.
 pub const max_written = 128 << 20
 
+// Nor is the history, so this limits the weight of the entries that one key's edits add to it.
+pub const max_history = 128 << 20
+
 pub type EditableFields = Set<Code> where 1 <= it.size <= 100
 
 pub data Key {
@@ -239,8 +242,12 @@ pub State is saved_state.Stored {
 
     // By these two, one key can add no more than its allowance, and the edit that reaches it.
     was_spent = before.spent_by(tx.user_id)
-    is_usable = was_spent < allowance and before.record.written_by(tx.user_id) < max_written
-    has_allowance = is_usable or styles.all_changes(before.styles, (_, _, _) => false)
+    is_usable = was_spent < allowance
+      and before.record.written_by(tx.user_id) < max_written
+      and before.history.added_by(tx.user_id) < max_history
+    has_allowance = is_usable
+      or (styles.all_changes(before.styles, (_, _, _) => false)
+        and history.has_same_shifts(before.history))
     kept_has_allowance = tx.keeps_rule("a key that's used up changes nothing", has_allowance)
     proved require kept_has_allowance
 
