@@ -43,6 +43,7 @@ None.
     same order, whatever `limit` I use.
 14. Within the limits, my edit never runs out of time. If it's refused, it gets its reason and any
     offer.
+15. One key can add no more to the history than its limit, and the edit that reaches it.
 
 ## Other rules
 - A holder can read every field of an item in scope, including values that it inherits from a style
@@ -87,10 +88,13 @@ None.
 - Each key has an allowance of 32 MiB, and managers have none. A saved edit uses the amount by which
   it grows the style's own values in total, counting each as its bytes plus 100. An edit that
   shrinks them is free, and gives nothing back. What a key stored before allowances isn't counted.
-- Once a key has used its allowance, recorded 128 MiB of writes or added 100,000 changes to the
-  history, all of its edits get 409 `key_used_up`, even previews and those that would shrink a
-  style. It can still read. A write counts as the bytes of its `was` and `now` plus 100, undone or
+- Once a key has used its allowance, recorded 128 MiB of writes, or added 128 MiB or 100,000 changes
+  to the history, all of its edits get 409 `key_used_up`, even previews and those that would shrink
+  a style. It can still read. A write counts as the bytes of its `was` and `now` plus 100, undone or
   not.
+- Each entry that a key's saved edits add to the history counts as 100 bytes, plus 10 for each item
+  in `gained` and in `lost`. Refusals, previews, repeats and managers' changes count for nothing,
+  and nor do entries from before that limit.
 - A saved edit records a write for each field and item that it names, even if the value stays the
   same. Adding or removing items records none, and nor does an undo, a refusal, a preview or a
   repeat. The record is never pruned, and has no edits from before it was introduced.

@@ -93,8 +93,9 @@ The agency looks up what its key wrote, what was there before, and what was take
   `next` is null.
 - A refused edit's `error` is `out_of_scope`, `field_not_allowed`, `widens_scope` or
   `item_too_large`. Its `offer` is null if no part of it can be offered.
-- A key's edits may add 32 MiB to the catalog, and 128 MiB to the record. After the one that reaches
-  either, they get 409 `key_used_up`, and a manager has to issue a new key.
+- A key's edits may add 32 MiB to the catalog, 128 MiB to the record and 128 MiB to the history.
+  After the one that reaches any of those, they get 409 `key_used_up`, and a manager has to issue a
+  new key.
 - A holder's `GET /edits` has just the writes of the key that they're using, even once it's used up.
   It leaves out those on items that have since left the key's scope or been removed, which a manager
   can still look up.

@@ -26,3 +26,18 @@ test "pages of any size have each shift once, newest first" {
   expect every_page(history, "a", limit) == [third, first]
   expect every_page(history, "b", limit).is_empty()
 }
+
+test "a key pays for the entries that its own edits add" {
+  (boot, tan) = (ItemId.style("boot"), ItemId.color("boot", "tan"))
+  shifts = [
+    shift_for("a", [boot, tan], []),
+    shift_for("b", [tan], [boot]),
+    shift_for("c", [], [tan]),
+  ]
+  var history = History()
+  history.record("1", Moment.epoch(), :key("a"), shifts)
+  history.record("2", Moment.epoch(), :manager("a"), shifts)
+  history.record("3", Moment.epoch(), :key("a"), [])
+  history.record("4", Moment.epoch(), :key("a"), shifts[2..])
+  expect (history.added_by("a"), history.added_by("b")) == (460, 0)
+}

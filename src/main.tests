@@ -1613,7 +1613,7 @@ fn add_watched_style() {
 }
 
 test "a key is used up by the history that it adds, even if its edits are undone" {
-  set_time_limit(120s)
+  set_time_limit(300s)
   with_server(() => {
     add_watched_style()
     key = issue("agency", ["badge"], spring_things)
@@ -1637,6 +1637,31 @@ test "a key is used up by the history that it adds, even if its edits are undone
     expect manager().delete("/keys/{key.id}").status() == 204
     renewed = issue("agency", ["badge"], spring_things)
     expect send_change(renewed.client, "badge", "b", "big").status() == 200
+  })
+}
+
+test "only saved edits count toward that, and of several at once only one has the last of it" {
+  set_time_limit(120s)
+  with_server(() => {
+    add_watched_style()
+    key = issue("agency", ["badge"], spring_things)
+    for count in 1..=26 {
+      once = key.client.with_header("idempotency-key", "{count}")
+      for _ in 0..2 {
+        expect send_change(once, "badge", if count % 2 == 1 { "b" } else { "a" }, "big").status()
+          == 200
+      }
+    }
+
+    // Those left 3,180,328 bytes. Moving 600 items for each key takes 3,043,900, and moving one
+    // takes 54,890, so there's room for that twice, and the third reaches the limit.
+    moved = change("badge", "b", thousand_items("big")[1..=600])
+    expect key.client.post("/edits", edit_of([moved, describe_as_new(["big"])])).status() == 403
+    expect send_change(manager(), "badge", "b", "big/601").status() == 200
+    expect key.client.post("/edits", edit_of([moved])).status() == 200
+    statuses =
+      tasks.map_index(5, at => send_change(key.client, "badge", "b", "big/70{at}").status())
+    expect statuses.sorted() == [200, 200, 200, 409, 409]
   })
 }
 

@@ -8,7 +8,7 @@ import ./effects { Effects, Shift, is_changed }
 import ./history { Author, History, KeyShift }
 import ./ids { Code, ItemId, in_order, is_in_order }
 import ./scope { Scope, enters }
-import ./state { State, allowance, manager_role, max_written }
+import ./state { State, allowance, manager_role, max_history, max_written }
 
 // A preview is answered as the change would be, and saves nothing.
 pub data Mode { preview: Bool = false }
@@ -279,7 +279,8 @@ pub fn check_quota(state: State, key_id: Str, limit: Int = 100_000) {
     fail error.conflict("this key has written too much, so ask for a new one", code: "key_used_up")
   }
 
-  if state.history.changes_made_with(key_id) >= limit {
+  if state.history.changes_made_with(key_id) >= limit
+      or state.history.added_by(key_id) >= max_history {
     fail error.conflict(
       "this key has moved too many items, so ask for a new one",
       code: "key_used_up",
