@@ -2264,3 +2264,32 @@ test "a list that races with a move out of scope and with others' edits has all 
     expect listed(a.client) == all[..1]
   })
 }
+
+fn is_unknown_name(reply: Reply) -> Bool {
+  reply.status() == 400 and reply.text_at("error") == "unknown_name"
+}
+
+test "a list refuses a misspelled filter, unless it refuses the caller" {
+  with_server(() => {
+    (key, _) = add_runner_and_tote()
+    for path in [
+      "/edits?keys=ID", "/edits?styles=tote", "/items?keys=ID", "/items?style=tote",
+      "/history?keys=ID", "/keys?holder=agency",
+    ] {
+      expect is_unknown_name(manager().get(path.replace("ID", key.id)))
+    }
+
+    for path in ["/edits?styles=tote", "/items?limt=5"] {
+      expect is_unknown_name(key.client.get(path))
+    }
+
+    for path in ["/edits?key={key.id}", "/history?keys={key.id}"] {
+      expect key.client.get(path).status() == 403
+    }
+
+    expect anonymous().get("/items?limt=5").status() == 401
+    for path in ["/edits?key={key.id}&style=tote&limit=1", "/items/tote?x=1", "/healthz?x=1"] {
+      expect manager().get(path).status() == 200
+    }
+  })
+}
