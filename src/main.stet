@@ -33,6 +33,11 @@ claim before reports.save_all(_, _, mode, _) inside http.run_route {
 // No route writes until it has checked that it isn't ignoring part of the request.
 claim before saved_state.Database.write() inside http.run_route { api.refuse_unread returned _ }
 
+// Nor does any list. The one other route that reads this way shows the item that its path names.
+claim before saved_state.Database.read() inside http.run_route {
+  api.refuse_unread returned _ or http.has_read<http.Rest> returned _
+}
+
 fn add_routes(edit router: http.Router<Text>) {
   item_routes.add_routes(edit router)
   edit_routes.add_routes(edit router)

@@ -2293,3 +2293,44 @@ test "a list refuses a misspelled filter, unless it refuses the caller" {
     }
   })
 }
+
+test "a list takes just its own names, and other reads and refusals stay as they are" (
+  other: Text,
+) {
+  with_server(() => {
+    (key, ended) = add_runner_and_tote()
+    _ = manager().delete("/keys/{ended.id}")
+    lists: List<(Text, List<Text>)> = [
+      ("/items", ["key", "after", "limit"]),
+      ("/edits", ["key", "style", "after", "limit"]),
+      ("/history", ["key", "after", "limit"]),
+      ("/keys", ["after", "limit"]),
+    ]
+
+    for name in ["key", "Key", "style", "preview", "", other.first_bytes(100)] {
+      param = "{name.percent_encode()}=tote"
+      for client in [manager(), key.client, ended.client, anonymous()] {
+        for (path, names) in lists {
+          // No key has this id, so a holder gets 403 for it, and a manager 404.
+          for query in ["limit=1", if names.has("key") { "key=0" } else { "after=" }] {
+            status = client.get("{path}?{query}").status()
+            reply = client.get("{path}?{query}&{param}")
+            if names.has(name) {
+              expect not is_unknown_name(reply)
+            } else {
+              expect if status is 401 | 403 {
+                reply.status() == status
+              } else {
+                is_unknown_name(reply)
+              }
+            }
+          }
+        }
+
+        for path in ["/items/tote", "/keys/{key.id}", "/my-key", "/healthz"] {
+          expect client.get("{path}?{param}").body == client.get(path).body
+        }
+      }
+    }
+  })
+}
