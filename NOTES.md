@@ -1,7 +1,9 @@
 # Notes
 
 ## Open questions
-None.
+- Should a blank `?key=` on `GET /history` get 404, as it does on the other lists? It's a name that
+  the route takes, so it isn't `unknown_name`, and it still counts as no filter. But a manager whose
+  script loses a key's id is then shown the whole history, which is the harm that rule 16 is for.
 
 ## Decided by the owner
 - Previews, offers and reply times may show that something hidden exists, but never its values.
@@ -44,6 +46,7 @@ None.
 14. Within the limits, my edit never runs out of time. If it's refused, it gets its reason and any
     offer.
 15. One key can add no more to the history than its limit, and the edit that reaches it.
+16. A list never ignores a name in my query.
 
 ## Other rules
 - A holder can read every field of an item in scope, including values that it inherits from a style
@@ -75,7 +78,8 @@ None.
 - For a day, a write that repeats an `idempotency-key` gets its first reply again, even if the items
   in that have since left the key's scope. A repeat of `POST /keys` gets 409, and no token. If the
   first reply was over 64 MiB, as only a vast undo's can be, a repeat gets 409 `already_done`.
-- Reads ignore unknown names in a query.
+- A list's 400 `unknown_name` comes after any 401 or 403, and before any 404. Other reads ignore
+  unknown names in a query.
 - The id of a key that was never issued gets 404 wherever it's used, and an expired or revoked key
   is still found. A blank `?key=` on the history is no filter at all.
 - History has the changes to items that moved one for a key that was live then. It's never pruned.

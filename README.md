@@ -87,8 +87,9 @@ The agency looks up what its key wrote, what was there before, and what was take
 
 - The four routes that change items take `?preview=true`, which saves nothing. They reply with the
   items that `changed`, and tell a manager which `keys` gained or lost any.
-- A write gets 400 if its query has a name that the route doesn't take, such as a misspelled
-  `preview`, or `preview` on a key's route. So does a `DELETE` that has a body.
+- A write or a list gets 400 `unknown_name` if its query has a name that the route doesn't take,
+  such as a misspelled `preview` or filter, or `preview` on a key's route. A `DELETE` that has a
+  body gets 400 too.
 - A list takes `limit` (up to 100) and `after`, which is the previous page's `next`. It ends when
   `next` is null.
 - A refused edit's `error` is `out_of_scope`, `field_not_allowed`, `widens_scope` or

@@ -11,7 +11,8 @@ pub const style_limits = http.Options { max_body: 20 << 20, cpu: 10s, memory: 51
 pub type PageSize = Int where 1 <= it <= 100
 
 // The library ignores a name in a query that a route doesn't read, and the body of a DELETE. A
-// write mustn't, since its sender may have meant that to ask for a preview.
+// write mustn't, since its sender may have meant that to ask for a preview. Nor may a list, since
+// that may be a misspelled filter.
 pub fn refuse_unread(request: http.Request, query_names: [Str]) {
   query = request.target().cut('?').1 else ""
   if url.parse_query(query).any(param => not query_names.has(param.name)) {

@@ -23,6 +23,8 @@ data Wanted { key: Text?, after: ItemId?, limit: PageSize = 50 }
 Wanted is http.Query { null_is_none = false }
 
 fn list(caller: SignedIn<Text>, request: Request, wanted: Wanted) -> Page {
+  views.check_may_name_key(caller, wanted.key)
+  api.refuse_unread(request, ["key", "after", "limit"])
   now = Clock.now()
   database.read(request, state => {
     views.page(state, Lens(state, caller, wanted.key, now), wanted.after, wanted.limit)

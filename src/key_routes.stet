@@ -90,6 +90,7 @@ data Page { keys: List<KeyView>, next: Text? }
 Page is Json { writes_null = true }
 
 fn list(_: Staff<Text>, request: Request, wanted: Wanted) -> Page {
+  api.refuse_unread(request, ["after", "limit"])
   now = Clock.now()
   database.read(request, state => {
     page = state.keys.all().page(wanted.after, wanted.limit, (id, key) => view_of(id, key, now))

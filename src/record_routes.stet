@@ -29,6 +29,8 @@ data Wanted { key: Text?, style: Code?, after: Text = "", limit: PageSize = 50 }
 Wanted is http.Query { null_is_none = false }
 
 fn list(caller: SignedIn<Text>, request: Request, wanted: Wanted) -> Page {
+  views.check_may_name_key(caller, wanted.key)
+  api.refuse_unread(request, ["key", "style", "after", "limit"])
   now = Clock.now()
   database.read(request, state => {
     if caller.role != manager_role { return own_writes(state, caller, wanted, now) }

@@ -24,16 +24,20 @@ pub fn Lens.new(state: State, caller: SignedIn<Text>, key_id: Text?, now: Moment
     }
   }
 
+  check_may_name_key(caller, key_id)
   if caller.role == manager_role {
     id = key_id else return Lens { scope: none }
     return Lens { scope: error.found(state.keys.get(id)).scope }
   }
 
-  if key_id is not none {
+  Lens { scope: state.live_key(caller.id, now).scope }
+}
+
+// A list calls this first, since a holder's 403 comes before any 400 for the rest of the query.
+pub fn check_may_name_key(caller: SignedIn<Text>, key_id: Text?) {
+  if caller.role != manager_role and key_id is not none {
     fail error.forbidden("only a manager may look through another key")
   }
-
-  Lens { scope: state.live_key(caller.id, now).scope }
 }
 
 pub data Item is Json { id: ItemId, fields: Sheet }
