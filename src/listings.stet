@@ -9,14 +9,14 @@ import ./scope { Choice, Scope, listed }
 
 // The sets hold positions in `values`, which has the shortest first. `own` is those that the key in
 // use admits, and `held` has the same for each of the holder's keys.
-pub type Listing { values: Set<Choice>, own: BitSet, held: List<BitSet> }
+pub type Listing { values: List<Choice>, own: BitSet, held: List<BitSet> }
 
 pub fn Listing.new(access: Access, field: Code) -> Listing {
   all = access.held.flat_map(scope => listed(scope, field))
   values = Set.of(all.sorted_by(value => value.size))
   own = admitted(access.scope, field, values)
   held = access.held.map(scope => admitted(scope, field, values))
-  Listing { values, own, held }
+  Listing { values: values.into_list(), own, held }
 }
 
 fn admitted(scope: Scope, field: Code, values: Set<Choice>) -> BitSet {
@@ -37,7 +37,13 @@ fn admitted(scope: Scope, field: Code, values: Set<Choice>) -> BitSet {
 // Those are positions in `Access.held`.
 pub fn Listing.shortest(self, rivals: [Int], present: Str?) -> Choice? {
   var left = copy @own
-  for rival in rivals { left.remove_all(@held[rival]) }
-  at = try left.iter().first_where(at => @values.key_at(at) != present)
-  @values.key_at(at)
+  for at, positions in @held {
+    if rivals.has(at) { left.remove_all(positions) }
+  }
+
+  for at, value in @values {
+    if left.has(at) and value != present { return value }
+  }
+
+  none
 }

@@ -11,14 +11,18 @@ import ./edits {
 }
 import ./ids { Code, ItemId, Level, family }
 import ./listings { Listing }
-import ./scope { admits, covers_but_for, enters, is_in_scope }
+import ./scope { Scope, admits, covers_but_for, enters, is_in_scope }
 
 // What the holder knows already: their keys, their edit, and the items in scope, in order.
-// `listings` has one for each field of the edit.
+// `listings` has one for each field of the edit that any of those keys tests.
 pub data Known { access: Access, proposed: Edit, seen: Sheets, listings: Map<Code, Listing> }
 
 pub fn Known.new(access: Access, proposed: Edit, take seen: Sheets) -> Known {
-  listings = Map.of(proposed.keys(), field => (field, Listing(access, field)))
+  claim identical((result.access, result.proposed, result.seen), (access, proposed, old seen))
+
+  tested = proposed.keys()
+    .filter(field => access.held.any(scope => scope.any(condition => condition.field == field)))
+  listings = Map.of(tested, field => (field, Listing(access, field)))
   Known { access, proposed, seen, listings }
 }
 
@@ -276,16 +280,7 @@ fn Known.probe(self, id: ItemId, shown: [ItemId], field: Code) -> Edit? {
   claim if result is some(tried) { @is_probe(tried, id, field) }
 
   was = @seen[id].get(field)
-
-  // These are positions, since a scope may have 500 values to copy.
-  rivals = List.filled_by(@access.held.size, at => at).filter(at => {
-    scope = @access.held[at]
-    not admits(scope, field, was) and shown.any(member => {
-      @seen.get(member) is some(sheet)
-        and not is_set_below(sheet, field, id)
-        and covers_but_for(scope, sheet, field)
-    })
-  })
+  rivals = @rivals(id, shown, field, was)
 
   // If the shortest of these doesn't fit, then none does.
   value = try @values_to_try(id, field, rivals)
@@ -304,12 +299,37 @@ fn Known.probe(self, id: ItemId, shown: [ItemId], field: Code) -> Edit? {
   tried
 }
 
+// The holder's keys that some new value of a field could bring one of an item's family under.
+// They're given by position, since each may have 500 values to copy.
+fn Known.rivals(self, id: ItemId, shown: [ItemId], field: Code, was: Setting?) -> List<Int> {
+  claim every at in result { 0 <= at < @access.held.size }
+  claim every at, scope in @access.held {
+    result.has(at) == (not admits(scope, field, was) and @hangs_on(scope, id, shown, field))
+  }
+
+  var rivals = List<Int>()
+  for at, scope in @access.held {
+    if not admits(scope, field, was) and @hangs_on(scope, id, shown, field) { rivals.push(at) }
+  }
+
+  rivals
+}
+
+// Whether one of an item's family takes a field from it, and meets the scope's other conditions.
+fn Known.hangs_on(self, scope: Scope, id: ItemId, shown: [ItemId], field: Code) -> Bool {
+  shown.any(member => {
+    @seen.get(member) is some(sheet)
+      and not is_set_below(sheet, field, id)
+      and covers_but_for(scope, sheet, field)
+  })
+}
+
 // The changes that NOTES.md has a probe try. Of the values that keys list, only the best is needed.
 fn Known.values_to_try(self, id: ItemId, field: Code, rivals: [Int]) -> List<Value?> {
   var values: List<Value?> = [none, some(""), @proposed.get(field)?.value]
   present = @seen[id].get(field)?.value
   if present is some(value) { values.push(edits.to_value(value)) }
-  if @listings[field].shortest(rivals, present) is some(value) {
+  if @listings.get(field)?.shortest(rivals, present) is some(value) {
     values.push(edits.to_value(value))
   }
 
