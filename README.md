@@ -37,7 +37,9 @@ descriptions of spring shoes. Its token is shown only this once.
       sed 's/.*"token":"\([^"]*\)".*/\1/')
 
 Editing the style would reach the autumn color, so that gets 403 and an offer, which can be sent
-back as it is:
+back as it is. Read an offer first, though, since it may keep some fields and drop others, and the
+service can't know which belong together. If you send a price of 16000 and the currency "JPY" for a
+style that costs 100 EUR, you may be offered just the price, which would make it 16000 EUR.
 
     call $KEY /edits '{"changes": {"description": {"value": "Soft", "items": ["runner"]}}}'
     # {"error":"out_of_scope","message":"…",

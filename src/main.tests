@@ -533,6 +533,19 @@ test "an offer drops the fields that can't be changed, and keeps the rest" {
   })
 }
 
+test "an offer may split fields that belong together, such as a price and its currency" {
+  with_server(() => {
+    _ = add_items(`
+      {"id":"t","fields":{"season":"spring","price":"100","currency":"EUR"}},
+      {"id":"t/moss","fields":{"season":"autumn","price":"120"}}
+      `)
+    key = issue("agency", ["price", "currency"], spring_things)
+    priced = change("price", "16000", ["t"])
+    expect refused(key, [priced, change("currency", "JPY", ["t"])]).json_at("offer")
+      == edit_of([priced])
+  })
+}
+
 test "a clear isn't offered if it would leave a size with a value that wasn't asked for" {
   with_server(() => {
     added = add_items(`
