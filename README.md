@@ -137,14 +137,15 @@ its color's, or else its style's, and the rest is stated in those terms.
   - it clears a field on an item whose parent is outside the scope;
   - an item would be too large, or the key is used up. When those limits are reached is only tested.
 
-**Refusals and previews (4)**
+**Refusals and previews (4 and 16)**
 - An edit that's refused leaves the items, the keys, the history and the record untouched.
 - A holder's 403 gives as its `error` a fault that the edit really has. It may have others too.
 - Any route that changes items tells the store to discard the change if its request is a preview,
   and the reply's `saved` says so. That the store does discard it is only tested. So is a refusal to
   add or remove items.
-- No route writes before it has checked the request for names that it doesn't take. What that check
-  refuses is only tested.
+- No route writes, and none of the four lists is read, before the request has been checked for names
+  that the route doesn't take. What that check refuses is only tested, and so is that a list's 401
+  or 403 comes first.
 
 **What a holder is shown (5)**
 - A page has exactly the next items in their live key's scope, in order and with their true fields.
@@ -175,9 +176,12 @@ its color's, or else its style's, and the rest is stated in those terms.
 - The same is recorded in the history, with its author and time, whoever made the change. An entry
   reads back as it was recorded. Paging and filtering the history are only tested.
 
-**Allowances (8)**
-- No route saves a change to the catalog by a key that has used its 32 MiB, or recorded 128 MiB of
-  writes. Adding up those writes is only tested.
+**Allowances (8 and 15)**
+- No route saves a change to the catalog or an entry in the history by a key that has used its
+  32 MiB, recorded 128 MiB of writes or added 128 MiB of history. Adding up the writes is only
+  tested.
+- Each entry in the history counts as 100 bytes, plus 10 for each item gained or lost, against just
+  the key that made the change. A manager's change counts against no key.
 - A holder's accepted edit uses just what it grows the style by, and none if it shrinks it. It uses
   no other key's allowance, and a manager's change uses none. How a style is weighed is only tested.
 - A refused edit uses none. That previews and repeats use none, and that the count outlasts a
@@ -213,9 +217,8 @@ manager's route hands over to be saved. The proofs take the library's word for h
 tables and indexes work. Those of pages, offers, refusals' reasons and two styles that look the same
 rely on each style's being well formed, which is checked at run time.
 
-Nothing is proved about time or memory. An edit that needs over 10 s of CPU gets 422 `over_cpu` in
-place of its verdict or offer, and saves nothing. REVIEWS.md has a case that's within the limits on
-size.
+Nothing is proved about time or memory, so rule 14 is only tested. An edit that needed over 10 s of
+CPU would get 422 `over_cpu` and save nothing, but the slowest that's known takes under 3 s.
 
 ## What's checked at run time
 
@@ -230,17 +233,20 @@ removed only if the record notes that.
 
 ## What's tested
 
-- A plain model says what each of 4,500 random edits should get, including the exact offer. Another
-  3,000 steps, which also add and remove items and revoke keys, compare reports and the history.
+- A plain model says what each of 4,500 random edits should get, including the exact offer, and of
+  1,000 more whose offers turn on the values that keys list. Another 3,000 steps, which also add and
+  remove items and revoke keys, compare reports and the history.
 - A holder reads and previews edits in over 100 random pairs of catalogs that look the same to them,
   and calls every route with and without a hidden item. The replies are compared byte for byte.
   Where a verdict or an offer differs, the model has to find what allows that.
 - Another 4,800 steps mix edits, removals, additions and undos. After each, every item has to be
   what the model gets by replaying all but the undone edits. One holder's list of writes, in pages
   of 1 to 7, has to be the model's too.
-- Other tests cover sign-in, races, allowances to the byte, and crashes during an edit or an undo.
-- test/largest.py runs the server at its size limits. There, with 500 keys of ten conditions each,
-  an edit that moves 1,000 items for all of them keeps other writers waiting for a few seconds.
+- Other tests cover sign-in, races, the edges of allowances, and crashes during an edit or an undo.
+- test/largest.py runs the server at its size limits, and test/slowest_edits.py times the holders'
+  edits that keep other writers waiting longest. A refusal and its exact offer take about half a
+  second at most. With 500 keys of ten conditions each, an edit that moves 1,000 full items for all
+  of them takes 1 to 3 s, and its preview nearly as long.
 - A holder's list has to pass over their writes on hidden items. Measured by hand, the most that a
   key can have takes 0.1 s as 27 large edits, and 3 to 6 s as 1,340,000 small ones. Other requests
   go on meanwhile.
