@@ -244,9 +244,9 @@ removed only if the record notes that.
   of 1 to 7, has to be the model's too.
 - Other tests cover sign-in, races, the edges of allowances, and crashes during an edit or an undo.
 - test/largest.py runs the server at its size limits, and test/slowest_edits.py times the holders'
-  edits that keep other writers waiting longest. A refusal and its exact offer take about half a
-  second at most. With 500 keys of ten conditions each, an edit that moves 1,000 full items for all
-  of them takes 1 to 3 s, and its preview nearly as long.
+  edits that keep other writers waiting longest. The slowest refusal that's known takes about half a
+  second, with its exact offer. With 500 keys of ten conditions each, an edit that moves 1,000 full
+  items for all of them takes 1 to 3 s, and its preview nearly as long.
 - A holder's list has to pass over their writes on hidden items. Measured by hand, the most that a
   key can have takes 0.1 s as 27 large edits, and 3 to 6 s as 1,340,000 small ones. Other requests
   go on meanwhile.
