@@ -107,7 +107,7 @@ The agency looks up what its key wrote, what was there before, and what was take
   items, and 422 `item_too_large` if it would overfill an item. Then nothing is undone.
 - A write that repeats an `idempotency-key` header isn't done twice.
 
-NOTES.md has the finer rules, the limits on sizes and the owner's decisions.
+NOTES.md has the finer rules and the limits on sizes.
 
 ## What a key doesn't prevent
 
@@ -137,7 +137,7 @@ its color's, or else its style's, and the rest is stated in those terms.
   - it clears a field on an item whose parent is outside the scope;
   - an item would be too large, or the key is used up. When those limits are reached is only tested.
 
-**Refusals and previews (4 and 16)**
+**Refusals and previews (4 and 15)**
 - An edit that's refused leaves the items, the keys, the history and the record untouched.
 - A holder's 403 gives as its `error` a fault that the edit really has. It may have others too.
 - Any route that changes items tells the store to discard the change if its request is a preview,
@@ -176,7 +176,7 @@ its color's, or else its style's, and the rest is stated in those terms.
 - The same is recorded in the history, with its author and time, whoever made the change. An entry
   reads back as it was recorded. Paging and filtering the history are only tested.
 
-**Allowances (8 and 15)**
+**Allowances (8)**
 - No route saves a change to the catalog or an entry in the history by a key that has used its
   32 MiB, recorded 128 MiB of writes or added 128 MiB of history. Adding up the writes is only
   tested.
