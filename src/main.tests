@@ -107,22 +107,32 @@ test "removing an item removes those within it" {
   })
 }
 
-const spring_shoes = `{"field":"category","op":"one_of","values":["shoes"]},{"field":"season","op":"one_of","values":["spring"]}`
+fn condition(field: Str, op: Str, values: [Text]) -> Text {
+  json.object().put("field", field).put("op", op).put("values", values).finish()
+}
 
-// The scenes begin on 1 March 2027, so this is a month off.
-fn ask_for_key(
-  holder: Str,
-  fields: [Text],
-  scope: Str,
-  expires_at: Str = "2027-04-01T00:00:00Z",
-) -> Reply {
+// Each of these is a scope, and adding two gives one with the conditions of both.
+const spring_things: List<Text> = [condition("season", "one_of", ["spring"])]
+const autumn_things: List<Text> = [condition("season", "one_of", ["autumn"])]
+const red_things: List<Text> = [condition("color", "one_of", ["red"])]
+const all_shoes: List<Text> = [condition("category", "one_of", ["shoes"])]
+const spring_shoes: List<Text> = all_shoes + spring_things
+
+// The scenes begin on 1 March 2027.
+const next_month = "2027-04-01T00:00:00Z"
+
+fn terms_of(holder: Str, fields: [Text], scope: [Text], expires_at: Str = next_month) -> Text {
   terms = json.object().put("holder", holder).put("fields", fields).put("expires_at", expires_at)
-  manager().post("/keys", terms.put("scope", json.decode<json.RawJson>("[{scope}]")).finish())
+  terms.put("scope", json.decode<json.RawJson>("[{scope.join(",")}]")).finish()
+}
+
+fn ask_for_key(holder: Str, fields: [Text], scope: [Text], expires_at: Str = next_month) -> Reply {
+  manager().post("/keys", terms_of(holder, fields, scope, expires_at))
 }
 
 data Issued { id: Text, client: TestClient }
 
-fn issue(holder: Str, fields: [Text], scope: Str) -> Issued {
+fn issue(holder: Str, fields: [Text], scope: [Text]) -> Issued {
   reply = ask_for_key(holder, fields, scope)
   Issued { id: reply.text_at("id"), client: bearer(holder, reply.text_at("token")) }
 }
@@ -148,7 +158,7 @@ test "a key needs a holder, fields, a scope and a future expiry" {
   with_server(() => {
     expect ask_for_key("Agency", ["price"], spring_shoes).status() == 400
     expect ask_for_key("agency", [], spring_shoes).status() == 400
-    expect ask_for_key("agency", ["price"], "").status() == 400
+    expect ask_for_key("agency", ["price"], []).status() == 400
     late = ask_for_key("agency", ["price"], spring_shoes, "2027-02-01T00:00:00Z")
     expect late.text_at("error") == "already_expired"
   })
@@ -349,8 +359,6 @@ test "a holder can't change another field, or move an item in or out of scope" {
   })
 }
 
-const all_shoes = `{"field":"category","op":"one_of","values":["shoes"]}`
-
 test "a holder can't use one key to widen another of theirs, while that's live" {
   with_server(() => {
     add_runner()
@@ -362,8 +370,6 @@ test "a holder can't use one key to widen another of theirs, while that's live" 
     expect send_change(seasons.client, "season", "spring", "runner/moss").status() == 200
   })
 }
-
-const red_things = `{"field":"color","op":"one_of","values":["red"]}`
 
 test "a holder can't test a guess at a hidden value, or inherit one" {
   with_server(() => {
@@ -381,8 +387,8 @@ test "two edits at once can't add up to one that's forbidden" {
   with_server(() => {
     add_runner()
     key = issue("agency", ["season", "color"], all_shoes)
-    summer = `{"field":"season","op":"one_of","values":["summer"]}`
-    _ = issue("agency", ["price"], "{summer},{red_things}")
+    summer_things: List<Text> = [condition("season", "one_of", ["summer"])]
+    _ = issue("agency", ["price"], summer_things + red_things)
     steps: List<(Text, Text)> = [("season", "summer"), ("color", "red")]
     statuses = simulate(only: [], () => tasks.map_index(2, at => {
       send_change(key.client, steps[at].0, steps[at].1, "runner/moss/38").status()
@@ -505,7 +511,7 @@ test "a style without sizes gets an offer too" {
 test "a color is left out if it's full or a size would widen a key, and its sizes still count" {
   with_server(() => {
     key = issue("agency", ["description", "season"], all_shoes)
-    _ = issue("agency", ["price"], "{spring_things},{red_things}")
+    _ = issue("agency", ["price"], spring_things + red_things)
     _ = add_items(`
       {"id":"s","fields":{"category":"shoes"}},
       {"id":"s/a"},{"id":"s/a/1"},{"id":"s/a/2","fields":{"color":"red"}},
@@ -588,7 +594,7 @@ test "a refusal's reason follows a clear through each item that it names" {
     _ = send_change(manager(), "season", style_season, "s")
     _ = send_change(manager(), "season", color_season, "s/red")
     key = issue("agency", ["season"], all_shoes)
-    _ = issue("agency", ["price"], "{spring_shoes},{red_things}")
+    _ = issue("agency", ["price"], spring_shoes + red_things)
     expect refused(key, [change("season", none, ["s/red", "s/red/38"])]).text_at("error") == reason
   })
 }
@@ -648,8 +654,6 @@ test "a hidden item is refused just as one that doesn't exist" {
       == refused(key, [change("description", "Soft", [each("runner/blue", "boot")])]).body
   })
 }
-
-const autumn_things = `{"field":"season","op":"one_of","values":["autumn"]}`
 
 // Returns a line for each of a reply's shifts, as in `mill +["boot"] -[]`.
 fn shifts_in(reply: Reply, list: Str = "keys") -> List<Text> {
@@ -755,13 +759,13 @@ fn every_write() -> List<Write> {
   key = issue("agency", ["description"], spring_shoes)
   soften = edit_of([change("description", "Soft", ["runner/red"])])
   describe(key.client, "Bright", "runner/red")
-  terms = `{"holder":"mill","fields":["price"],"expires_at":"2027-04-01T00:00:00Z","scope":[`
+  terms = terms_of("mill", ["price"], red_things)
   [
     Write { client: key.client, method: "POST", path: "/edits", body: soften },
     Write { client: manager(), method: "POST", path: "/undo", body: undo_of(key) },
     Write { client: manager(), method: "POST", path: "/items", body: `{"items":[{"id":"boot"}]}` },
     Write { client: manager(), method: "DELETE", path: "/items/runner" },
-    Write { client: manager(), method: "POST", path: "/keys", body: terms + red_things + "]}" },
+    Write { client: manager(), method: "POST", path: "/keys", body: terms },
     Write { client: manager(), method: "DELETE", path: "/keys/{key.id}" },
   ]
 }
@@ -888,8 +892,6 @@ test "whatever fails, a retried edit is saved whole and recorded once" {
     expect recorded() == [`runner/red season: null to "autumn"`]
   })
 }
-
-const spring_things = `{"field":"season","op":"one_of","values":["spring"]}`
 
 fn thousand_items(style: Str) -> List<Text> {
   List.filled_by(1_000, at => if at == 0 { Text(style) } else { "{style}/{at}" })
@@ -1056,19 +1058,11 @@ test "an offer doesn't give away a hidden size that another key keeps from previ
     key = issue("agency", ["description", "season"], all_shoes)
 
     // Any season would bring the color under one of these, unless they both leave it out.
-    _ = issue("agency", ["price"], `{"field":"season","op":"none_of","values":["autumn","spring"]}`)
-    _ = issue(
-      "agency",
-      ["price"],
-      "\{\"field\":\"season\",\"op\":\"none_of\",\"values\":[\"{left_out}\"]}",
-    )
+    _ = issue("agency", ["price"], [condition("season", "none_of", ["autumn", "spring"])])
+    _ = issue("agency", ["price"], [condition("season", "none_of", [left_out])])
     expect offers_without_and_with_heir(key, Map(), "summer")
       == ["null", if is_offered { edit_of([describe_as_new(["s/red"])]) } else { "null" }]
   })
-}
-
-fn condition(field: Str, op: Str, values: [Text]) -> Text {
-  json.object().put("field", field).put("op", op).put("values", values).finish()
 }
 
 test "an offer drops a field whose hidden heir would be found by a value that another key lists" {
@@ -1078,10 +1072,10 @@ test "an offer drops a field whose hidden heir would be found by a value that an
       {"id":"t/moss","fields":{"season":"autumn","description":"Own"}}
       `)
     branded = condition("brand", "none_of", [each("none", "")])
-    key = issue("agency", ["brand", "description"], "{spring_things},{branded}")
-    _ = issue("agency", ["description"], condition("brand", "one_of", ["nike"]))
+    key = issue("agency", ["brand", "description"], spring_things + [branded])
+    _ = issue("agency", ["description"], [condition("brand", "one_of", ["nike"])])
     winter = condition("season", "one_of", ["winter"])
-    _ = issue("agency", ["description"], "{condition("brand", "one_of", ["puma"])},{winter}")
+    _ = issue("agency", ["description"], [condition("brand", "one_of", ["puma"]), winter])
     reply = refused(key, [change("brand", "nike", ["t"]), describe_as_new(["t"])])
     expect reply.text_at("error") == "widens_scope"
     expect reply.json_at("offer") == edit_of([describe_as_new(["t"])])
@@ -1134,7 +1128,7 @@ fn issue_model_key(key: model.Key) -> Issued {
     condition(test.field, if test.is_wanted { "one_of" } else { "none_of" }, test.values)
   })
 
-  issue(key.holder, key.fields, conditions.join(","))
+  issue(key.holder, key.fields, conditions)
 }
 
 fn model_edit(changes: [model.Change]) -> Text {
@@ -1621,7 +1615,7 @@ fn add_watched_style() {
   add_thousand_items("big")
   expect send_change(manager(), "badge", "a", "big").status() == 200
   for at in 0..499 {
-    _ = issue("mill{at / 50}", ["price"], condition("badge", "one_of", ["a"]))
+    _ = issue("mill{at / 50}", ["price"], [condition("badge", "one_of", ["a"])])
   }
 }
 
@@ -1753,7 +1747,7 @@ test "a manager keeps a key's text by setting it again" {
 test "an undo is one change, in its reply and in the history" {
   with_server(() => {
     (a, _) = add_runner_and_tote()
-    _ = issue("shop", ["price"], `{"field":"badge","op":"one_of","values":["new"]}`)
+    _ = issue("shop", ["price"], [condition("badge", "one_of", ["new"])])
     for item in ["tote", "runner/red"] { _ = send_change(a.client, "badge", "new", item) }
     earlier = shifts_in(manager().get("/history"), "history")
     lost: List<Text> = [`shop +[] -["runner/red","runner/red/38","tote"]`]
@@ -1897,7 +1891,7 @@ test "an undo covers styles that now have at most 25,000 items, where it has wri
 test "whatever fails, an undo of several styles is saved whole or not at all, and once" {
   with_server(() => {
     (a, _) = add_runner_and_tote()
-    _ = issue("shop", ["price"], `{"field":"description","op":"one_of","values":["Old","Bag"]}`)
+    _ = issue("shop", ["price"], [condition("description", "one_of", ["Old", "Bag"])])
     make_three_edits(a)
     before = stored()
     once = manager().with_header("idempotency-key", "once")
