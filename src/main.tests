@@ -277,6 +277,11 @@ fn send_change(client: TestClient, field: Str, value: Str?, item: Str) -> Reply 
   client.post("/edits", edit_of([change(field, value, [item])]))
 }
 
+// Sends a change that has to be accepted.
+fn save_change(client: TestClient, field: Str, value: Str?, item: Str) {
+  expect send_change(client, field, value, item).status() == 200
+}
+
 test "an edit reaches the items that inherit the field" {
   with_server(() => {
     add_runner()
@@ -758,7 +763,7 @@ fn every_write() -> List<Write> {
   add_runner()
   key = issue("agency", ["description"], spring_shoes)
   soften = edit_of([change("description", "Soft", ["runner/red"])])
-  describe(key.client, "Bright", "runner/red")
+  save_change(key.client, "description", "Bright", "runner/red")
   terms = terms_of("mill", ["price"], red_things)
   [
     Write { client: key.client, method: "POST", path: "/edits", body: soften },
@@ -1435,14 +1440,10 @@ fn add_runner_and_tote() -> (Issued, Issued) {
   (issue("agency", fields, spring_things), issue("mill", fields, spring_things))
 }
 
-fn describe(client: TestClient, value: Str?, item: Str) {
-  expect send_change(client, "description", value, item).status() == 200
-}
-
 fn make_three_edits(key: Issued) {
-  describe(key.client, "New", "runner")
-  describe(key.client, "Red", "runner/red")
-  describe(key.client, none, "tote")
+  save_change(key.client, "description", "New", "runner")
+  save_change(key.client, "description", "Red", "runner/red")
+  save_change(key.client, "description", none, "tote")
 }
 
 // Returns a line for each of a page's writes, as in `tote badge: null to "new", undone by mia`.
@@ -1506,7 +1507,7 @@ test "an edit's writes go by item and then by field, in pages of any size" {
   with_server(() => {
     (a, _) = add_runner_and_tote()
     _ = add_items(`{"id":"runner/red-2"}`)
-    describe(a.client, "Bag", "tote")
+    save_change(a.client, "description", "Bag", "tote")
     several = edit_of([
       describe_as_new(["runner/red-2", "runner/red/38", "runner"]),
       change("badge", none, ["runner/red/38", "runner/blue"]),
@@ -1514,7 +1515,7 @@ test "an edit's writes go by item and then by field, in pages of any size" {
 
     once = a.client.with_header("idempotency-key", "once")
     for _ in 0..2 { expect once.post("/edits", several).status() == 200 }
-    describe(manager(), "", "runner")
+    save_change(manager(), "description", "", "runner")
     all: List<Text> = [
       `runner description: "New" to ""`,
       `runner description: "Old" to "New"`,
@@ -1532,7 +1533,7 @@ test "an edit's writes go by item and then by field, in pages of any size" {
 
     // A later edit doesn't move a cursor.
     next = manager().get("/edits?limit=3").text_at("next")
-    describe(manager(), "Later", "runner")
+    save_change(manager(), "description", "Later", "runner")
     expect writes_in(manager().get("/edits?after={next}")) == all[3..]
     expect manager().get("/edits?after=junk").body == manager().get("/edits").body
   })
@@ -1553,7 +1554,7 @@ test "a write has the same time and author as its change in the history" {
 test "the record of a style is found while it exists or has writes" {
   with_server(() => {
     (a, _) = add_runner_and_tote()
-    describe(a.client, "New", "tote")
+    save_change(a.client, "description", "New", "tote")
     expect recorded("style=runner").is_empty()
     for style in ["runner", "tote"] { _ = manager().delete("/items/{style}") }
     expect recorded("style=tote") == [`tote description: "Bag" to "New"`]
@@ -1586,7 +1587,7 @@ test "a key is used up by the writes that it records, even if they're undone" {
   })
 }
 
-test "only a saved edit's writes count toward that, to the byte" {
+test "only a saved edit's writes count toward a key's limit on the record, to the byte" {
   set_time_limit(120s)
   with_server(() => {
     add_thousand_items("a")
@@ -1600,7 +1601,7 @@ test "only a saved edit's writes count toward that, to the byte" {
     shorten = edit_of([change("description", "", thousand_items("a")[..361])])
     once = key.client.with_header("idempotency-key", "once")
     for _ in 0..2 { expect once.post("/edits", shorten).status() == 200 }
-    describe(key.client, "x".repeat(5_427), "a")
+    save_change(key.client, "description", "x".repeat(5_427), "a")
     _ = refused(key, [describe_as_new(["a", "a/none"])])
 
     is_last = each(false, true)
@@ -1647,7 +1648,7 @@ test "a key is used up by the history that it adds, even if its edits are undone
   })
 }
 
-test "only saved edits count toward that, and of several at once only one has the last of it" {
+test "only saved edits count toward a key's limit on the history, even in a race to reach it" {
   set_time_limit(120s)
   with_server(() => {
     add_watched_style()
@@ -1718,9 +1719,9 @@ test "a revoked key's work can be previewed and undone, a style at a time or all
 test "keys that wrote over each other can be undone in either order" {
   with_server(() => {
     (a, b) = add_runner_and_tote()
-    describe(a.client, "One", "runner")
-    describe(b.client, "Two", "runner")
-    describe(a.client, "Three", "runner")
+    save_change(a.client, "description", "One", "runner")
+    save_change(b.client, "description", "Two", "runner")
+    save_change(a.client, "description", "Three", "runner")
     if each(true, false) {
       expect undo(a).int_at("undone") == 2 and description("runner") == "Two"
       _ = undo(b)
@@ -1736,8 +1737,8 @@ test "keys that wrote over each other can be undone in either order" {
 test "a manager keeps a key's text by setting it again" {
   with_server(() => {
     (a, _) = add_runner_and_tote()
-    for style in ["runner", "tote"] { describe(a.client, "New", style) }
-    describe(manager(), "New", "tote")
+    for style in ["runner", "tote"] { save_change(a.client, "description", "New", style) }
+    save_change(manager(), "description", "New", "tote")
     expect recorded()[0] == `tote description: "New" to "New"`
     _ = undo(a)
     expect description("runner") == "Old" and description("tote") == "New"
@@ -1761,9 +1762,9 @@ test "an undo is one change, in its reply and in the history" {
 test "an undo that would leave an item too large is refused as a whole" {
   with_server(() => {
     (a, _) = add_runner_and_tote()
-    describe(manager(), "x".repeat(10_000), "tote")
-    describe(a.client, none, "tote")
-    describe(a.client, "New", "runner")
+    save_change(manager(), "description", "x".repeat(10_000), "tote")
+    save_change(a.client, "description", none, "tote")
+    save_change(a.client, "description", "New", "runner")
     _ = send_change(manager(), "care", "y".repeat(10_000), "tote")
     before = stored()
     reply = manager().post(each("/undo", "/undo?preview=true"), undo_of(a))
@@ -1781,7 +1782,7 @@ test "an undo can't give an item a 51st field, but can swap one for another" {
     (a, b) = add_runner_and_tote()
     others = List.filled_by(48, at => change("field{at}", "", ["tote"]))
     expect manager().post("/edits", edit_of(others)).status() == 200
-    describe(a.client, none, "tote")
+    save_change(a.client, "description", none, "tote")
     is_swap = each(true, false)
     _ = send_change(if is_swap { a.client } else { b.client }, "badge", "new", "tote")
     expect undo(a).status() == if is_swap { 200 } else { 422 }
@@ -1791,10 +1792,10 @@ test "an undo can't give an item a 51st field, but can swap one for another" {
 test "a live key goes on after an undo, and a repeat of that leaves its later work alone" {
   with_server(() => {
     (a, _) = add_runner_and_tote()
-    describe(a.client, "One", "tote")
+    save_change(a.client, "description", "One", "tote")
     once = manager().with_header("idempotency-key", "once")
     first = once.post("/undo", undo_of(a))
-    describe(a.client, "Two", "tote")
+    save_change(a.client, "description", "Two", "tote")
     expect once.post("/undo", undo_of(a)).body == first.body
     expect recorded()
       == [`tote description: "Bag" to "Two"`, `tote description: "Bag" to "One", undone by mia`]
@@ -1828,7 +1829,7 @@ test "an undo needs a key that was issued, and 1 to 1,000 styles that are known 
 test "writes from before an item was removed never reach a new one with its id" {
   with_server(() => {
     (a, b) = add_runner_and_tote()
-    describe(a.client, "Blue", "runner/blue")
+    save_change(a.client, "description", "Blue", "runner/blue")
     if each(true, false) {
       _ = manager().delete("/items/runner/blue")
     } else {
@@ -1837,7 +1838,7 @@ test "writes from before an item was removed never reach a new one with its id" 
     }
 
     _ = add_items(`{"id":"runner/blue","fields":{"description":"Fresh"}}`)
-    describe(b.client, "Later", "runner/blue")
+    save_change(b.client, "description", "Later", "runner/blue")
     _ = undo(b)
     expect description("runner/blue") == "Fresh"
     expect undo(a).body == `{"saved":true,"changed":[],"keys":[],"undone":1}`
@@ -1866,14 +1867,14 @@ test "an undo covers styles that now have at most 25,000 items, where it has wri
     large = List.filled_by(25, at => "large{at}")
     for style in large {
       add_thousand_items(style)
-      describe(a.client, "New", "{style}/1")
+      save_change(a.client, "description", "New", "{style}/1")
     }
 
     expect manager().post("/undo?preview=true", undo_of(a)).int_at("undone") == 25
 
     // This is refused for its size first, though it would also overfill an item.
     _ = add_items(`{"id":"bag","fields":{"season":"spring","description":"Bag"}}`)
-    describe(a.client, none, "bag")
+    save_change(a.client, "description", none, "bag")
     _ = send_change(manager(), "care", "x".repeat(16_378), "bag")
     before = stored()
     reply = manager().post(each("/undo", "/undo?preview=true"), undo_of(a))
@@ -1882,7 +1883,7 @@ test "an undo covers styles that now have at most 25,000 items, where it has wri
 
     _ = send_change(manager(), "care", none, "bag")
     expect undo(a, ["bag"]).int_at("undone") == 1
-    describe(a.client, "New", "tote")
+    save_change(a.client, "description", "New", "tote")
     _ = manager().delete("/items/tote")
     expect undo(a, large + ["bag", "runner", "tote"]).int_at("undone") == 26
   })
@@ -1912,11 +1913,11 @@ test "whatever fails, an undo of several styles is saved whole or not at all, an
 test "an edit that races with two undos is undone once or left standing" {
   with_server(() => {
     (a, b) = add_runner_and_tote()
-    describe(b.client, "One", "tote")
-    describe(a.client, "Two", "tote")
+    save_change(b.client, "description", "One", "tote")
+    save_change(a.client, "description", "Two", "tote")
     counts = simulate(only: [], () => tasks.map_index(4, at => match at {
       0 => {
-        describe(a.client, "Three", "tote")
+        save_change(a.client, "description", "Three", "tote")
         0
       }
       1 => undo(b).int_at("undone")
@@ -2053,10 +2054,10 @@ test "a holder is shown just the writes of the key that they're using" {
   with_server(() => {
     (a, b) = add_runner_and_tote()
     a2 = issue("agency", ["description", "badge"], spring_things)
-    describe(a.client, "New", "runner")
-    describe(b.client, "Other", "tote")
+    save_change(a.client, "description", "New", "runner")
+    save_change(b.client, "description", "Other", "tote")
     expect send_change(a2.client, "badge", "new", "tote").status() == 200
-    describe(manager(), "Legal", "runner/red")
+    save_change(manager(), "description", "Legal", "runner/red")
     kill()
     start([])
 
@@ -2076,7 +2077,7 @@ fn make_two_edits(key: Issued) {
   ])
 
   expect key.client.post("/edits", both).status() == 200
-  describe(key.client, none, "tote")
+  save_change(key.client, "description", none, "tote")
 }
 
 test "a holder's writes come in pages, in the same order as a manager's" {
@@ -2098,7 +2099,7 @@ test "a holder's writes come in pages, in the same order as a manager's" {
     for limit in 1..=5 { expect listed(a.client, "", limit) == all }
 
     // A later edit doesn't move a cursor.
-    describe(a.client, "Later", "runner")
+    save_change(a.client, "description", "Later", "runner")
     expect a.client.get(rest).body == second.body
     for odd in ["junk", "4-1", "9223372036854775807-1"] {
       expect a.client.get("/edits?after={odd}").body == a.client.get("/edits").body
@@ -2130,7 +2131,7 @@ test "a holder can ask for their writes in one style" {
 test "a holder is shown which of their writes were undone, when and by whom" {
   with_server(() => {
     (a, _) = add_runner_and_tote()
-    for item in ["runner", "tote"] { describe(a.client, "New", item) }
+    for item in ["runner", "tote"] { save_change(a.client, "description", "New", item) }
     wait(1h)
     expect undo(a, ["tote"]).status() == 200
     expect listed(a.client)
@@ -2142,7 +2143,7 @@ test "a holder is shown which of their writes were undone, when and by whom" {
 test "a holder can't name a key or undo, and can't list writes once their key has ended" {
   with_server(() => {
     (a, b) = add_runner_and_tote()
-    describe(a.client, "New", "runner")
+    save_change(a.client, "description", "New", "runner")
     for id in [a.id, b.id, "never-issued", ""] {
       expect a.client.get("/edits?key={id}").status() == 403
     }
@@ -2180,15 +2181,11 @@ test "a key that's used up can still read all that it wrote" {
   })
 }
 
-fn move_to(season: Str, item: Str) {
-  expect send_change(manager(), "season", season, item).status() == 200
-}
-
 test "a holder isn't shown their writes on an item while it's outside their key, or removed" {
   with_server(() => {
     (a, _) = add_runner_and_tote()
     make_two_edits(a)
-    for _ in 0..5 { describe(a.client, "Again", "runner/blue") }
+    for _ in 0..5 { save_change(a.client, "description", "Again", "runner/blue") }
     all = listed(a.client)
     rest = "/edits?after={a.client.get("/edits?limit=8").text_at("next")}"
 
@@ -2196,7 +2193,7 @@ test "a holder isn't shown their writes on an item while it's outside their key,
     if is_removed {
       _ = manager().delete("/items/runner/blue")
     } else {
-      move_to("autumn", "runner/blue")
+      save_change(manager(), "season", "autumn", "runner/blue")
     }
 
     shown = all.filter(line => not line.starts_with("runner/blue"))
@@ -2211,7 +2208,7 @@ test "a holder isn't shown their writes on an item while it's outside their key,
     if is_removed {
       _ = add_items(`{"id":"runner/blue"}`)
     } else {
-      move_to("spring", "runner/blue")
+      save_change(manager(), "season", "spring", "runner/blue")
     }
 
     expect listed(a.client) == all
@@ -2221,17 +2218,22 @@ test "a holder isn't shown their writes on an item while it's outside their key,
 test "a holder's list of writes doesn't show whether a hidden style exists" {
   with_server(() => {
     (a, b) = add_runner_and_tote()
-    describe(a.client, "New", "tote")
+    save_change(a.client, "description", "New", "tote")
     unknown = b.client.get("/edits?style=toet").body
-    if each(false, true) { _ = manager().delete("/items/tote") } else { move_to("autumn", "tote") }
+    if each(false, true) {
+      _ = manager().delete("/items/tote")
+    } else {
+      save_change(manager(), "season", "autumn", "tote")
+    }
+
     expect a.client.get("/edits?style=tote").body == no_writes
     hidden = b.client.get("/edits?style=tote")
     expect hidden.status() == 404 and hidden.body == unknown
 
     // One size in scope is enough for a style to be found.
-    move_to("autumn", "runner")
+    save_change(manager(), "season", "autumn", "runner")
     expect b.client.get("/edits?style=runner").body == unknown
-    move_to("spring", "runner/red/38")
+    save_change(manager(), "season", "spring", "runner/red/38")
     expect b.client.get("/edits?style=runner").body == no_writes
   })
 }
@@ -2242,8 +2244,8 @@ test "a holder's cursors don't show how many edits others have made" {
     _ = add_items(`{"id":"clog"}`)
     cursors = [(a, 0), (b, 3)].map(((key, others)) => {
       for _ in 0..3 {
-        for _ in 0..others { describe(manager(), "Secret", "clog") }
-        describe(key.client, "New", "tote")
+        for _ in 0..others { save_change(manager(), "description", "Secret", "clog") }
+        save_change(key.client, "description", "New", "tote")
       }
 
       expect listed(key.client, "", 1) == recorded("key={key.id}")
@@ -2260,8 +2262,8 @@ test "a list that races with a move out of scope and with others' edits has all 
     make_two_edits(a)
     all = listed(a.client)
     _ = simulate(only: [], () => tasks.map_index(4, at => match at {
-      0 => move_to("autumn", "runner")
-      1 => describe(b.client, "Other", "tote")
+      0 => save_change(manager(), "season", "autumn", "runner")
+      1 => save_change(b.client, "description", "Other", "tote")
       else => {
         lines = listed(a.client)
         expect lines == all or lines == all[..1]
