@@ -1115,6 +1115,25 @@ test "no route shows a holder that a hidden item exists" {
   })
 }
 
+// Plays a scene with the model's items and keys, and leaves the server ready for the next one.
+fn with_model(catalog: model.Catalog, keys: [model.Key], scene: fn([Issued])) {
+  with_model_items(catalog, () => with_model_keys(keys, scene))
+}
+
+fn with_model_items<R: Owned>(catalog: model.Catalog, scene: fn() -> R) -> R {
+  add_model_items(catalog)
+  outcome = scene()
+  _ = manager().delete("/items/s")
+  outcome
+}
+
+fn with_model_keys<R: Owned>(keys: [model.Key], scene: fn([Issued]) -> R) -> R {
+  issued = keys.map(key => issue_model_key(key))
+  outcome = scene(issued)
+  for key in issued { _ = manager().delete("/keys/{key.id}") }
+  outcome
+}
+
 fn add_model_items(catalog: model.Catalog) {
   items = catalog.present().map(path => {
     var own = json.object()
@@ -1168,54 +1187,53 @@ fn check_offer(offer: Str, client: TestClient, before: model.Catalog, asked: [mo
 // Makes random edits, as a manager and with three keys, and returns how each one ended.
 fn compare_with_model(seed: Int) -> List<Text> {
   var rng = random.new(u64(seed)), endings = List<Text>()
-  var catalog = model.random_catalog(edit rng)
+  first = model.random_catalog(edit rng)
   keys = ["agency", "agency", "mill"].map(holder => model.random_key(edit rng, holder))
-  add_model_items(catalog)
-  issued = keys.map(key => issue_model_key(key))
-  for _ in 0..30 {
-    changes = model.random_edit(edit rng)
-    after = catalog.edited(changes)
-    who = rng.below(keys.size + 1)
-    client = issued.get(who)?.client else manager()
-    reply = client.post("/edits", model_edit(changes))
-    if keys.get(who) is some(key) and not catalog.accepts(key, keys, changes) {
-      expect reply.status() == 403
-      endings.push(reply.text_at("error"))
-      offer = catalog.offer(key, keys, changes)
-      expect reply.json_at("offer") == if offer.is_empty() { "null" } else { model_edit(offer) }
-      if not offer.is_empty() {
-        check_offer(reply.json_at("offer"), client, catalog, changes)
-        endings.push("offer")
-        endings.append(offer.flat_map(part => part.paths.filter(path => path.size < 5)))
-      }
-    } else {
-      expect reply.json_at("changed") == json.encode(model.changed(catalog, after))
-      if who == keys.size {
-        expect shifts_in(reply) == model_shifts(keys, catalog, after)
+  with_model(first, keys, issued => {
+    var catalog = copy first
+    for _ in 0..30 {
+      changes = model.random_edit(edit rng)
+      after = catalog.edited(changes)
+      who = rng.below(keys.size + 1)
+      client = issued.get(who)?.client else manager()
+      reply = client.post("/edits", model_edit(changes))
+      if keys.get(who) is some(key) and not catalog.accepts(key, keys, changes) {
+        expect reply.status() == 403
+        endings.push(reply.text_at("error"))
+        offer = catalog.offer(key, keys, changes)
+        expect reply.json_at("offer") == if offer.is_empty() { "null" } else { model_edit(offer) }
+        if not offer.is_empty() {
+          check_offer(reply.json_at("offer"), client, catalog, changes)
+          endings.push("offer")
+          endings.append(offer.flat_map(part => part.paths.filter(path => path.size < 5)))
+        }
       } else {
-        endings.push("accepted")
+        expect reply.json_at("changed") == json.encode(model.changed(catalog, after))
+        if who == keys.size {
+          expect shifts_in(reply) == model_shifts(keys, catalog, after)
+        } else {
+          endings.push("accepted")
+        }
+
+        catalog = after
       }
 
-      catalog = after
+      expect ids_in(client.get("/items"))
+        == (keys.get(who).map(key => catalog.in_scope(key)) else model.paths)
     }
 
-    expect ids_in(client.get("/items"))
-      == (keys.get(who).map(key => catalog.in_scope(key)) else model.paths)
-  }
-
-  for path in model.paths {
-    item = manager().get("/items/{path}")
-    for field in model.fields {
-      if catalog.look_up(path, field) is some((value, _)) {
-        expect item.text_at("fields.{field}.value") == value
-      } else {
-        expect not item.body.contains(field)
+    for path in model.paths {
+      item = manager().get("/items/{path}")
+      for field in model.fields {
+        if catalog.look_up(path, field) is some((value, _)) {
+          expect item.text_at("fields.{field}.value") == value
+        } else {
+          expect not item.body.contains(field)
+        }
       }
     }
-  }
+  })
 
-  for key in issued { _ = manager().delete("/keys/{key.id}") }
-  _ = manager().delete("/items/s")
   endings
 }
 
@@ -1247,17 +1265,14 @@ test "offers agree with the model, whichever values a holder's keys list" {
     for _ in 0..1_000 {
       (catalog, keys, changes) = model.random_probing(edit rng)
       if catalog.accepts(keys[0], keys, changes) { continue }
-      add_model_items(catalog)
-      issued = keys.map(key => issue_model_key(key))
-      offer = catalog.offer(keys[0], keys, changes)
-      expect issued[0].client.post("/edits", model_edit(changes)).json_at("offer")
-        == if offer.is_empty() { "null" } else { model_edit(offer) }
-      if catalog.in_scope(keys[0]).has(changes[1].paths[0]) {
-        offered.push(offer.any(part => part.paths.has(changes[1].paths[0])))
-      }
-
-      for key in issued { _ = manager().delete("/keys/{key.id}") }
-      _ = manager().delete("/items/s")
+      with_model(catalog, keys, issued => {
+        offer = catalog.offer(keys[0], keys, changes)
+        expect issued[0].client.post("/edits", model_edit(changes)).json_at("offer")
+          == if offer.is_empty() { "null" } else { model_edit(offer) }
+        if catalog.in_scope(keys[0]).has(changes[1].paths[0]) {
+          offered.push(offer.any(part => part.paths.has(changes[1].paths[0])))
+        }
+      })
     }
 
     // The item that was named has to be both offered and left out, or agreeing would show little.
@@ -1271,12 +1286,11 @@ fn replies_from(
   client: TestClient,
   edits: [List<model.Change>],
 ) -> (List<Text>, List<Reply>) {
-  add_model_items(catalog)
   reads = model.paths.flat_map(path => ["/items/{path}", "/items?limit=2&after={path}"])
-  bodies = (reads + ["/items?limit=1"]).map(path => client.get(path).body)
-  previews = edits.map(changes => client.post("/edits?preview=true", model_edit(changes)))
-  _ = manager().delete("/items/s")
-  (bodies, previews)
+  with_model_items(catalog, () => {
+    bodies = (reads + ["/items?limit=1"]).map(path => client.get(path).body)
+    (bodies, edits.map(changes => client.post("/edits?preview=true", model_edit(changes))))
+  })
 }
 
 // Returns how each edit ended, if the two catalogs differ.
@@ -1287,10 +1301,11 @@ fn compare_twins(seed: Int) -> List<Text> {
   twin = model.random_twin(edit rng, catalog, keys[0])
   if twin == catalog or catalog.in_scope(keys[0]).is_empty() { return [] }
 
-  issued = keys.map(key => issue_model_key(key))
   edits = List.filled_by(20, _ => model.random_edit(edit rng))
-  (reads, previews) = replies_from(catalog, issued[0].client, edits)
-  (twin_reads, twin_previews) = replies_from(twin, issued[0].client, edits)
+  ((reads, previews), (twin_reads, twin_previews)) = with_model_keys(keys, issued => {
+    (replies_from(catalog, issued[0].client, edits), replies_from(twin, issued[0].client, edits))
+  })
+
   expect reads == twin_reads
   for at, changes in edits {
     (one, other) = (previews[at], twin_previews[at])
@@ -1324,7 +1339,6 @@ fn compare_twins(seed: Int) -> List<Text> {
     }
   }
 
-  for key in issued { _ = manager().delete("/keys/{key.id}") }
   endings
 }
 
@@ -1369,53 +1383,52 @@ fn change_as_manager(edit rng: random.Rng, catalog: model.Catalog) -> (Reply, mo
 // holders made.
 fn compare_history_with_model(seed: Int) -> Int {
   var rng = random.new(u64(seed)), history = List<Moved>(), by_holders = 0
-  var catalog = model.random_catalog(edit rng)
-  add_model_items(catalog)
+  first = model.random_catalog(edit rng)
   keys = ["agency", "mill", "agency", "mill"].map(holder => model.random_key(edit rng, holder))
-  issued = keys.map(key => issue_model_key(key))
-  var live: List<Size> = [0, 1, 2, 3]
-  for step in 1..=30 {
-    if step % 12 == 0 {
-      _ = manager().delete("/keys/{issued[live.remove(rng.below(live.size))].id}")
+  with_model(first, keys, issued => {
+    var catalog = copy first
+    var live: List<Size> = [0, 1, 2, 3]
+    for step in 1..=30 {
+      if step % 12 == 0 {
+        _ = manager().delete("/keys/{issued[live.remove(rng.below(live.size))].id}")
+      }
+
+      before = copy catalog
+      var report: Reply? = none
+      if rng.below(3) == 0 {
+        (reply, after) = change_as_manager(edit rng, catalog)
+        report = reply
+        catalog = after
+      } else {
+        (who, changes) = (live[rng.below(live.size)], model.random_edit(edit rng))
+        is_accepted = catalog.accepts(keys[who], live.map(at => keys[at]), changes)
+        expect issued[who].client.post("/edits", model_edit(changes)).status()
+          == if is_accepted { 200 } else { 403 }
+        if is_accepted { catalog = catalog.edited(changes) }
+      }
+
+      moves = live
+        .map(at => Moved {
+          key: issued[at].id,
+          gained: model.gained(keys[at], before, catalog),
+          lost: model.gained(keys[at], catalog, before),
+        })
+        .filter(moved => not (moved.gained.is_empty() and moved.lost.is_empty()))
+      if report is some(reply) {
+        expect moves_in(reply, "keys") == moves
+      } else {
+        by_holders += moves.size
+      }
+
+      history.append(moves)
     }
 
-    before = copy catalog
-    var report: Reply? = none
-    if rng.below(3) == 0 {
-      (reply, after) = change_as_manager(edit rng, catalog)
-      report = reply
-      catalog = after
-    } else {
-      (who, changes) = (live[rng.below(live.size)], model.random_edit(edit rng))
-      is_accepted = catalog.accepts(keys[who], live.map(at => keys[at]), changes)
-      expect issued[who].client.post("/edits", model_edit(changes)).status()
-        == if is_accepted { 200 } else { 403 }
-      if is_accepted { catalog = catalog.edited(changes) }
+    for key in issued {
+      expect moves_in(manager().get("/history?key={key.id}"), "history")
+        == history.filter(moved => moved.key == key.id).reversed()
     }
+  })
 
-    moves = live
-      .map(at => Moved {
-        key: issued[at].id,
-        gained: model.gained(keys[at], before, catalog),
-        lost: model.gained(keys[at], catalog, before),
-      })
-      .filter(moved => not (moved.gained.is_empty() and moved.lost.is_empty()))
-    if report is some(reply) {
-      expect moves_in(reply, "keys") == moves
-    } else {
-      by_holders += moves.size
-    }
-
-    history.append(moves)
-  }
-
-  for key in issued {
-    expect moves_in(manager().get("/history?key={key.id}"), "history")
-      == history.filter(moved => moved.key == key.id).reversed()
-    _ = manager().delete("/keys/{key.id}")
-  }
-
-  _ = manager().delete("/items/s")
   by_holders
 }
 
@@ -1989,7 +2002,6 @@ fn compare_undos_with_model(seed: Int) -> (Int, Int) {
   var rng = random.new(u64(seed)), events = List<model.Event>(), effective = 0, partial = 0
   var writes = List<(Size, List<model.Write>)>()
   first = model.random_catalog(edit rng)
-  add_model_items(first)
   keys = ["agency", "mill", "shop"].map(holder => model.Key {
     holder,
     fields: model.fields,
@@ -1998,44 +2010,43 @@ fn compare_undos_with_model(seed: Int) -> (Int, Int) {
     ],
   })
 
-  issued = keys.map(key => issue_model_key(key))
-  for step in 0..80 {
-    before = first.replayed(events)
-    who = rng.below(keys.size)
-    kind = rng.below(12)
-    if kind == 0 or (kind < 4 and not before.absent.is_empty()) {
-      events.push(remove_or_add(edit rng, before))
-    } else if kind == 11 {
-      reply = undo(issued[who])
-      expect reply.int_at("undone") == model.undo(edit events, who)
-      after = first.replayed(events)
-      expect reply.json_at("changed") == json.encode(model.changed(before, after))
-      expect shifts_in(reply) == model_shifts(keys, before, after)
-      if before != after { effective += 1 }
-    } else {
-      changes = model.random_edit(edit rng)
-      client = if kind == 10 { manager() } else { issued[who].client }
-      if client.post("/edits", model_edit(changes)).status() == 200 {
-        writes.push((events.size, before.writes_of(changes)))
-        events.push(:edited(model.Edited { by: if kind == 10 { none } else { who }, changes }))
+  with_model(first, keys, issued => {
+    for step in 0..80 {
+      before = first.replayed(events)
+      who = rng.below(keys.size)
+      kind = rng.below(12)
+      if kind == 0 or (kind < 4 and not before.absent.is_empty()) {
+        events.push(remove_or_add(edit rng, before))
+      } else if kind == 11 {
+        reply = undo(issued[who])
+        expect reply.int_at("undone") == model.undo(edit events, who)
+        after = first.replayed(events)
+        expect reply.json_at("changed") == json.encode(model.changed(before, after))
+        expect shifts_in(reply) == model_shifts(keys, before, after)
+        if before != after { effective += 1 }
+      } else {
+        changes = model.random_edit(edit rng)
+        client = if kind == 10 { manager() } else { issued[who].client }
+        if client.post("/edits", model_edit(changes)).status() == 200 {
+          writes.push((events.size, before.writes_of(changes)))
+          events.push(:edited(model.Edited { by: if kind == 10 { none } else { who }, changes }))
+        }
       }
+
+      catalog = first.replayed(events)
+      expect served_catalog() == catalog
+
+      shown = model_lines(events, writes, who, catalog.in_scope(keys[who]))
+      query = if step % 2 == 0 and not shown.is_empty() { "style=s" } else { "" }
+      expect listed(issued[who].client, query, limit: 1 + step % 7) == shown
+      if 0 < shown.size < model_lines(events, writes, who, model.paths).size { partial += 1 }
     }
 
-    catalog = first.replayed(events)
-    expect served_catalog() == catalog
+    for who, key in issued {
+      expect recorded("key={key.id}", limit: 7) == model_lines(events, writes, who, model.paths)
+    }
+  })
 
-    shown = model_lines(events, writes, who, catalog.in_scope(keys[who]))
-    query = if step % 2 == 0 and not shown.is_empty() { "style=s" } else { "" }
-    expect listed(issued[who].client, query, limit: 1 + step % 7) == shown
-    if 0 < shown.size < model_lines(events, writes, who, model.paths).size { partial += 1 }
-  }
-
-  for who, key in issued {
-    expect recorded("key={key.id}", limit: 7) == model_lines(events, writes, who, model.paths)
-    _ = manager().delete("/keys/{key.id}")
-  }
-
-  _ = manager().delete("/items/s")
   (effective, partial)
 }
 
