@@ -3,25 +3,22 @@ import json
 import random
 import tasks
 import time
-import server/scenarios { Reply, TestClient, anonymous, as_user, kill, power_loss, start, wait }
+import server/scenarios { Reply, TestClient, anonymous, kill, power_loss, start, wait }
 import server/two_worlds
 import ./model
+import ./scenes/helpers {
+  Issued, add_items, add_runner, add_runner_and_tote, add_thousand_items, all_shoes, ask_for_key,
+  autumn_things, bearer, change, condition, describe_as_new, edit_of, ids_in, issue, listed,
+  make_three_edits, manager, manager_token, recorded, red_things, refused, save_change, send_change,
+  setting, shifts_in, spring_shoes, spring_things, stored, terms_of, thousand_items, undo, undo_of,
+  writes_in,
+}
 
 with scenarios
 
-const manager_token = "a-long-token-for-the-tests"
-
-fn with_server(scene: fn()) {
+pub fn with_server(scene: fn()) {
   scenarios.run(main, settings: ["MANAGER_TOKENS=mia:{manager_token}"], scene)
 }
-
-fn bearer(name: Str, token: Str) -> TestClient {
-  as_user(name).with_header("authorization", "Bearer {token}")
-}
-
-fn manager() -> TestClient { bearer("mia", manager_token) }
-
-fn add_items(items: Str) -> Reply { manager().post("/items", "\{\"items\":[{items}]}") }
 
 test "only a manager adds items, and they outlast a crash" {
   with_server(() => {
@@ -47,31 +44,6 @@ test "if one new item is refused, none is added" {
     expect add_items("").text_at("error") == "no_items"
     expect add_items(`{"id":"boot"}`).status() == 201
   })
-}
-
-// A style of next spring's shoes, one of whose colors is held back for the autumn.
-fn add_runner() {
-  added = add_items(`
-    {"id":"runner","fields":{"category":"shoes","season":"spring","description":"Light","price":"90"}},
-    {"id":"runner/red","fields":{"color":"red"}},
-    {"id":"runner/red/38"},
-    {"id":"runner/red/39","fields":{"description":"Wide"}},
-    {"id":"runner/moss","fields":{"color":"moss","season":"autumn"}},
-    {"id":"runner/moss/38"}
-    `)
-  expect added.status() == 201
-}
-
-// Returns a field's value and where it comes from, as in "Light from style".
-fn setting(id: Str, field: Str) -> Text {
-  item = manager().get("/items/{id}")
-  value = item.text_at("fields.{field}.value")
-  from = item.text_at("fields.{field}.from")
-  "{value} from {from}"
-}
-
-fn ids_in(page: Reply) -> List<Text> {
-  List.filled_by(page.int_at("items.size"), at => page.text_at("items.{at}.id"))
 }
 
 test "a size inherits from its color, and then from its style" {
@@ -105,36 +77,6 @@ test "removing an item removes those within it" {
     expect manager().delete("/items/runner").status() == 200
     expect ids_in(manager().get("/items")).is_empty()
   })
-}
-
-fn condition(field: Str, op: Str, values: [Text]) -> Text {
-  json.object().put("field", field).put("op", op).put("values", values).finish()
-}
-
-// Each of these is a scope, and adding two gives one with the conditions of both.
-const spring_things: List<Text> = [condition("season", "one_of", ["spring"])]
-const autumn_things: List<Text> = [condition("season", "one_of", ["autumn"])]
-const red_things: List<Text> = [condition("color", "one_of", ["red"])]
-const all_shoes: List<Text> = [condition("category", "one_of", ["shoes"])]
-const spring_shoes: List<Text> = all_shoes + spring_things
-
-// The scenes begin on 1 March 2027.
-const next_month = "2027-04-01T00:00:00Z"
-
-fn terms_of(holder: Str, fields: [Text], scope: [Text], expires_at: Str = next_month) -> Text {
-  terms = json.object().put("holder", holder).put("fields", fields).put("expires_at", expires_at)
-  terms.put("scope", json.decode<json.RawJson>("[{scope.join(",")}]")).finish()
-}
-
-fn ask_for_key(holder: Str, fields: [Text], scope: [Text], expires_at: Str = next_month) -> Reply {
-  manager().post("/keys", terms_of(holder, fields, scope, expires_at))
-}
-
-data Issued { id: Text, client: TestClient }
-
-fn issue(holder: Str, fields: [Text], scope: [Text]) -> Issued {
-  reply = ask_for_key(holder, fields, scope)
-  Issued { id: reply.text_at("id"), client: bearer(holder, reply.text_at("token")) }
 }
 
 test "a key works until it expires or is revoked" {
@@ -265,23 +207,6 @@ test "pages of any size cross styles in order, and skip those that are hidden" {
   })
 }
 
-// One member of an edit's "changes". A value of none clears the field.
-fn change(field: Str, value: Str?, items: [Text]) -> Text {
-  value_json = if value is some(text) { json.quote(text) } else { "null" }
-  "\"{field}\":\{\"value\":{value_json},\"items\":{json.encode(items)}}"
-}
-
-fn edit_of(changes: [Text]) -> Text { "\{\"changes\":\{{changes.join(",")}}}" }
-
-fn send_change(client: TestClient, field: Str, value: Str?, item: Str) -> Reply {
-  client.post("/edits", edit_of([change(field, value, [item])]))
-}
-
-// Sends a change that has to be accepted.
-fn save_change(client: TestClient, field: Str, value: Str?, item: Str) {
-  expect send_change(client, field, value, item).status() == 200
-}
-
 test "an edit reaches the items that inherit the field" {
   with_server(() => {
     add_runner()
@@ -294,11 +219,6 @@ test "an edit reaches the items that inherit the field" {
     expect cleared.json_at("changed") == `["runner/red/39"]`
     expect setting("runner/red/39", "description") == "Soft from color"
   })
-}
-
-// All that the server stores, as a manager is shown it.
-fn stored() -> List<Text> {
-  ["/items", "/keys", "/history", "/edits"].map(path => manager().get(path).body)
 }
 
 test "a bad edit is refused as a whole" {
@@ -318,15 +238,6 @@ test "a bad edit is refused as a whole" {
       == status
     expect stored() == before
   })
-}
-
-// Sends an edit that has to be refused, and to leave everything as it was.
-fn refused(key: Issued, changes: [Text]) -> Reply {
-  before = stored()
-  reply = key.client.post("/edits", edit_of(changes))
-  expect reply.status() == 403
-  expect stored() == before
-  reply
 }
 
 test "an edit is judged by every item that it would reach" {
@@ -458,8 +369,6 @@ fn add_three_colors() -> Issued {
   expect added.status() == 201
   issue("agency", ["description"], spring_things)
 }
-
-fn describe_as_new(items: [Text]) -> Text { change("description", "New", items) }
 
 test "whole colors are offered, so a size that's added later inherits the edit" {
   with_server(() => {
@@ -657,14 +566,6 @@ test "a hidden item is refused just as one that doesn't exist" {
     hidden = refused(key, [change("description", "Soft", ["runner/moss"])])
     expect hidden.body
       == refused(key, [change("description", "Soft", [each("runner/blue", "boot")])]).body
-  })
-}
-
-// Returns a line for each of a reply's shifts, as in `mill +["boot"] -[]`.
-fn shifts_in(reply: Reply, list: Str = "keys") -> List<Text> {
-  List.filled_by(reply.int_at("{list}.size"), at => {
-    holder = reply.text_at("{list}.{at}.holder")
-    "{holder} +{reply.json_at("{list}.{at}.gained")} -{reply.json_at("{list}.{at}.lost")}"
   })
 }
 
@@ -896,16 +797,6 @@ test "whatever fails, a retried edit is saved whole and recorded once" {
       == [`mill +["runner/red","runner/red/38","runner/red/39"] -[]`]
     expect recorded() == [`runner/red season: null to "autumn"`]
   })
-}
-
-fn thousand_items(style: Str) -> List<Text> {
-  List.filled_by(1_000, at => if at == 0 { Text(style) } else { "{style}/{at}" })
-}
-
-fn add_thousand_items(style: Str) {
-  colors = thousand_items(style)[1..].map(id => json.object().put("id", id).finish())
-  top = json.object().put("id", style).object("fields", json.object().put("season", "spring"))
-  expect add_items("{top.finish()},{colors.join(",")}").status() == 201
 }
 
 fn describe_all(style: Str, value: Str?) -> Text {
@@ -1441,52 +1332,6 @@ test "reports and the history agree with the model, key by key" {
   })
 }
 
-// Adds two spring styles, and returns two holders' keys for their descriptions and badges.
-fn add_runner_and_tote() -> (Issued, Issued) {
-  runner = add_items(`
-    {"id":"runner","fields":{"season":"spring","description":"Old"}},
-    {"id":"runner/blue"},{"id":"runner/red"},{"id":"runner/red/38"}
-    `)
-  tote = add_items(`{"id":"tote","fields":{"season":"spring","description":"Bag"}}`)
-  expect runner.status() == 201 and tote.status() == 201
-  fields: List<Text> = ["description", "badge"]
-  (issue("agency", fields, spring_things), issue("mill", fields, spring_things))
-}
-
-fn make_three_edits(key: Issued) {
-  save_change(key.client, "description", "New", "runner")
-  save_change(key.client, "description", "Red", "runner/red")
-  save_change(key.client, "description", none, "tote")
-}
-
-// Returns a line for each of a page's writes, as in `tote badge: null to "new", undone by mia`.
-fn writes_in(page: Reply) -> List<Text> {
-  List.filled_by(page.int_at("writes.size"), at => {
-    (item, field) = (page.text_at("writes.{at}.item"), page.text_at("writes.{at}.field"))
-    line = "{item} {field}: {page.json_at("writes.{at}.was")} to {page.json_at("writes.{at}.now")}"
-    if page.json_at("writes.{at}.undone") == "null" { return line }
-    "{line}, undone by {page.text_at("writes.{at}.undone.by.manager")}"
-  })
-}
-
-fn recorded(query: Str = "", limit: Int = 100) -> List<Text> { listed(manager(), query, limit) }
-
-// Follows the record's pages to the end.
-fn listed(client: TestClient, query: Str = "", limit: Int = 100) -> List<Text> {
-  var lines = List<Text>(), cursor = Text("")
-  loop {
-    page = client.get("/edits?limit={limit}&after={cursor}&{query}")
-    lines.append(writes_in(page))
-    if page.json_at("next") == "null" {
-      expect cursor.is_empty() or page.int_at("writes.size") > 0
-      return lines
-    }
-
-    expect page.int_at("writes.size") == limit
-    cursor = page.text_at("next")
-  }
-}
-
 test "each saved edit is recorded, and outlasts a restart" {
   with_server(() => {
     (a, b) = add_runner_and_tote()
@@ -1685,13 +1530,6 @@ test "only saved edits count toward a key's limit on the history, even in a race
     expect statuses.sorted() == [200, 200, 200, 409, 409]
   })
 }
-
-fn undo_of(key: Issued, styles: [Text] = []) -> Text {
-  body = json.object().put("key", key.id)
-  if styles.is_empty() { body.finish() } else { body.put("styles", styles).finish() }
-}
-
-fn undo(key: Issued, styles: [Text] = []) -> Reply { manager().post("/undo", undo_of(key, styles)) }
 
 fn description(id: Str) -> Text {
   manager().get("/items/{id}").text_at("fields.description.value")
