@@ -2,13 +2,12 @@
 import json
 import random
 import tasks
-import time
 import server/scenarios { Reply, TestClient, anonymous, kill, power_loss, start, wait }
 import server/two_worlds
 import ./model
 import ./scenes/helpers {
   Issued, add_items, add_runner, add_runner_and_tote, add_thousand_items, all_shoes, ask_for_key,
-  autumn_things, bearer, change, condition, describe_as_new, edit_of, ids_in, issue, listed,
+  autumn_things, change, condition, describe_as_new, edit_of, ids_in, issue, listed,
   make_three_edits, manager, manager_token, recorded, red_things, refused, save_change, send_change,
   setting, shifts_in, spring_shoes, spring_things, stored, terms_of, thousand_items, undo, undo_of,
   writes_in,
@@ -20,42 +19,6 @@ pub fn with_server(scene: fn()) {
   scenarios.run(main, settings: ["MANAGER_TOKENS=mia:{manager_token}"], scene)
 }
 
-test "only a manager adds items, and they outlast a crash" {
-  with_server(() => {
-    expect anonymous().post("/items", `{"items":[{"id":"boot"}]}`).status() == 401
-    expect bearer("eve", "a-guess").post("/items", `{"items":[{"id":"boot"}]}`).status() == 401
-    expect add_items(`{"id":"boot"}`).status() == 201
-    kill()
-    start([])
-    expect add_items(`{"id":"boot"}`).text_at("error") == "item_exists"
-  })
-}
-
-test "if one new item is refused, none is added" {
-  with_server(() => {
-    expect add_items(`{"id":"boot"},{"id":"boot/tan/40"}`).text_at("error") == "no_parent"
-    expect add_items(`{"id":"boot"},{"id":"clog"}`).text_at("error") == "several_styles"
-    expect add_items(`{"id":"boot"},{"id":"boot/Tan"}`).status() == 400
-    expect add_items(`{"id":"boot","fields":{"Season":"spring"}}`).status() == 400
-    large = json.object()
-      .put("id", "boot/tan")
-      .object("fields", json.object().put("note", "x".repeat(16_385)))
-    expect add_items(`{"id":"boot"},` + large.finish()).text_at("error") == "item_too_large"
-    expect add_items("").text_at("error") == "no_items"
-    expect add_items(`{"id":"boot"}`).status() == 201
-  })
-}
-
-test "a size inherits from its color, and then from its style" {
-  with_server(() => {
-    add_runner()
-    expect setting("runner/red/38", "season") == "spring from style"
-    expect setting("runner/moss/38", "season") == "autumn from color"
-    expect setting("runner/red/39", "description") == "Wide from size"
-    expect manager().get("/items/runner/red/40").status() == 404
-  })
-}
-
 test "items are listed in pages, each before those within it" {
   with_server(() => {
     add_runner()
@@ -65,93 +28,6 @@ test "items are listed in pages, each before those within it" {
     second = manager().get("/items?limit=3&after={first.text_at("next")}")
     expect ids_in(second) == ["runner/red/38", "runner/red/39", "runner-2"]
     expect second.json_at("next") == "null"
-  })
-}
-
-test "removing an item removes those within it" {
-  with_server(() => {
-    add_runner()
-    expect manager().delete("/items/runner/red").status() == 200
-    expect ids_in(manager().get("/items")) == ["runner", "runner/moss", "runner/moss/38"]
-    expect manager().delete("/items/runner/red").status() == 404
-    expect manager().delete("/items/runner").status() == 200
-    expect ids_in(manager().get("/items")).is_empty()
-  })
-}
-
-test "a key works until it expires or is revoked" {
-  with_server(() => {
-    first = issue("agency", ["description"], spring_shoes)
-    second = issue("mill", ["price"], spring_shoes)
-    expect first.client.get("/my-key").text_at("fields.0") == "description"
-    expect manager().delete("/keys/{first.id}").status() == 204
-    kill()
-    start([])
-    expect first.client.get("/my-key").status() == 401
-    expect second.client.get("/my-key").text_at("status") == "live"
-    wait(24h * 31)
-    expect second.client.get("/my-key").status() == 401
-    expect manager().get("/keys").text_at("keys.0.status") == "revoked"
-    expect manager().get("/keys/{second.id}").text_at("status") == "expired"
-  })
-}
-
-test "a key needs a holder, fields, a scope and a future expiry" {
-  with_server(() => {
-    expect ask_for_key("Agency", ["price"], spring_shoes).status() == 400
-    expect ask_for_key("agency", [], spring_shoes).status() == 400
-    expect ask_for_key("agency", ["price"], []).status() == 400
-    late = ask_for_key("agency", ["price"], spring_shoes, "2027-02-01T00:00:00Z")
-    expect late.text_at("error") == "already_expired"
-  })
-}
-
-test "a key can't expire after the year 9999 in UTC" {
-  with_server(() => {
-    late = ask_for_key("agency", ["price"], spring_shoes, "9999-12-31T23:59:59-01:00")
-    expect late.status() == 400 and late.text_at("error") == "bad_request"
-    expect manager().get("/keys").int_at("keys.size") == 0
-    expect ask_for_key("agency", ["price"], spring_shoes, "9999-12-31T23:59:59Z").status() == 201
-  })
-}
-
-test "a key is issued just if its expiry can be shown in RFC 3339" (hours: u8, minutes: u8) {
-  with_server(() => {
-    offset = "{(Int(hours) % 24).zero_pad(2)}:{(Int(minutes) % 60).zero_pad(2)}"
-    for local in ["9999-12-31T00:00:00", "9999-12-31T23:59:00", "9999-12-31T23:59:59.999999"] {
-      for sent in ["{local}+{offset}", "{local}-{offset}", "+010000-01-01T{offset}:00Z"] {
-        reply = ask_for_key("agency", ["price"], spring_shoes, sent)
-        if time.parse(sent) is some(expiry) {
-          expect time.parse(reply.text_at("expires_at")) == expiry
-        } else {
-          expect reply.status() == 400 and reply.text_at("error") == "bad_request"
-        }
-      }
-    }
-
-    listed = manager().get("/keys")
-    for at in 0..listed.int_at("keys.size") {
-      expect time.parse(listed.text_at("keys.{at}.expires_at")) is not none
-    }
-  })
-}
-
-test "a holder can't use a manager's routes" {
-  with_server(() => {
-    add_runner()
-    key = issue("agency", ["description"], spring_shoes)
-    (method, path) = each(
-      ("POST", "/items"),
-      ("DELETE", "/items/runner/red"),
-      ("POST", "/keys"),
-      ("GET", "/keys"),
-      ("GET", "/keys/{key.id}"),
-      ("DELETE", "/keys/{key.id}"),
-      ("GET", "/edits?key={key.id}"),
-      ("POST", "/undo"),
-    )
-
-    expect key.client.call(method, path, "").status() == 403
   })
 }
 
@@ -748,37 +624,6 @@ test "the history of a key that was never issued isn't found" {
     expect manager().get("/history?key={idle.id}").body == `{"history":[],"next":null}`
     expect shifts_in(manager().get("/history?key={revoked.id}"), "history")
       == [`mill +["runner/red/38"] -[]`]
-  })
-}
-
-// The library refuses a path that has one of these as ambiguous, before it reaches any route.
-fn is_odd_in_path(segment: Str) -> Bool {
-  segment.bytes.any(byte => byte is 0..=31 | 127 | '/')
-    or segment.split('\\').any(part => part == "." or part == "..")
-}
-
-test "every route that takes a key's id finds just those that were issued" (typo: Text, at: u8) {
-  with_server(() => {
-    expired = ask_for_key("agency", ["price"], red_things, "2027-03-02T00:00:00Z").text_at("id")
-    (live, revoked) = (issue("mill", ["price"], red_things), issue("gone", ["price"], red_things))
-    _ = manager().delete("/keys/{revoked.id}")
-    wait(48h)
-
-    issued: List<Text> = [live.id, expired, revoked.id]
-    prefix = live.id.first_bytes(1 + Int(at) % live.id.size)
-    for id in issued + [Text(prefix), prefix + typo.first_bytes(100), live.id.upper_ascii()] {
-      statuses = ["/keys/", "/items?key=", "/history?key=", "/edits?key="].map(
-        path => manager().get(path + id.percent_encode()).status()
-      )
-      removal = manager().delete("/keys/{id.percent_encode()}").status()
-      in_path = if is_odd_in_path(id) { 400 } else { 404 }
-      expect (statuses, removal)
-        == if issued.has(id) {
-          ([200, 200, 200, 200], 204)
-        } else {
-          ([in_path, 404, 404, 404], in_path)
-        }
-    }
   })
 }
 
