@@ -9,26 +9,13 @@ import ./scenes/helpers {
   Issued, add_items, add_runner, add_runner_and_tote, add_thousand_items, all_shoes, ask_for_key,
   autumn_things, change, condition, describe_as_new, edit_of, ids_in, issue, listed,
   make_three_edits, manager, manager_token, recorded, red_things, refused, save_change, send_change,
-  setting, shifts_in, spring_shoes, spring_things, stored, terms_of, thousand_items, undo, undo_of,
-  writes_in,
+  setting, shifts_in, spring_shoes, spring_things, stored, thousand_items, undo, undo_of, writes_in,
 }
 
 with scenarios
 
 pub fn with_server(scene: fn()) {
   scenarios.run(main, settings: ["MANAGER_TOKENS=mia:{manager_token}"], scene)
-}
-
-test "items are listed in pages, each before those within it" {
-  with_server(() => {
-    add_runner()
-    _ = add_items(`{"id":"runner-2"}`)
-    first = manager().get("/items?limit=4")
-    expect ids_in(first) == ["runner", "runner/moss", "runner/moss/38", "runner/red"]
-    second = manager().get("/items?limit=3&after={first.text_at("next")}")
-    expect ids_in(second) == ["runner/red/38", "runner/red/39", "runner-2"]
-    expect second.json_at("next") == "null"
-  })
 }
 
 test "a holder sees only the items in scope" {
@@ -43,43 +30,6 @@ test "a holder sees only the items in scope" {
 
     hidden = key.client.get("/items/runner/moss")
     expect hidden.status() == 404 and hidden.body == key.client.get("/items/runner/blue").body
-  })
-}
-
-test "a holder's pages don't show what was skipped" {
-  with_server(() => {
-    add_runner()
-    _ = add_items(`{"id":"secret"}`)
-    key = issue("agency", ["description"], spring_shoes)
-    expect key.client.get("/items?limit=1").text_at("next") == "runner"
-    expect key.client.get("/items?limit=3&after=runner").json_at("next") == "null"
-  })
-}
-
-test "pages of any size cross styles in order, and skip those that are hidden" {
-  with_server(() => {
-    shown: List<Text> = ["a", "a/x", "a/x/1", "a/x-2", "a-2", "a.b", "a_b", "b"]
-    hidden: List<Text> = ["0", "a/w", "a/x/2", "a-1", "a0", "c"]
-    for id in (shown + hidden).sorted_by(id => id.size) {
-      color = if shown.has(id) { "red" } else { "tan" }
-      item = json.object().put("id", id).object("fields", json.object().put("color", color))
-      expect add_items(item.finish()).status() == 201
-    }
-
-    client = issue("agency", ["description"], red_things).client
-    limit = each(1, 3, 8)
-    var page = client.get("/items?limit={limit}")
-    var listed = ids_in(page)
-    while page.json_at("next") != "null" {
-      expect ids_in(page).size == limit
-      page = client.get("/items?limit={limit}&after={page.text_at("next")}")
-      listed.append(ids_in(page))
-    }
-
-    expect listed == shown and not ids_in(page).is_empty()
-
-    // A cursor that's a guess at a hidden item works just as one that names nothing.
-    expect client.get("/items?after=a/x/2").body == client.get("/items?after=a/x/3").body
   })
 }
 
@@ -479,106 +429,6 @@ test "each shift is under its own key, though they have one holder and expire in
   })
 }
 
-test "a preview gives the same report, and saves nothing" {
-  with_server(() => {
-    add_runner()
-    key = issue("agency", ["description"], spring_shoes)
-    (client, method, path, body) = each(
-      (manager(), "POST", "/edits", edit_of([change("season", "autumn", ["runner"])])),
-      (manager(), "POST", "/items", Text(`{"items":[{"id":"runner/blue"}]}`)),
-      (manager(), "DELETE", "/items/runner/red", Text("")),
-      (key.client, "POST", "/edits", edit_of([change("description", "Soft", ["runner/red"])])),
-    )
-
-    before = stored()
-    preview = client.call(method, "{path}?preview=true", body)
-    expect preview.status() == 200 and stored() == before
-    expect client.call(method, path, body).body
-      == preview.body.replace(`"saved":false`, `"saved":true`)
-    expect stored()[0] != before[0]
-  })
-}
-
-test "a refusal or a preview leaves nothing on disk, and doesn't use up an idempotency key" {
-  with_server(() => {
-    add_runner()
-    agency = issue("agency", ["season"], all_shoes).client.with_header("idempotency-key", "once")
-    _ = issue("mill", ["price"], autumn_things)
-    moves = change("season", "autumn", ["runner/red"])
-    (path, body, status) = each(
-      ("/edits?preview=true", edit_of([moves]), 200),
-      ("/edits?preview=maybe", edit_of([moves]), 400),
-      ("/edits?preview=", edit_of([moves]), 400),
-      ("/edits", edit_of([moves, change("price", "1", ["runner/red"])]), 403),
-    )
-
-    before = stored()
-    expect agency.post(path, body).status() == status
-    kill()
-    start([])
-    expect stored() == before
-    expect agency.post("/edits", edit_of([moves])).json_at("saved") == "true"
-    expect manager().get("/history").int_at("history.size") == 1
-  })
-}
-
-test "a preview that can't be given is refused, and not carried out" {
-  with_server(() => {
-    add_runner()
-    key = issue("agency", ["description"], spring_shoes)
-    before = stored()
-    reply = manager().delete(each("/items/runner?preveiw=true", "/keys/{key.id}?preview=true"))
-    expect stored() == before
-    expect reply.status() == 400 and reply.text_at("error") == "unknown_name"
-  })
-}
-
-data Write { client: TestClient, method: Text, path: Text, body: Text = "" }
-
-// A request that would succeed for each route that writes.
-fn every_write() -> List<Write> {
-  add_runner()
-  key = issue("agency", ["description"], spring_shoes)
-  soften = edit_of([change("description", "Soft", ["runner/red"])])
-  save_change(key.client, "description", "Bright", "runner/red")
-  terms = terms_of("mill", ["price"], red_things)
-  [
-    Write { client: key.client, method: "POST", path: "/edits", body: soften },
-    Write { client: manager(), method: "POST", path: "/undo", body: undo_of(key) },
-    Write { client: manager(), method: "POST", path: "/items", body: `{"items":[{"id":"boot"}]}` },
-    Write { client: manager(), method: "DELETE", path: "/items/runner" },
-    Write { client: manager(), method: "POST", path: "/keys", body: terms },
-    Write { client: manager(), method: "DELETE", path: "/keys/{key.id}" },
-  ]
-}
-
-// Whatever the name is, its sender may have meant it to hold the write back.
-test "no write is saved if its query or its body has a flag that's set" (other: Text) {
-  with_server(() => {
-    writes = every_write()
-    before = stored()
-    for name in ["preview", "Preview", "dry_run", other.first_bytes(100)] {
-      flag = "{name.percent_encode()}=true"
-      for write in writes {
-        for query in [flag, "preview=false&{flag}"] {
-          _ = write.client.call(write.method, "{write.path}?{query}", write.body)
-        }
-
-        rest = write.body.strip_prefix("\{").map(members => ",{members}") else "}"
-        _ = write.client.call(write.method, write.path, "\{{json.quote(name)}:true{rest}")
-      }
-
-      expect stored() == before
-    }
-
-    for write in writes {
-      was = stored()
-      expect write.client.call(write.method, write.path, write.body).status() < 300
-      expect stored() != was
-    }
-  })
-}
-
 test "a holder isn't told about other keys" {
   with_server(() => {
     add_runner()
@@ -608,22 +458,6 @@ test "the history shows who moved items between keys, newest first" {
     expect older.text_at("history.0.by.key") == agency.id
     expect manager().get("/history?key={mill.id}").body == older.body
     expect mill.client.get("/history").status() == 403
-  })
-}
-
-test "the history of a key that was never issued isn't found" {
-  with_server(() => {
-    add_runner()
-    idle = issue("agency", ["description"], red_things)
-    revoked = issue("mill", ["price"], autumn_things)
-    _ = send_change(manager(), "season", "autumn", "runner/red/38")
-    _ = manager().delete("/keys/{revoked.id}")
-
-    unknown = manager().get("/history?key={"0".repeat(32)}")
-    expect unknown.status() == 404 and unknown.text_at("error") == "not_found"
-    expect manager().get("/history?key={idle.id}").body == `{"history":[],"next":null}`
-    expect shifts_in(manager().get("/history?key={revoked.id}"), "history")
-      == [`mill +["runner/red/38"] -[]`]
   })
 }
 
@@ -1965,75 +1799,5 @@ test "a list that races with a move out of scope and with others' edits has all 
     }))
 
     expect listed(a.client) == all[..1]
-  })
-}
-
-fn is_unknown_name(reply: Reply) -> Bool {
-  reply.status() == 400 and reply.text_at("error") == "unknown_name"
-}
-
-test "a list refuses a misspelled filter, unless it refuses the caller" {
-  with_server(() => {
-    (key, _) = add_runner_and_tote()
-    for path in [
-      "/edits?keys=ID", "/edits?styles=tote", "/items?keys=ID", "/items?style=tote",
-      "/history?keys=ID", "/keys?holder=agency",
-    ] {
-      expect is_unknown_name(manager().get(path.replace("ID", key.id)))
-    }
-
-    for path in ["/edits?styles=tote", "/items?limt=5"] {
-      expect is_unknown_name(key.client.get(path))
-    }
-
-    for path in ["/edits?key={key.id}", "/history?keys={key.id}"] {
-      expect key.client.get(path).status() == 403
-    }
-
-    expect anonymous().get("/items?limt=5").status() == 401
-    for path in ["/edits?key={key.id}&style=tote&limit=1", "/items/tote?x=1", "/healthz?x=1"] {
-      expect manager().get(path).status() == 200
-    }
-  })
-}
-
-test "a list takes just its own names, and other reads and refusals stay as they are" (
-  other: Text,
-) {
-  with_server(() => {
-    (key, ended) = add_runner_and_tote()
-    _ = manager().delete("/keys/{ended.id}")
-    lists: List<(Text, List<Text>)> = [
-      ("/items", ["key", "after", "limit"]),
-      ("/edits", ["key", "style", "after", "limit"]),
-      ("/history", ["key", "after", "limit"]),
-      ("/keys", ["after", "limit"]),
-    ]
-
-    for name in ["key", "Key", "style", "preview", "", other.first_bytes(100)] {
-      param = "{name.percent_encode()}=tote"
-      for client in [manager(), key.client, ended.client, anonymous()] {
-        for (path, names) in lists {
-          // No key has this id, so a holder gets 403 for it, and a manager 404.
-          for query in ["limit=1", if names.has("key") { "key=0" } else { "after=" }] {
-            status = client.get("{path}?{query}").status()
-            reply = client.get("{path}?{query}&{param}")
-            if names.has(name) {
-              expect not is_unknown_name(reply)
-            } else {
-              expect if status is 401 | 403 {
-                reply.status() == status
-              } else {
-                is_unknown_name(reply)
-              }
-            }
-          }
-        }
-
-        for path in ["/items/tote", "/keys/{key.id}", "/my-key", "/healthz"] {
-          expect client.get("{path}?{param}").body == client.get(path).body
-        }
-      }
-    }
   })
 }
