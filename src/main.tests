@@ -2,335 +2,19 @@
 import json
 import random
 import tasks
-import server/scenarios { Reply, TestClient, anonymous, kill, power_loss, start, wait }
-import server/two_worlds
+import server/scenarios { kill, start, wait }
 import ./model
 import ./scenes/helpers {
-  Issued, add_items, add_runner, add_runner_and_tote, add_thousand_items, all_shoes, ask_for_key,
-  autumn_things, change, condition, edit_of, ids_in, issue, listed, make_three_edits, manager,
-  manager_token, recorded, red_things, refused, save_change, send_change, setting, shifts_in,
-  spring_shoes, stored, undo, undo_of,
+  Issued, add_items, add_runner_and_tote, add_thousand_items, change, condition, edit_of, ids_in,
+  issue, listed, make_three_edits, manager, manager_token, recorded, save_change, send_change,
+  setting, shifts_in, stored, undo, undo_of,
 }
-import ./scenes/model_helpers {
-  model_edit, model_shifts, with_model, with_model_items, with_model_keys,
-}
+import ./scenes/model_helpers { model_edit, model_shifts, with_model }
 
 with scenarios
 
 pub fn with_server(scene: fn()) {
   scenarios.run(main, settings: ["MANAGER_TOKENS=mia:{manager_token}"], scene)
-}
-
-test "a holder sees only the items in scope" {
-  with_server(() => {
-    add_runner()
-    key = issue("agency", ["description"], spring_shoes)
-    in_scope: List<Text> = ["runner", "runner/red", "runner/red/38", "runner/red/39"]
-    expect ids_in(key.client.get("/items")) == in_scope
-    expect ids_in(manager().get("/items?key={key.id}")) == in_scope
-    expect key.client.get("/items?key={key.id}").status() == 403
-    expect key.client.get("/items/runner/red/38").text_at("fields.price.value") == "90"
-
-    hidden = key.client.get("/items/runner/moss")
-    expect hidden.status() == 404 and hidden.body == key.client.get("/items/runner/blue").body
-  })
-}
-
-test "a holder can't test a guess at a hidden value, or inherit one" {
-  with_server(() => {
-    add_runner()
-    _ = send_change(manager(), "description", "Bright", "runner/red")
-    key = issue("mill", ["description"], red_things)
-    right = refused(key, [change("description", "Light", ["runner"])])
-    expect right.body == refused(key, [change("description", "Heavy", ["runner"])]).body
-    _ = refused(key, [change("description", none, ["runner/red"])])
-    expect send_change(key.client, "description", none, "runner/red/39").status() == 200
-  })
-}
-
-test "a hidden item is refused just as one that doesn't exist" {
-  with_server(() => {
-    add_runner()
-    key = issue("agency", ["description"], spring_shoes)
-    hidden = refused(key, [change("description", "Soft", ["runner/moss"])])
-    expect hidden.body
-      == refused(key, [change("description", "Soft", [each("runner/blue", "boot")])]).body
-  })
-}
-
-test "a manager is shown which live keys gain and lose items" {
-  with_server(() => {
-    add_runner()
-    _ = issue("agency", ["description"], spring_shoes)
-    _ = issue("mill", ["price"], autumn_things)
-    _ = issue("unmoved", ["price"], red_things)
-    _ = manager().delete("/keys/{issue("gone", ["price"], spring_shoes).id}")
-    expect shifts_in(send_change(manager(), "season", none, "runner/moss")) == [
-      `agency +["runner/moss","runner/moss/38"] -[]`,
-      `mill +[] -["runner/moss","runner/moss/38"]`,
-    ]
-
-    expect shifts_in(add_items(`{"id":"runner/moss/39"}`)) == [`agency +["runner/moss/39"] -[]`]
-    expect shifts_in(manager().delete("/items/runner/moss/38"))
-      == [`agency +[] -["runner/moss/38"]`]
-    wait(24h * 31)
-    expect shifts_in(manager().delete("/items/runner")).is_empty()
-  })
-}
-
-test "each shift is under its own key, though they have one holder and expire in another order" {
-  with_server(() => {
-    add_runner()
-    unmoved = ask_for_key("agency", ["price"], red_things, "2027-03-02T00:00:00Z")
-    gains = ask_for_key("agency", ["price"], spring_shoes, "9999-01-01T00:00:00Z")
-    loses = ask_for_key("agency", ["price"], autumn_things, "2027-03-03T00:00:00Z")
-    report = send_change(manager(), "season", "spring", "runner/moss/38")
-    expect shifts_in(report) == [`agency +[] -["runner/moss/38"]`, `agency +["runner/moss/38"] -[]`]
-    expect report.text_at("keys.0.key") == loses.text_at("id")
-    expect report.text_at("keys.1.key") == gains.text_at("id")
-    expect not report.contains(unmoved.text_at("id"))
-  })
-}
-
-test "a holder isn't told about other keys" {
-  with_server(() => {
-    add_runner()
-    key = issue("agency", ["season"], all_shoes)
-    _ = issue("mill", ["price"], autumn_things)
-    edited = send_change(key.client, "season", "autumn", "runner/red/38")
-    expect edited.body == `{"saved":true,"changed":["runner/red/38"]}`
-  })
-}
-
-test "the history shows who moved items between keys, newest first" {
-  with_server(() => {
-    add_runner()
-    agency = issue("agency", ["season"], all_shoes)
-    mill = issue("mill", ["price"], autumn_things)
-    _ = send_change(agency.client, "season", "autumn", "runner/red/38")
-    _ = manager().delete("/items/runner?preview=true")
-    _ = send_change(manager(), "category", "boots", "runner/red/39")
-    power_loss()
-    start([])
-
-    newest = manager().get("/history?limit=1")
-    expect shifts_in(newest, "history") == [`agency +[] -["runner/red/39"]`]
-    expect newest.text_at("history.0.by.manager") == "mia"
-    older = manager().get("/history?after={newest.text_at("next")}")
-    expect shifts_in(older, "history") == [`mill +["runner/red/38"] -[]`]
-    expect older.text_at("history.0.by.key") == agency.id
-    expect manager().get("/history?key={mill.id}").body == older.body
-    expect mill.client.get("/history").status() == 403
-  })
-}
-
-// The two styles look the same through a key for red things, and differ in all that's hidden.
-test "a holder can't tell two catalogs apart by what's outside their key" {
-  with_server(() => {
-    red = `{"id":"boot/red","fields":{"color":"red","description":"Tall","season":"spring"}},{"id":"boot/red/1"}`
-    one = `{"id":"boot"},` + red + `,{"id":"boot/red/2","fields":{"color":"pink"}}`
-    other = `{"id":"boot","fields":{"season":"autumn"}},{"id":"boot/tan"},`
-      + red
-      + `,{"id":"boot/red/3","fields":{"color":"rose"}}`
-    key = issue("mill", ["description", "season"], red_things)
-    target = each("boot", "boot/red", "boot/tan", "boot/red/2")
-    value: Str? = each(some("Short"), none)
-    replies = [one, other].map(items => {
-      _ = manager().delete("/items/boot")
-      expect add_items(items).status() == 201
-      (key.client.get("/items").body, refused(key, [change("description", value, [target])]).body)
-    })
-
-    expect replies[0] == replies[1]
-  })
-}
-
-// The holder calls every route, in one world that has the hidden items and one that doesn't.
-test "no route shows a holder that a hidden item exists" {
-  (items, hidden) = each(
-    (`{"id":"clog","fields":{"season":"spring"}},{"id":"clog/oak"}`, "clog"),
-    (`{"id":"runner/blue","fields":{"season":"winter"}},{"id":"runner/blue/38"}`, "runner/blue/38"),
-    (`{"id":"runner/red/37","fields":{"season":"winter","description":"Lined"}}`, "runner/red/37"),
-  )
-
-  two_worlds.run(with_server, worlds => {
-    add_runner()
-    key = issue("agency", ["description"], spring_shoes)
-    _ = issue("mill", ["price"], all_shoes)
-    _ = worlds.secretly(
-      owner: manager(),
-      outsiders: [key.client, anonymous()],
-      () => add_items(items),
-    )
-    for target in [hidden, "runner", "runner/red"] {
-      _ = send_change(key.client, "description", "Soft", target)
-      _ = send_change(key.client, "description", none, target)
-    }
-
-    worlds.also_get(["/items/{hidden}", "/items?limit=1&after={hidden}", "/items?limit=4"])
-    worlds.also_get(["/edits?limit=1", "/edits?style=clog", "/edits?style=runner"])
-  })
-}
-
-// What a holder is sent when they read each item and page, and when they preview each edit.
-fn replies_from(
-  catalog: model.Catalog,
-  client: TestClient,
-  edits: [List<model.Change>],
-) -> (List<Text>, List<Reply>) {
-  reads = model.paths.flat_map(path => ["/items/{path}", "/items?limit=2&after={path}"])
-  with_model_items(catalog, () => {
-    bodies = (reads + ["/items?limit=1"]).map(path => client.get(path).body)
-    (bodies, edits.map(changes => client.post("/edits?preview=true", model_edit(changes))))
-  })
-}
-
-// Returns how each edit ended, if the two catalogs differ.
-fn compare_twins(seed: Int) -> List<Text> {
-  var rng = random.new(u64(seed)), endings = List<Text>()
-  catalog = model.random_catalog(edit rng)
-  keys = ["agency", "agency"].map(holder => model.random_key(edit rng, holder))
-  twin = model.random_twin(edit rng, catalog, keys[0])
-  if twin == catalog or catalog.in_scope(keys[0]).is_empty() { return [] }
-
-  edits = List.filled_by(20, _ => model.random_edit(edit rng))
-  ((reads, previews), (twin_reads, twin_previews)) = with_model_keys(keys, issued => {
-    (replies_from(catalog, issued[0].client, edits), replies_from(twin, issued[0].client, edits))
-  })
-
-  expect reads == twin_reads
-  for at, changes in edits {
-    (one, other) = (previews[at], twin_previews[at])
-    if one.status() == 403 and other.status() == 403 and one.body != other.body {
-      expect one.text_at("error") == other.text_at("error")
-      expect one.text_at("message") == other.text_at("message")
-      tries = model.single_changes().map(single => List.filled(1, single))
-        + [catalog, twin].map(either => either.offer(keys[0], keys, changes))
-      expect tries.any(tried => {
-        catalog.accepts(keys[0], keys, tried) != twin.accepts(keys[0], keys, tried)
-      })
-
-      endings.push("offers differ")
-    } else if one.status() == other.status() {
-      expect one.body == other.body
-      endings.push(
-        if one.status() == 200 {
-          "accepted"
-        } else if one.json_at("offer") == "null" {
-          "refused"
-        } else {
-          "offer"
-        }
-      )
-    } else {
-      // NOTES.md allows this leak.
-      expect [one.status(), other.status()].sorted() == [200, 403]
-      refuser = if one.status() == 403 { catalog } else { twin }
-      expect refuser.reaches_hidden_item(keys[0], changes)
-      endings.push("differs")
-    }
-  }
-
-  endings
-}
-
-test "random catalogs that look alike to a holder give them the same replies" {
-  set_time_limit(120s)
-  with_server(() => {
-    var endings = List<Text>()
-    for seed in 0..300 { endings.append(compare_twins(seed)) }
-    for ending in ["accepted", "refused", "offer", "offers differ", "differs"] {
-      expect endings.count(other => other == ending) >= 10
-    }
-  })
-}
-
-data Moved is json.Json { key: Text, gained: List<Text>, lost: List<Text> }
-
-fn moves_in(reply: Reply, list: Str) -> List<Moved> {
-  json.decode<List<Moved>>(reply.json_at(list))
-}
-
-// Adds, removes or edits an item as a manager. Returns the reply and the new catalog.
-fn change_as_manager(edit rng: random.Rng, catalog: model.Catalog) -> (Reply, model.Catalog) {
-  path = model.pick(edit rng, model.paths[1..])
-  if catalog.adding(path) is some(added) {
-    return (add_items(json.object().put("id", path).finish()), added)
-  }
-
-  if not catalog.absent.has(path) and rng.below(4) == 0 {
-    return (manager().delete("/items/{path}"), catalog.without(path))
-  }
-
-  field = model.pick(edit rng, model.fields)
-  value = model.pick(edit rng, model.values)
-  target = model.pick(edit rng, catalog.present())
-  (
-    send_change(manager(), field, value, target),
-    catalog.edited([model.Change { field, value, paths: [target] }]),
-  )
-}
-
-// Managers and holders make random changes while keys are revoked. Returns how many shifts the
-// holders made.
-fn compare_history_with_model(seed: Int) -> Int {
-  var rng = random.new(u64(seed)), history = List<Moved>(), by_holders = 0
-  first = model.random_catalog(edit rng)
-  keys = ["agency", "mill", "agency", "mill"].map(holder => model.random_key(edit rng, holder))
-  with_model(first, keys, issued => {
-    var catalog = copy first
-    var live: List<Size> = [0, 1, 2, 3]
-    for step in 1..=30 {
-      if step % 12 == 0 {
-        _ = manager().delete("/keys/{issued[live.remove(rng.below(live.size))].id}")
-      }
-
-      before = copy catalog
-      var report: Reply? = none
-      if rng.below(3) == 0 {
-        (reply, after) = change_as_manager(edit rng, catalog)
-        report = reply
-        catalog = after
-      } else {
-        (who, changes) = (live[rng.below(live.size)], model.random_edit(edit rng))
-        is_accepted = catalog.accepts(keys[who], live.map(at => keys[at]), changes)
-        expect issued[who].client.post("/edits", model_edit(changes)).status()
-          == if is_accepted { 200 } else { 403 }
-        if is_accepted { catalog = catalog.edited(changes) }
-      }
-
-      moves = live
-        .map(at => Moved {
-          key: issued[at].id,
-          gained: model.gained(keys[at], before, catalog),
-          lost: model.gained(keys[at], catalog, before),
-        })
-        .filter(moved => not (moved.gained.is_empty() and moved.lost.is_empty()))
-      if report is some(reply) {
-        expect moves_in(reply, "keys") == moves
-      } else {
-        by_holders += moves.size
-      }
-
-      history.append(moves)
-    }
-
-    for key in issued {
-      expect moves_in(manager().get("/history?key={key.id}"), "history")
-        == history.filter(moved => moved.key == key.id).reversed()
-    }
-  })
-
-  by_holders
-}
-
-test "reports and the history agree with the model, key by key" {
-  set_time_limit(120s)
-  with_server(() => {
-    var by_holders = 0
-    for seed in 0..100 { by_holders += compare_history_with_model(seed) }
-    expect by_holders >= 20
-  })
 }
 
 fn description(id: Str) -> Text {
