@@ -6,8 +6,9 @@ import server/scenarios { TestClient }
 import ../main { with_server }
 import ../model
 import ./helpers {
-  add_items, add_runner, all_shoes, autumn_things, change, condition, edit_of, ids_in, issue,
-  manager, recorded, red_things, refused, send_change, setting, shifts_in, spring_shoes, stored,
+  add_items, add_runner, all_shoes, autumn_things, change, condition, describe_as_new, edit_of,
+  ids_in, issue, issue_then_add_tote, manager, recorded, red_things, refused, save_change,
+  send_change, setting, shifts_in, spring_shoes, stored,
 }
 import ./model_helpers { model_edit, model_shifts, with_model }
 
@@ -236,6 +237,20 @@ test "an edit that races with a revocation lands before it or not at all" {
 
     expect seen == ["200", "Soft from color"] or seen == ["401", "Light from style"]
     expect setting("runner/red", "description") == seen[1]
+  })
+}
+
+test "a repeated edit gets its first reply, even once its item has left the key" {
+  with_server(() => {
+    key = issue_then_add_tote()
+    once = key.client.with_header("idempotency-key", "k1")
+    first = send_change(once, "description", "New", "tote")
+    expect first.body == `{"saved":true,"changed":["tote"]}`
+    save_change(manager(), "season", "autumn", "tote")
+    repeat = send_change(once, "description", "New", "tote")
+    expect repeat.status() == 200 and repeat.body == first.body
+    expect refused(key, [describe_as_new(["tote"])]).text_at("error") == "out_of_scope"
+    expect recorded("key={key.id}") == [`tote description: "Bag" to "New"`]
   })
 }
 

@@ -41,6 +41,14 @@ pub fn add_runner_and_tote() -> (Issued, Issued) {
   (issue("agency", fields, spring_things), issue("mill", fields, spring_things))
 }
 
+// Issues a key for spring descriptions, and only then adds a style, which the key gains.
+pub fn issue_then_add_tote() -> Issued {
+  key = issue("agency", ["description"], spring_things)
+  tote = add_items(`{"id":"tote","fields":{"season":"spring","description":"Bag"}}`)
+  expect tote.status() == 201
+  key
+}
+
 pub fn thousand_items(style: Str) -> List<Text> {
   List.filled_by(1_000, at => if at == 0 { Text(style) } else { "{style}/{at}" })
 }

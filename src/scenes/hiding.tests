@@ -5,8 +5,8 @@ import server/two_worlds
 import ../main { with_server }
 import ../model
 import ./helpers {
-  add_items, add_runner, all_shoes, autumn_things, change, ids_in, issue, manager, red_things,
-  refused, send_change, spring_shoes,
+  add_items, add_runner, all_shoes, autumn_things, change, ids_in, issue, issue_then_add_tote,
+  manager, red_things, refused, send_change, spring_shoes,
 }
 import ./model_helpers { model_edit, with_model_items, with_model_keys }
 
@@ -86,6 +86,20 @@ test "a holder sees only the items in scope" {
 
     hidden = key.client.get("/items/runner/moss")
     expect hidden.status() == 404 and hidden.body == key.client.get("/items/runner/blue").body
+  })
+}
+
+test "a holder reads every field of an item in scope, even one from a hidden style" {
+  with_server(() => {
+    key = issue_then_add_tote()
+    added = add_items(`
+      {"id":"coat","fields":{"season":"autumn","cost":"12"}},
+      {"id":"coat/red","fields":{"season":"spring"}}
+      `)
+    expect added.status() == 201
+    expect key.client.get("/items/coat").status() == 404
+    expect key.client.get("/items/coat/red").json_at("fields.cost")
+      == `{"value":"12","from":"style"}`
   })
 }
 

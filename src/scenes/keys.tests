@@ -2,7 +2,10 @@
 import time
 import server/scenarios { kill, start, wait }
 import ../main { with_server }
-import ./helpers { add_runner, ask_for_key, issue, manager, red_things, spring_shoes }
+import ./helpers {
+  add_items, add_runner, ask_for_key, ids_in, issue, issue_then_add_tote, manager, red_things,
+  shifts_in, spring_shoes, spring_things, terms_of,
+}
 
 with scenarios
 
@@ -26,6 +29,31 @@ test "a key works until it expires or is revoked" {
     expect second.client.get("/my-key").status() == 401
     expect manager().get("/keys").text_at("keys.0.status") == "revoked"
     expect manager().get("/keys/{second.id}").text_at("status") == "expired"
+  })
+}
+
+test "a key can be revoked twice, and a manager can still look through it" {
+  with_server(() => {
+    key = issue_then_add_tote()
+    for _ in 0..2 { expect manager().delete("/keys/{key.id}").status() == 204 }
+    expect add_items(`{"id":"clog","fields":{"season":"spring"}}`).status() == 201
+    expect add_items(`{"id":"coat","fields":{"season":"autumn"}}`).status() == 201
+    expect ids_in(manager().get("/items?key={key.id}")) == ["clog", "tote"]
+    expect shifts_in(manager().get("/history?key={key.id}"), "history") == [`agency +["tote"] -[]`]
+    expect manager().get("/my-key").status() == 404
+  })
+}
+
+test "a repeated request for a key issues no other, and doesn't show the token again" {
+  with_server(() => {
+    _ = issue_then_add_tote()
+    once = manager().with_header("idempotency-key", "k2")
+    terms = terms_of("agency", ["description"], spring_things)
+    first = once.post("/keys", terms)
+    expect first.status() == 201
+    repeat = once.post("/keys", terms)
+    expect repeat.status() == 409 and not repeat.contains(first.text_at("token"))
+    expect manager().get("/keys").int_at("keys.size") == 2
   })
 }
 

@@ -3,8 +3,8 @@ import json
 import server/scenarios { Reply, anonymous }
 import ../main { with_server }
 import ./helpers {
-  add_items, add_runner, add_runner_and_tote, autumn_things, ids_in, issue, manager, red_things,
-  send_change, shifts_in, spring_shoes,
+  add_items, add_runner, add_runner_and_tote, autumn_things, ids_in, issue, issue_then_add_tote,
+  manager, red_things, send_change, shifts_in, spring_shoes,
 }
 
 with scenarios
@@ -141,5 +141,26 @@ test "the history of a key that was never issued isn't found" {
     expect manager().get("/history?key={idle.id}").body == `{"history":[],"next":null}`
     expect shifts_in(manager().get("/history?key={revoked.id}"), "history")
       == [`mill +["runner/red/38"] -[]`]
+  })
+}
+
+test "a blank or unknown key isn't found, except that a blank one doesn't filter the history" {
+  with_server(() => {
+    _ = issue_then_add_tote()
+    history = manager().get("/history")
+    expect history.int_at("history.size") == 1
+    expect manager().get("/history?key=").body == history.body
+
+    (path, message) = each(
+      ("/items?key=", "it wasn't found"),
+      ("/items?key=nope", "it wasn't found"),
+      ("/history?key=nope", "it wasn't found"),
+      ("/edits?key=", "that key was never issued"),
+      ("/edits?key=nope", "that key was never issued"),
+    )
+
+    reply = manager().get(path)
+    expect reply.status() == 404 and reply.text_at("error") == "not_found"
+    expect reply.text_at("message") == message
   })
 }

@@ -259,6 +259,21 @@ test "an offer drops a field whose hidden heir would be found by a value that an
   })
 }
 
+test "with no probe for a hidden heir there's no offer, though a part would be accepted" {
+  with_server(() => {
+    _ = add_items(`
+      {"id":"t","fields":{"season":"spring","brand":"acme"}},
+      {"id":"t/moss","fields":{"season":"autumn","description":"Own"}}
+      `)
+    branded = condition("brand", "none_of", [""])
+    key = issue("agency", ["brand", "description"], spring_things + [branded])
+    _ = issue("agency", ["description"], [condition("brand", "one_of", ["nike"])])
+    reply = refused(key, [change("brand", "nike", ["t"]), describe_as_new(["t"])])
+    expect reply.text_at("error") == "widens_scope" and reply.json_at("offer") == "null"
+    expect send_change(key.client, "description", "New", "t").status() == 200
+  })
+}
+
 test "offers agree with the model, whichever values a holder's keys list" {
   set_time_limit(120s)
   with_server(() => {

@@ -7,8 +7,8 @@ import ../main { with_server }
 import ../model
 import ./helpers {
   Issued, add_items, add_runner_and_tote, add_thousand_items, change, condition, edit_of, ids_in,
-  issue, listed, make_three_edits, manager, recorded, save_change, send_change, setting, shifts_in,
-  stored, undo, undo_of,
+  issue, issue_then_add_tote, listed, make_three_edits, manager, recorded, save_change, send_change,
+  setting, shifts_in, spring_things, stored, undo, undo_of,
 }
 import ./model_helpers { model_edit, model_shifts, with_model }
 
@@ -183,6 +183,18 @@ test "a manager keeps a key's text by setting it again" {
     expect recorded()[0] == `tote description: "New" to "New"`
     _ = undo(a)
     expect description("runner") == "Old" and description("tote") == "New"
+  })
+}
+
+test "a holder's second key keeps a text through an undo of the first" {
+  with_server(() => {
+    first = issue_then_add_tote()
+    second = issue("agency", ["description"], spring_things)
+    for key in [first, second] { save_change(key.client, "description", "New", "tote") }
+    expect undo(first).body == `{"saved":true,"changed":[],"keys":[],"undone":1}`
+    expect description("tote") == "New"
+    expect undo(second).body == `{"saved":true,"changed":["tote"],"keys":[],"undone":1}`
+    expect description("tote") == "Bag"
   })
 }
 
