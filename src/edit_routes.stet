@@ -108,10 +108,10 @@ fn edit_as_holder(
 
   // It's accepted only if some of the key's allowance is left, and pays for what it adds.
   claim if succeeds and result is :accepted(_) and tx.role != manager_role {
-    (old state).spent_by(tx.user_id) < allowance
-      and (old state).record.written_by(tx.user_id) < max_written
-      and (old state).history.added_by(tx.user_id) < max_history
-      and state.spent_by(tx.user_id) - (old state).spent_by(tx.user_id)
+    (old state).catalog_bytes_added_by(tx.user_id) < allowance
+      and (old state).record.bytes_added_by(tx.user_id) < max_written
+      and (old state).history.bytes_added_by(tx.user_id) < max_history
+      and state.catalog_bytes_added_by(tx.user_id) - (old state).catalog_bytes_added_by(tx.user_id)
         == max(state.style(code).weight() - (old state).style(code).weight(), 0)
   }
 

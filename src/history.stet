@@ -78,7 +78,7 @@ pub fn History.record(edit self, change_id: Str, at: Moment, by: Author, shifts:
 
   // A key pays for each entry that it adds, and for nobody else's.
   claim every id: Text {
-    @added_by(id) - (old self).added_by(id)
+    @bytes_added_by(id) - (old self).bytes_added_by(id)
       == if by == :key(id) {
         shifts.sum(shift => 100 + 10 * (shift.gained.size + shift.lost.size))
       } else {
@@ -111,11 +111,11 @@ pub fn History.record(edit self, change_id: Str, at: Moment, by: Author, shifts:
 
   @changes.insert(change_id, ChangeRow { at, by, items: positions.keys() })
   if by is :key(id) {
-    @totals.put(id, @added_by(id) + shifts.sum(shift => shift.weight()))
+    @totals.put(id, @bytes_added_by(id) + shifts.sum(shift => shift.weight()))
   }
 }
 
-pub fn History.added_by(self, key_id: Str) -> Int { @totals.get(key_id) else 0 }
+pub fn History.bytes_added_by(self, key_id: Str) -> Int { @totals.get(key_id) else 0 }
 
 spec fn is_numbered(positions: Map<ItemId, Size>) -> Bool {
   every id, at in positions { at < positions.size and positions.keys()[at] == id }
@@ -133,7 +133,7 @@ fn positions_of(edit positions: Map<ItemId, Size>, ids: [ItemId]) -> List<Size> 
   found
 }
 
-pub fn History.changes_made_with(self, key_id: Str) -> Int {
+pub fn History.changes_added_by(self, key_id: Str) -> Int {
   @changes.count_by(it => it.by_key, key_id)
 }
 

@@ -39,5 +39,5 @@ test "a key pays for the entries that its own edits add" {
   history.record("2", Moment.epoch(), :manager("a"), shifts)
   history.record("3", Moment.epoch(), :key("a"), [])
   history.record("4", Moment.epoch(), :key("a"), shifts[2..])
-  expect (history.added_by("a"), history.added_by("b")) == (460, 0)
+  expect (history.bytes_added_by("a"), history.bytes_added_by("b")) == (460, 0)
 }

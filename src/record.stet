@@ -147,10 +147,10 @@ pub fn Record.add(edit self, at: Moment, by: Author, code: Code, proposed: Edit,
   }
 
   @edits.insert(@last_step, EditRow { at, by, style: code, named })
-  if by is :key(id) { @totals.put(id, @written_by(id) + weight) }
+  if by is :key(id) { @totals.put(id, @bytes_added_by(id) + weight) }
 }
 
-pub fn Record.written_by(self, key_id: Str) -> Int { @totals.get(key_id) else 0 }
+pub fn Record.bytes_added_by(self, key_id: Str) -> Int { @totals.get(key_id) else 0 }
 
 fn fields_by_item(proposed: Edit) -> List<(ItemId, List<Code>)> {
   claim every item: ItemId {

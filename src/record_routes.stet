@@ -148,12 +148,12 @@ fn undo_in(edit state: State, edit tx: Tx, mode: Mode, key_id: Str, codes: [Code
 
   claim identical(state.keys, (old state).keys) and identical(state.spent, (old state).spent)
   claim every id: Text {
-    state.record.written_by(id) == (old state).record.written_by(id)
+    state.record.bytes_added_by(id) == (old state).record.bytes_added_by(id)
   }
 
   claim if (old tx).role == manager_role {
     every id: Text {
-      state.history.added_by(id) == (old state).history.added_by(id)
+      state.history.bytes_added_by(id) == (old state).history.bytes_added_by(id)
     }
   }
 

@@ -86,14 +86,14 @@ pub fn save(edit state: State, edit tx: Tx, mode: Mode, code: Code, take after: 
 
   // A holder's key pays for what the style grows by, and gets nothing back if it shrinks.
   claim state.spent.differs_only_at((old state).spent, tx.user_id)
-  claim state.spent_by(tx.user_id) - (old state).spent_by(tx.user_id)
+  claim state.catalog_bytes_added_by(tx.user_id) - (old state).catalog_bytes_added_by(tx.user_id)
     == if tx.role == manager_role { 0 } else { max((old after).weight() - was.weight(), 0) }
 
   claim tx.saves_nothing() == (mode.preview or (old tx).saves_nothing())
   claim result.saved == not mode.preview
 
   if tx.role != manager_role {
-    state.spend(tx.user_id, after.weight() - state.style(code).weight())
+    state.count_catalog_bytes(tx.user_id, after.weight() - state.style(code).weight())
   }
 
   var styles: Styles = Map()
@@ -148,7 +148,7 @@ pub fn save_all(edit state: State, edit tx: Tx, mode: Mode, take styles: Styles)
   // A manager's change counts toward no key's limit on history.
   claim if (old tx).role == manager_role {
     every id: Text {
-      state.history.added_by(id) == (old state).history.added_by(id)
+      state.history.bytes_added_by(id) == (old state).history.bytes_added_by(id)
     }
   }
 
@@ -267,20 +267,20 @@ fn effects_on_keys(state: State, now: Moment, styles: Styles) -> (List<ItemId>, 
 // Limits what one key can add to the styles, and to the record and the history, which are never
 // pruned.
 pub fn check_quota(state: State, key_id: Str, limit: Int = 100_000) {
-  claim if state.spent_by(key_id) >= 32 << 20 { fails }
-  claim if state.record.written_by(key_id) >= 128 << 20 { fails }
-  claim if state.history.added_by(key_id) >= 128 << 20 { fails }
+  claim if state.catalog_bytes_added_by(key_id) >= 32 << 20 { fails }
+  claim if state.record.bytes_added_by(key_id) >= 128 << 20 { fails }
+  claim if state.history.bytes_added_by(key_id) >= 128 << 20 { fails }
 
-  if state.spent_by(key_id) >= allowance {
+  if state.catalog_bytes_added_by(key_id) >= allowance {
     fail error.conflict("this key has stored too much, so ask for a new one", code: "key_used_up")
   }
 
-  if state.record.written_by(key_id) >= max_written {
+  if state.record.bytes_added_by(key_id) >= max_written {
     fail error.conflict("this key has written too much, so ask for a new one", code: "key_used_up")
   }
 
-  if state.history.changes_made_with(key_id) >= limit
-      or state.history.added_by(key_id) >= max_history {
+  if state.history.changes_added_by(key_id) >= limit
+      or state.history.bytes_added_by(key_id) >= max_history {
     fail error.conflict(
       "this key has moved too many items, so ask for a new one",
       code: "key_used_up",

@@ -91,10 +91,10 @@ pub fn State.put_style(edit self, code: Code, take style: Style) {
   if style.items.is_empty() { @styles.remove(code) } else { @styles.put(code, style) }
 }
 
-pub fn State.spent_by(self, key_id: Str) -> Int { @spent.get(key_id) else 0 }
+pub fn State.catalog_bytes_added_by(self, key_id: Str) -> Int { @spent.get(key_id) else 0 }
 
-pub fn State.spend(edit self, key_id: Str, amount: Int) {
-  if amount > 0 { @spent.put(key_id, @spent_by(key_id) + amount) }
+pub fn State.count_catalog_bytes(edit self, key_id: Str, amount: Int) {
+  if amount > 0 { @spent.put(key_id, @catalog_bytes_added_by(key_id) + amount) }
 }
 
 // The key with this id, if it's live. Claims use this, and not `is_live` or an index.
@@ -241,10 +241,10 @@ pub State is saved_state.Stored {
     proved require kept_within_key
 
     // By these two, one key can add no more than its allowance, and the edit that reaches it.
-    was_spent = before.spent_by(tx.user_id)
+    was_spent = before.catalog_bytes_added_by(tx.user_id)
     is_usable = was_spent < allowance
-      and before.record.written_by(tx.user_id) < max_written
-      and before.history.added_by(tx.user_id) < max_history
+      and before.record.bytes_added_by(tx.user_id) < max_written
+      and before.history.bytes_added_by(tx.user_id) < max_history
     has_allowance = is_usable
       or (styles.all_changes(before.styles, (_, _, _) => false)
         and history.has_same_shifts(before.history))
@@ -252,7 +252,7 @@ pub State is saved_state.Stored {
     proved require kept_has_allowance
 
     growth = styles.total_change(before.styles, Style.weight)
-    is_paid = i128(after.spent_by(tx.user_id)) - was_spent == max(growth, 0)
+    is_paid = i128(after.catalog_bytes_added_by(tx.user_id)) - was_spent == max(growth, 0)
     tx.guard_rule("a holder pays for what they add", is_paid)
   }
 }

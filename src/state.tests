@@ -62,7 +62,7 @@ fn put_boot(edit state: State, style: Style) {
 fn holder_may_save(before: State, style: Style) -> Bool {
   is_allowed(before, holder_role, state => {
     growth = max(style.weight() - before.style("boot").weight(), 0)
-    state.spent.put("red-key", before.spent_by("red-key") + growth)
+    state.spent.put("red-key", before.catalog_bytes_added_by("red-key") + growth)
     put_boot(edit state, style)
   })
 }
