@@ -41,7 +41,8 @@ pub fn Style.is_well_formed(self, code: Code) -> Bool {
   @items.all((id, fields) => id.style_code() == code and @has_parent_of(id) and fits(fields))
 }
 
-// How much of a key's allowance the items' own values take. Even an empty one takes memory.
+// The bytes that the items' own values count as, toward a key's limit. Even an empty one takes
+// memory.
 pub fn Style.weight(self) -> Int {
   @items.map((_, fields) => fields.map((_, value) => value.size + 100).sum()).sum()
 }

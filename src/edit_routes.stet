@@ -9,10 +9,11 @@ import ./catalog { Style }
 import ./edits { Change, Edit, is_applied }
 import ./history { Author }
 import ./ids { Code, ItemId }
+import ./key_limits
 import ./record { Record }
 import ./reports { Mode, Report }
 import ./scope { is_in_scope }
-import ./state { State, allowance, database, manager_role, max_history, max_written }
+import ./state { State, database, manager_role }
 import ./verdicts { Reason, Refusal }
 
 pub fn add_routes(edit router: http.Router<Text>) {
@@ -106,17 +107,15 @@ fn edit_as_holder(
     )
   }
 
-  // It's accepted only if some of the key's allowance is left, and pays for what it adds.
+  // It's accepted only if the key has bytes left, and pays for what it adds to the catalog.
   claim if succeeds and result is :accepted(_) and tx.role != manager_role {
-    (old state).catalog_bytes_added_by(tx.user_id) < allowance
-      and (old state).record.bytes_added_by(tx.user_id) < max_written
-      and (old state).history.bytes_added_by(tx.user_id) < max_history
+    key_limits.has_bytes_left(old state, tx.user_id)
       and state.catalog_bytes_added_by(tx.user_id) - (old state).catalog_bytes_added_by(tx.user_id)
         == max(state.style(code).weight() - (old state).style(code).weight(), 0)
   }
 
   // Unless the key is used up, the answer is its verdict on the stored style.
-  claim if fails { reports.check_quota failed _ }
+  claim if fails { key_limits.check failed _ }
   claim if succeeds and (old state).access(tx.user_id, tx.now) is some(access) {
     match (result, verdicts.judge(access, proposed, (old state).style(code))) {
       (:accepted(_), :accepted(_)) => true
@@ -133,7 +132,7 @@ fn edit_as_holder(
       and every id in report.changed { is_in_scope(key.scope, (old state).style(code), id) }
   }
 
-  reports.check_quota(state, tx.user_id)
+  key_limits.check(state, tx.user_id)
   access = state.access(tx.user_id, tx.now) else panic("check_caller found the key live")
   before = state.style(code)
   match verdicts.judge(access, proposed, before) {

@@ -1,5 +1,4 @@
 // Every route that changes items saves them here, so that managers learn what that did to the keys.
-import error
 import json { Json }
 import server/http
 import server/saved_state { Tx }
@@ -8,7 +7,7 @@ import ./effects { Effects, Shift, is_changed }
 import ./history { Author, History, KeyShift }
 import ./ids { Code, ItemId, in_order, is_in_order }
 import ./scope { Scope, enters }
-import ./state { State, allowance, manager_role, max_history, max_written }
+import ./state { State, manager_role }
 
 // A preview is answered as the change would be, and saves nothing.
 pub data Mode { preview: Bool = false }
@@ -262,28 +261,4 @@ fn effects_on_keys(state: State, now: Moment, styles: Styles) -> (List<ItemId>, 
   }
 
   (in_order(Set.of(changed)), keys)
-}
-
-// Limits what one key can add to the styles, and to the record and the history, which are never
-// pruned.
-pub fn check_quota(state: State, key_id: Str, limit: Int = 100_000) {
-  claim if state.catalog_bytes_added_by(key_id) >= 32 << 20 { fails }
-  claim if state.record.bytes_added_by(key_id) >= 128 << 20 { fails }
-  claim if state.history.bytes_added_by(key_id) >= 128 << 20 { fails }
-
-  if state.catalog_bytes_added_by(key_id) >= allowance {
-    fail error.conflict("this key has stored too much, so ask for a new one", code: "key_used_up")
-  }
-
-  if state.record.bytes_added_by(key_id) >= max_written {
-    fail error.conflict("this key has written too much, so ask for a new one", code: "key_used_up")
-  }
-
-  if state.history.changes_added_by(key_id) >= limit
-      or state.history.bytes_added_by(key_id) >= max_history {
-    fail error.conflict(
-      "this key has moved too many items, so ask for a new one",
-      code: "key_used_up",
-    )
-  }
 }

@@ -6,6 +6,7 @@ import ./access { Access }
 import ./catalog { Style }
 import ./history { History }
 import ./ids { Code, ItemId }
+import ./key_limits
 import ./record { Record }
 import ./scope { Scope, enters }
 
@@ -17,15 +18,6 @@ pub const manager_role = 1
 pub fn assume_manager(tx: Tx) {
   if tx.role != manager_role { panic("only a manager reaches this route") }
 }
-
-// Styles are kept in memory, so this limits how much weight one key's edits can add to them.
-pub const allowance = 32 << 20
-
-// The record is never pruned, so this limits the weight of one key's writes.
-pub const max_written = 128 << 20
-
-// Nor is the history, so this limits the weight of the entries that one key's edits add to it.
-pub const max_history = 128 << 20
 
 pub type EditableFields = Set<Code> where 1 <= it.size <= 100
 
@@ -60,7 +52,7 @@ pub type State {
   pub readonly styles: store.Table<Code, Style> = store.Table(),
   pub keys: store.Table<Text, Key, store.InMemory, KeyIndexes> = store.Table(),
   pub history: History = History(),
-  // How much of its allowance each key has used, by its id.
+  // The bytes that each key has added to the catalog, by its id. Stored data has this name.
   pub readonly spent: store.Table<Text, Int> = store.Table(),
   pub record: Record = Record(),
 }
@@ -221,7 +213,7 @@ pub State is saved_state.Stored {
       tx.role != manager_role and id == tx.user_id
     })
 
-    tx.guard_rule("a key's allowance is used only by its own edits", only_own)
+    tx.guard_rule("a key pays only for its own edits", only_own)
     if tx.role == manager_role { return }
 
     tx.guard_rule("only a manager changes keys", keys.all_changes(before.keys, (_, _, _) => false))
@@ -240,19 +232,11 @@ pub State is saved_state.Stored {
     // No route saves a holder's change unless their live key allows it.
     proved require kept_within_key
 
-    // By these two, one key can add no more than its allowance, and the edit that reaches it.
-    was_spent = before.catalog_bytes_added_by(tx.user_id)
-    is_usable = was_spent < allowance
-      and before.record.bytes_added_by(tx.user_id) < max_written
-      and before.history.bytes_added_by(tx.user_id) < max_history
-    has_allowance = is_usable
-      or (styles.all_changes(before.styles, (_, _, _) => false)
-        and history.has_same_shifts(before.history))
-    kept_has_allowance = tx.keeps_rule("a key that's used up changes nothing", has_allowance)
-    proved require kept_has_allowance
+    within_limits = key_limits.are_respected(before, after, tx.user_id)
+    kept_within_limits = tx.keeps_rule("a key that's used up changes nothing", within_limits)
+    proved require kept_within_limits
 
-    growth = styles.total_change(before.styles, Style.weight)
-    is_paid = i128(after.catalog_bytes_added_by(tx.user_id)) - was_spent == max(growth, 0)
+    is_paid = key_limits.is_growth_counted(before, after, tx.user_id)
     tx.guard_rule("a holder pays for what they add", is_paid)
   }
 }

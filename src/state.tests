@@ -82,7 +82,7 @@ test "a holder saves only what their live key allows" {
   expect not holder_may_save(ended, described)
 }
 
-test "a holder's change has to be paid for exactly, from an allowance that isn't used up" {
+test "a holder's change has to be paid for exactly, by a key that isn't used up" {
   (description, was_spent, now_spent, is_valid) = each<(Text?, Int, Int, Bool)>(
     ("Taller", 0, 2, true),
     ("Taller", 0, 1, false),
@@ -104,7 +104,7 @@ test "a holder's change has to be paid for exactly, from an allowance that isn't
   })
 }
 
-test "nobody else can use a key's allowance" {
+test "a key never pays for anyone else's change" {
   (role, key_id) = each((holder_role, "other-key"), (manager_role, "red-key"))
   expect not is_allowed(shop(), role, state => state.spent.put(key_id, 1))
 }

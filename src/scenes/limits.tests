@@ -17,7 +17,7 @@ fn is_used_up(reply: Reply) -> Bool {
   reply.status() == 409 and reply.text_at("error") == "key_used_up"
 }
 
-// Returns a key that has exactly this many bytes of its allowance left.
+// Returns a key that has exactly this many bytes left to add to the catalog.
 fn nearly_used_up(left: Int) -> Issued {
   add_thousand_items("a")
   key = issue("agency", ["description"], spring_things)
@@ -78,7 +78,7 @@ test "one key can't fill the server" {
   })
 }
 
-test "only what a saved edit adds in total uses the allowance, to the byte" {
+test "only what a saved edit adds in total counts toward a key's limit on the catalog, to the byte" {
   set_time_limit(120s)
   with_server(() => {
     add_runner()
@@ -106,7 +106,7 @@ test "only what a saved edit adds in total uses the allowance, to the byte" {
   })
 }
 
-test "of several edits at once, only one can have the last of an allowance" {
+test "of several edits at once, only one can reach a key's limit on the catalog" {
   set_time_limit(120s)
   with_server(() => {
     add_runner()
