@@ -139,6 +139,28 @@ pub fn Style.sheets(self) -> Sheets {
   sheets
 }
 
+// Sets a field of a sheet, or removes it if `setting` is none.
+pub fn put_setting(edit sheet: Sheet, field: Code, setting: Setting?) {
+  if setting is some(new) { sheet[field] = new } else { sheet.swap_remove(field) }
+}
+
+// Whether an item with this sheet would be within the limits on its size.
+pub fn has_room(id: ItemId, sheet: Sheet) -> Bool { fits(own_fields(id, sheet)) }
+
+pub fn own_fields(id: ItemId, sheet: Sheet) -> Fields {
+  claim every field: Code {
+    result.get(field)
+      == if sheet.get(field)?.from == id.level() { sheet.get(field)?.value } else { none }
+  }
+
+  var own: Fields = Map()
+  for field, setting in sheet {
+    if setting.from == id.level() { own[field] = setting.value }
+  }
+
+  own
+}
+
 pub spec fn has_sorted_fields(sheet: Sheet) -> Bool {
   every later in 0..sheet.size {
     every earlier in 0..later { sheet.keys()[earlier] < sheet.keys()[later] }

@@ -3,12 +3,16 @@
 part proofs/offers
 part proofs/alike_offers
 
-import ./access { Access, is_in_sight, stays_within_key }
-import ./catalog { Fields, Setting, Sheet, Sheets, Style, fits, fitting_ignores_order }
+import ./access { Access, stays_within_key }
+import ./catalog {
+  Fields, Setting, Sheet, Sheets, Style, fits, fitting_ignores_order, has_room, own_fields,
+  put_setting,
+}
 import ./edits {
   Change, Edit, Value, applying_gives_what_was_asked, are_edited, asked_setting, is_applied,
   own_value_after,
 }
+import ./forecasts { forecast, forecast_sheet, is_view_of }
 import ./ids { Code, ItemId, Level, family }
 import ./listings { Listing }
 import ./scope { Scope, admits, covers_but_for, enters, is_in_scope }
@@ -27,13 +31,6 @@ pub fn Known.new(access: Access, proposed: Edit, take seen: Sheets) -> Known {
 }
 
 type Parts = Map<ItemId, List<Code>>
-
-// Whether these are some of a style's items, each with its true settings.
-pub spec fn is_view_of(seen: Sheets, style: Style) -> Bool {
-  every id, sheet in seen {
-    style.items.has(id) and every field: Code { sheet.get(field) == style.setting(id, field) }
-  }
-}
 
 // It's empty if no part of the edit can be kept. Items of one level don't inherit from each other,
 // so each is judged with just what's offered above it.
@@ -198,7 +195,7 @@ fn Known.kept_fields(self, above: Edit, id: ItemId, wanted: [Code], dropped: [Co
 // key doesn't allow that one.
 fn Known.wanted_setting(self, above: Edit, id: ItemId, field: Code) -> Setting?? {
   change = try @proposed.get(field)
-  asked = try forecast(field, change, @seen, id)
+  :becomes(asked) = forecast(field, change, @seen, id) else return none
   if not (@access.fields.has(field) and admits(@access.scope, field, asked)) { return none }
   if change.value is some(value) {
     if @setting_with(above, id, field)?.value == value { return none }
@@ -216,7 +213,7 @@ fn Known.wanted_setting(self, above: Edit, id: ItemId, field: Code) -> Setting??
 }
 
 fn Known.setting_with(self, above: Edit, id: ItemId, field: Code) -> Setting? {
-  if above.get(field) is some(change) and forecast(field, change, @seen, id) is some(setting) {
+  if above.get(field) is some(change) and forecast(field, change, @seen, id) is :becomes(setting) {
     setting
   } else {
     @seen[id].get(field)
@@ -264,7 +261,7 @@ fn Known.sheet_with(
 
   var sheet = forecast_sheet(above, @seen, member)
   for field, setting in settings {
-    if not is_set_below(@seen[member], field, id) { put(edit sheet, field, setting) }
+    if not is_set_below(@seen[member], field, id) { put_setting(edit sheet, field, setting) }
   }
 
   sheet
@@ -292,7 +289,7 @@ fn Known.probe(self, id: ItemId, shown: [ItemId], field: Code) -> Edit? {
     })
     .min_by(value => value?.size else -1)
   var sheet = copy @seen[id]
-  put(edit sheet, field, try @setting_alone(id, field, value))
+  put_setting(edit sheet, field, try @setting_alone(id, field, value))
   if not has_room(id, sheet) { return none }
   var tried: Edit = Map()
   tried[field] = Change { value, items: Set.of([id]) }
@@ -346,100 +343,4 @@ fn Known.setting_alone(self, id: ItemId, field: Code, value: Value?) -> Setting?
 // Whether one of an item's family has a field from lower down, so that the item's doesn't reach it.
 fn is_set_below(sheet: Sheet, field: Code, id: ItemId) -> Bool {
   sheet.get(field) is some(setting) and Int(setting.from) > Int(id.level())
-}
-
-// What the whole edit would make of a seen item. It's exact if each change is in sight.
-pub fn forecast_sheet(proposed: Edit, seen: Sheets, id: ItemId) -> Sheet {
-  claim every field: Code {
-    result.get(field)
-      == if proposed.get(field) is some(change)
-          and forecast(field, change, seen, id) is some(setting) {
-            setting
-          } else {
-            seen[id].get(field)
-          }
-  }
-
-  var sheet = copy seen[id]
-  for field, change in proposed {
-    if forecast(field, change, seen, id) is some(setting) { put(edit sheet, field, setting) }
-  }
-
-  sheet
-}
-
-// What a change would make of a seen item's field, where `some(none)` is no value at all. It's none
-// if the change doesn't reach the item, or would have it inherit from one that isn't seen.
-fn forecast(field: Code, change: Change, seen: Sheets, id: ItemId) -> Setting?? {
-  claim every style: Style {
-    if is_view_of(seen, style) and result is some(setting) {
-      setting == asked_setting(style, field, change, id)
-    }
-  }
-
-  claim every style: Style {
-    if is_view_of(seen, style)
-        and result is none
-        and (change.value is not none or is_in_sight(change, seen)) {
-      style.setting(id, field) == asked_setting(style, field, change, id)
-    }
-  }
-
-  source = seen[id].get(field)?.from
-  if change.value is some(value) {
-    return some(some(Setting { value, from: try nearest_named(change, id, source) }))
-  }
-
-  if not change.items.has(id.up_to(try source)) { return none }
-  after_clearing(field, change, seen, id)
-}
-
-// Looks for an item that the change names, from this one up to where its value is set now.
-fn nearest_named(change: Change, id: ItemId, source: Level?) -> Level? {
-  for at in [id, id.up_to(:color), id.up_to(:style)] {
-    if change.items.has(at) { return at.level() }
-    if source == at.level() { return none }
-  }
-
-  none
-}
-
-// Follows a field up from an item, past each one that it's cleared on.
-fn after_clearing(field: Code, change: Change, seen: Sheets, id: ItemId) -> Setting?? {
-  proved require change.value is none
-  claim every style: Style {
-    if is_view_of(seen, style) and result is some(setting) {
-      setting == asked_setting(style, field, change, id)
-    }
-  }
-
-  claim if seen.has(id) and is_in_sight(change, seen) { result is not none }
-  claim terminates
-  decreases Int(id.level())
-
-  setting = (try seen.get(id)).get(field) else return some(none)
-  setter = id.up_to(setting.from)
-  if not change.items.has(setter) { return some(some(setting)) }
-  parent = setter.parent() else return some(none)
-  after_clearing(field, change, seen, parent)
-}
-
-fn put(edit sheet: Sheet, field: Code, setting: Setting?) {
-  if setting is some(new) { sheet[field] = new } else { sheet.swap_remove(field) }
-}
-
-pub fn has_room(id: ItemId, sheet: Sheet) -> Bool { fits(own_fields(id, sheet)) }
-
-fn own_fields(id: ItemId, sheet: Sheet) -> Fields {
-  claim every field: Code {
-    result.get(field)
-      == if sheet.get(field)?.from == id.level() { sheet.get(field)?.value } else { none }
-  }
-
-  var own: Fields = Map()
-  for field, setting in sheet {
-    if setting.from == id.level() { own[field] = setting.value }
-  }
-
-  own
 }

@@ -2,9 +2,10 @@
 part proofs/verdicts
 
 import ./access { Access, is_in_sight, stays_within_key }
-import ./catalog { Fields, Sheets, Style, fits, fitting_ignores_order }
+import ./catalog { Fields, Sheets, Style, fits, fitting_ignores_order, has_room }
 import ./edits { Edit, applying_gives_what_was_asked, are_edited, asked_setting, is_applied }
 import ./effects { is_changed }
+import ./forecasts { forecast_is_exact, forecast_sheet, is_view_of }
 import ./ids { Code, ItemId }
 import ./offers
 import ./scope {
@@ -48,8 +49,8 @@ fn reason_for(access: Access, proposed: Edit, seen: Sheets) -> Reason {
   // This comes before the other reasons, since what such an edit would do can't be foreseen.
   if not proposed.all((_, change) => is_in_sight(change, seen)) { return :out_of_scope }
   for id, was in seen {
-    sheet = offers.forecast_sheet(proposed, seen, id)
-    if not offers.has_room(id, sheet) { return :item_too_large }
+    sheet = forecast_sheet(proposed, seen, id)
+    if not has_room(id, sheet) { return :item_too_large }
     if access.is_widened(was, sheet) { return :widens_scope }
   }
 
@@ -96,8 +97,8 @@ pub proof fn reasons_are_true(
       == every field, change in proposed { access.fields.has(field) and is_in_sight(change, seen) }
     if access.may_ask(proposed, style) {
       prove every id, _ in seen {
-        if offers.forecast_sheet(proposed, seen, id) returns sheet {
-          offers.has_room(id, sheet) == fits(whole.items[id])
+        if forecast_sheet(proposed, seen, id) returns sheet {
+          has_room(id, sheet) == fits(whole.items[id])
             and access.is_widened(seen[id], sheet)
               == any scope in access.held { enters(scope, style, whole, id) }
         }

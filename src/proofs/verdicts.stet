@@ -132,18 +132,18 @@ proof fn faults_are_foreseen(
   whole: Style,
   id: ItemId,
 ) {
-  require style.is_well_formed(code), offers.is_view_of(seen, style), seen.has(id)
+  require style.is_well_formed(code), is_view_of(seen, style), seen.has(id)
   require is_applied(proposed, style, whole),
     every _, change in proposed { is_in_sight(change, seen) }
 
-  claim if offers.forecast_sheet(proposed, seen, id) returns sheet {
-    offers.has_room(id, sheet) == fits(whole.items[id])
+  claim if forecast_sheet(proposed, seen, id) returns sheet {
+    has_room(id, sheet) == fits(whole.items[id])
       and access.is_widened(seen[id], sheet)
         == any scope in access.held { enters(scope, style, whole, id) }
   }
 
-  offers.forecast_is_exact(proposed, code, style, seen, whole, id)
-  if offers.forecast_sheet(proposed, seen, id) returns sheet {
+  forecast_is_exact(proposed, code, style, seen, whole, id)
+  if forecast_sheet(proposed, seen, id) returns sheet {
     prove every scope: Scope { covers(scope, sheet) == is_in_scope(scope, whole, id) }
     prove every scope: Scope { covers(scope, seen[id]) == is_in_scope(scope, style, id) }
   }
