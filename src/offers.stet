@@ -1,5 +1,6 @@
 // The narrower edit that a refused holder is offered. It's worked out from the items that the key
 // covers. All that it asks of the others is whether any of them inherits a field from one of those.
+part offers/probes
 part proofs/offers
 part proofs/alike_offers
 
@@ -184,7 +185,7 @@ fn Known.kept_fields(self, above: Edit, id: ItemId, wanted: [Code], dropped: [Co
   // Dropping a field shows that it has a hidden heir, so it's done only if a preview would too.
   shown = family(@seen, id)
   for field in dropped {
-    if @probe(id, shown, field) is none { return [] }
+    if not @has_probe(id, shown, field) { return [] }
   }
 
   kept = wanted.filter(field => not dropped.has(field))
@@ -265,79 +266,6 @@ fn Known.sheet_with(
   }
 
   sheet
-}
-
-// Looks for an edit of one field of an item that only a hidden heir could get refused.
-fn Known.probe(self, id: ItemId, shown: [ItemId], field: Code) -> Edit? {
-  proved require @seen.has(id)
-  proved require every member, _ in @seen {
-    if member.is_within(id) { shown.has(member) }
-  }
-
-  claim if result is some(tried) { @is_probe(tried, id, field) }
-
-  was = @seen[id].get(field)
-  rivals = @rivals(id, shown, field, was)
-
-  // If the shortest of these doesn't fit, then none does.
-  value = try @values_to_try(id, field, rivals)
-    .filter(value => {
-      setting = @setting_alone(id, field, value) else return false
-      setting != was
-        and admits(@access.scope, field, setting)
-        and not rivals.any(at => admits(@access.held[at], field, setting))
-    })
-    .min_by(value => value?.size else -1)
-  var sheet = copy @seen[id]
-  put_setting(edit sheet, field, try @setting_alone(id, field, value))
-  if not has_room(id, sheet) { return none }
-  var tried: Edit = Map()
-  tried[field] = Change { value, items: Set.of([id]) }
-  tried
-}
-
-// The holder's keys that some new value of a field could bring one of an item's family under.
-// They're given by position, since each may have 500 values to copy.
-fn Known.rivals(self, id: ItemId, shown: [ItemId], field: Code, was: Setting?) -> List<Int> {
-  claim every at in result { 0 <= at < @access.held.size }
-  claim every at, scope in @access.held {
-    result.has(at) == (not admits(scope, field, was) and @hangs_on(scope, id, shown, field))
-  }
-
-  var rivals = List<Int>()
-  for at, scope in @access.held {
-    if not admits(scope, field, was) and @hangs_on(scope, id, shown, field) { rivals.push(at) }
-  }
-
-  rivals
-}
-
-// Whether one of an item's family takes a field from it, and meets the scope's other conditions.
-fn Known.hangs_on(self, scope: Scope, id: ItemId, shown: [ItemId], field: Code) -> Bool {
-  shown.any(member => {
-    @seen.get(member) is some(sheet)
-      and not is_set_below(sheet, field, id)
-      and covers_but_for(scope, sheet, field)
-  })
-}
-
-// The changes that NOTES.md has a probe try. Of the values that keys list, only the best is needed.
-fn Known.values_to_try(self, id: ItemId, field: Code, rivals: [Int]) -> List<Value?> {
-  var values: List<Value?> = [none, some(""), @proposed.get(field)?.value]
-  present = @seen[id].get(field)?.value
-  if present is some(value) { values.push(edits.to_value(value)) }
-  if @listings.get(field)?.shortest(rivals, present) is some(value) {
-    values.push(edits.to_value(value))
-  }
-
-  values
-}
-
-// What setting or clearing just this would make of it, or none if its parent isn't there to see.
-fn Known.setting_alone(self, id: ItemId, field: Code, value: Value?) -> Setting?? {
-  if value is some(text) { return some(some(Setting { value: text, from: id.level() })) }
-  parent = id.parent() else return some(none)
-  some((try @seen.get(parent)).get(field))
 }
 
 // Whether one of an item's family has a field from lower down, so that the item's doesn't reach it.

@@ -26,16 +26,16 @@ spec fn Known.are_twins(self, one: Style, other: Style) -> Bool {
 }
 
 spec fn Known.can_be_probed(self, id: ItemId, field: Code) -> Bool {
-  any tried: Edit { @is_probe(tried, id, field) }
+  any value: Value? { @is_probe(id, field, value) }
 }
 
-// Whether an edit changes just one field of an item, and has no fault that the holder can see.
-spec fn Known.is_probe(self, tried: Edit, id: ItemId, field: Code) -> Bool {
+// Whether setting just this field of an item to this value would change it, and has no fault that
+// the holder can see.
+spec fn Known.is_probe(self, id: ItemId, field: Code, value: Value?) -> Bool {
   opaque
+  setting = @setting_alone(id, field, value)
   @seen.has(id)
-    and tried.get(field) is some(change)
-    and is_only(tried, id, field, change.value)
-    and @setting_alone(id, field, change.value) is some(setting)
+    and (value is not none or @may_clear(id))
     and setting != @seen[id].get(field)
     and admits(@access.scope, field, setting)
     and (every scope in @access.held {
@@ -63,6 +63,19 @@ spec fn is_only(tried: Edit, id: ItemId, field: Code, value: Value?) -> Bool {
   (every other: Code { tried.has(other) == (other == field) })
     and tried[field].value == value
     and every other: ItemId { tried[field].items.has(other) == (other == id) }
+}
+
+// The edit that a holder would preview to use a probe. Only proofs call this, but it's ordinary
+// code, since a spec function can't show that building a Map returns.
+fn edit_of_only(id: ItemId, field: Code, value: Value?) -> Edit {
+  claim is_only(result, id, field, value)
+  claim never panics
+  claim terminates
+
+  var items = Set<ItemId>(), tried: Edit = Map()
+  items.add(id)
+  tried[field] = Change { value, items }
+  tried
 }
 
 // If an edit changes an item's field and names nothing lower, it reaches that item's heirs.
@@ -94,23 +107,29 @@ proof fn setting_after_probe(
     known.seen.has(id),
     style.items.has(member),
     is_only(tried, id, field, value)
-  require known.setting_alone(id, field, value) is not none
+  require value is not none or known.may_clear(id)
 
   claim if member == id or (member.is_within(id) and style.inherits(member, field, id)) {
-    known.setting_alone(id, field, value) == some(setting_after(style, tried, member, field))
+    known.setting_alone(id, field, value) == setting_after(style, tried, member, field)
       and style.setting(member, field) == style.setting(id, field)
   } else {
     setting_after(style, tried, member, field) == style.setting(member, field)
   }
 }
 
-proof fn probe_is_fair(known: Known, style: Style, tried: Edit, id: ItemId, field: Code) {
-  require known.is_true_to(style), known.access.fields.has(field), known.is_probe(tried, id, field)
-  require not known.has_hidden_heir(style, id, field)
+proof fn probe_is_fair(
+  known: Known,
+  style: Style,
+  tried: Edit,
+  id: ItemId,
+  field: Code,
+  value: Value?,
+) {
+  require known.is_true_to(style), known.access.fields.has(field), known.is_probe(id, field, value)
+  require is_only(tried, id, field, value), not known.has_hidden_heir(style, id, field)
 
   claim known.is_fair(style, tried)
 
-  value = tried[field].value
   prove known.may_ask(tried)
   prove every member, _ in style.items { known.stays_in_scope(style, tried, member, field) } by {
     setting_after_probe(known, style, tried, id, field, value, member)
@@ -148,13 +167,14 @@ proof fn probed_heirs_are_alike(known: Known, one: Style, other: Style, id: Item
 
   claim known.has_hidden_heir(other, id, field)
 
-  prove every tried: Edit {
-    if known.is_probe(tried, id, field) and not known.has_hidden_heir(other, id, field) {
+  prove every value: Value? {
+    if known.is_probe(id, field, value) and not known.has_hidden_heir(other, id, field) {
       not known.has_hidden_heir(one, id, field)
     }
   } by {
-    probe_is_fair(known, other, tried, id, field)
-    setting_after_probe(known, one, tried, id, field, tried[field].value, id)
+    tried = edit_of_only(id, field, value)
+    probe_is_fair(known, other, tried, id, field, value)
+    setting_after_probe(known, one, tried, id, field, value, id)
     heirs_are_reached(known, one, tried, id, field)
   }
 }
