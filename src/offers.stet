@@ -144,9 +144,9 @@ fn Known.offered_fields(self, style: Style, above: Edit, id: ItemId) -> List<Cod
 }
 
 fn Known.wanted_fields(self, above: Edit, id: ItemId) -> List<Code> {
-  claim every field in result { @wanted_setting(above, id, field) is not none }
+  claim every field in result { @is_wanted(above, id, field) }
 
-  @proposed.keys().filter(field => @wanted_setting(above, id, field) is not none)
+  @proposed.keys().filter(field => @is_wanted(above, id, field))
 }
 
 // Those of an item's fields that a hidden item inherits from it.
@@ -192,27 +192,26 @@ fn Known.kept_fields(self, above: Edit, id: ItemId, wanted: [Code], dropped: [Co
   if @is_safe(above, id, shown, kept) { kept } else { [] }
 }
 
-// What the offer would make of an item's field, or none if it has no change to make there, or the
-// key doesn't allow that one.
-fn Known.wanted_setting(self, above: Edit, id: ItemId, field: Code) -> Setting?? {
-  change = try @proposed.get(field)
-  :becomes(asked) = forecast(field, change, @seen, id) else return none
-  if not (@access.fields.has(field) and admits(@access.scope, field, asked)) { return none }
-  if change.value is some(value) {
-    if @setting_with(above, id, field)?.value == value { return none }
-    return some(some(Setting { value, from: id.level() }))
-  }
+// Whether the offer has a change to make to an item's field, and the key allows that one.
+fn Known.is_wanted(self, above: Edit, id: ItemId, field: Code) -> Bool {
+  change = @proposed.get(field) else return false
+  :becomes(asked) = forecast(field, change, @seen, id) else return false
+  if not (@access.fields.has(field) and admits(@access.scope, field, asked)) { return false }
+  if change.value is some(value) { return @setting_with(above, id, field)?.value != value }
 
   // A clear leaves the item with its parent's setting, which the edit may have cleared too.
-  if @seen[id].get(field)?.from != id.level() { return none }
-  parent = id.parent() else return some(none)
-  if @seen.has(parent) and @setting_with(above, parent, field) == asked {
-    some(asked)
-  } else {
-    none
-  }
+  if @seen[id].get(field)?.from != id.level() { return false }
+  parent = id.parent() else return true
+  @seen.has(parent) and @setting_with(above, parent, field) == asked
 }
 
+// What a wanted field becomes once it's offered on an item.
+fn Known.offered_setting(self, id: ItemId, field: Code) -> Setting? {
+  if @proposed.get(field)?.value is some(value) { return Setting { value, from: id.level() } }
+  @setting_with(@proposed, id, field)
+}
+
+// An item's field after an edit, as far as that can be foreseen.
 fn Known.setting_with(self, above: Edit, id: ItemId, field: Code) -> Setting? {
   if above.get(field) is some(change) and forecast(field, change, @seen, id) is :becomes(setting) {
     setting
@@ -229,11 +228,9 @@ fn Known.is_safe(self, above: Edit, id: ItemId, shown: [ItemId], fields: [Code])
     every member in shown { @stays_safe(above, id, fields, member) }
   }
 
-  settings = Map.of(fields, field => (field, @wanted_setting(above, id, field) else none))
-  prove every field: Code {
-    settings.get(field)
-      == if fields.has(field) { some(@wanted_setting(above, id, field) else none) } else { none }
-  }
+  settings = Map.of(fields, field => (field, @offered_setting(id, field)))
+  prove every field: Code { settings.has(field) == fields.has(field) }
+  prove every field, setting in settings { setting == @offered_setting(id, field) }
 
   for member in shown {
     sheet = @sheet_with(above, id, settings, member)

@@ -198,10 +198,7 @@ proof fn offered_fields_carry_over(
 
   step_is_sound(known, one, above, level, parts, offer)
   prove id.level() == level and names(offer, field, id)
-  if known.wanted_setting(above, id, field) is some(wanted) {
-    wanted_is_asked(known, other, above, id, field, wanted)
-  }
-
+  wanted_is_asked(known, other, above, id, field)
   heirs_are_reached(known, other, offer, id, field)
 }
 

@@ -99,7 +99,7 @@ spec fn Known.is_planned(
   @seen.has(id) and @seen.has(member) and every field: Code {
     sheet.get(field)
       == if fields.has(field) and not is_set_below(@seen[member], field, id) {
-        @wanted_setting(above, id, field) else none
+        @offered_setting(id, field)
       } else {
         @setting_with(above, member, field)
       }
@@ -117,7 +117,7 @@ spec fn Known.stays_safe(self, above: Edit, id: ItemId, fields: [Code], member: 
 
 spec fn Known.is_sound_part(self, style: Style, above: Edit, id: ItemId, fields: [Code]) -> Bool {
   (every field in fields {
-    @wanted_setting(above, id, field) is not none and not @has_hidden_heir(style, id, field)
+    @is_wanted(above, id, field) and not @has_hidden_heir(style, id, field)
   })
     and every member, _ in @seen {
       if member.is_within(id) and not fields.is_empty() { @stays_safe(above, id, fields, member) }
@@ -189,20 +189,15 @@ proof fn setting_with_is_true(known: Known, style: Style, above: Edit, id: ItemI
 }
 
 // What's known of a field that's wanted on an item, in terms of the style itself.
-proof fn wanted_is_asked(
-  known: Known,
-  style: Style,
-  above: Edit,
-  id: ItemId,
-  field: Code,
-  wanted: Setting?,
-) {
+proof fn wanted_is_asked(known: Known, style: Style, above: Edit, id: ItemId, field: Code) {
   require known.is_true_to(style), known.seen.has(id), known.may_ask(above)
   require every made, change in above {
     known.proposed.has(made) and change.value == known.proposed[made].value
   }
 
-  require known.wanted_setting(above, id, field) == some(wanted)
+  require known.is_wanted(above, id, field)
+
+  spec wanted = known.offered_setting(id, field)
 
   claim known.proposed.has(field)
     and known.access.fields.has(field)
@@ -244,7 +239,8 @@ proof fn setting_after_step(
 
   claim if parts.get(id)?.has(field) == true
       and (member == id or style.inherits(member, field, id)) {
-    known.wanted_setting(above, id, field) == some(setting_after(style, offer, member, field))
+    known.is_wanted(above, id, field)
+      and known.offered_setting(id, field) == setting_after(style, offer, member, field)
   } else {
     setting_after(style, offer, member, field) == setting_after(style, above, member, field)
   }
@@ -261,9 +257,7 @@ proof fn setting_after_step(
     if parts.get(at)?.has(field) == true { at.level() == level }
   }
 
-  if parts.get(id)?.has(field) == true and known.wanted_setting(above, id, field) is some(wanted) {
-    wanted_is_asked(known, style, above, id, field, wanted)
-  }
+  if parts.get(id)?.has(field) == true { wanted_is_asked(known, style, above, id, field) }
 }
 
 proof fn field_stays_sound(
@@ -286,7 +280,7 @@ proof fn field_stays_sound(
   prove known.stays_in_scope(style, above, member, field)
     and known.was_asked_for(style, above, member, field)
   if parts.get(id)?.has(field) == true and (member == id or style.inherits(member, field, id)) {
-    wanted_is_asked(known, style, above, id, field, setting_after(style, offer, member, field))
+    wanted_is_asked(known, style, above, id, field)
     prove not known.has_hidden_heir(style, id, field)
     prove known.seen.has(member)
     prove style.setting(member, field) == style.setting(id, field)
