@@ -1,4 +1,4 @@
-// The record of how items have moved between keys.
+// The history of how items have moved between keys. The edits themselves are in record.stet.
 //
 // One change can move a thousand items for each of hundreds of keys. So its items are stored once,
 // and each key's row refers to them by position.
@@ -65,7 +65,7 @@ spec fn refer_to(positions: [Size], ids: [ItemId], items: [ItemId]) -> Bool {
   }
 }
 
-pub fn History.record(edit self, change_id: Str, at: Moment, by: Author, shifts: [KeyShift]) {
+pub fn History.add(edit self, change_id: Str, at: Moment, by: Author, shifts: [KeyShift]) {
   claim every shift in shifts { @says(change_id, at, by, shift) }
 
   // It adds no other shift, and alters none.

@@ -17,9 +17,9 @@ test "pages of any size have each shift once, newest first" {
   second = shift_for("ab", [tan], [boot])
   third = shift_for("a", [], [clog])
   var history = History()
-  history.record("1", Moment.epoch(), :manager("mia"), [first, second])
-  history.record("2", Moment.epoch(), :manager("mia"), [])
-  history.record("3", Moment.epoch(), :key("ab"), [third])
+  history.add("1", Moment.epoch(), :manager("mia"), [first, second])
+  history.add("2", Moment.epoch(), :manager("mia"), [])
+  history.add("3", Moment.epoch(), :key("ab"), [third])
 
   limit = each(1..5)
   expect every_page(history, none, limit) == [third, second, first]
@@ -35,9 +35,9 @@ test "a key pays for the entries that its own edits add" {
     shift_for("c", [], [tan]),
   ]
   var history = History()
-  history.record("1", Moment.epoch(), :key("a"), shifts)
-  history.record("2", Moment.epoch(), :manager("a"), shifts)
-  history.record("3", Moment.epoch(), :key("a"), [])
-  history.record("4", Moment.epoch(), :key("a"), shifts[2..])
+  history.add("1", Moment.epoch(), :key("a"), shifts)
+  history.add("2", Moment.epoch(), :manager("a"), shifts)
+  history.add("3", Moment.epoch(), :key("a"), [])
+  history.add("4", Moment.epoch(), :key("a"), shifts[2..])
   expect (history.bytes_added_by("a"), history.bytes_added_by("b")) == (460, 0)
 }

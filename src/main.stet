@@ -23,7 +23,7 @@ import ./state { State, database, holder_role, manager_role }
 // Items and history change only through `reports.save_all`, so no route skips a report or a
 // preview.
 claim never uses State.put_style except [reports.save_all]
-claim never uses History.record except [reports.save_all]
+claim never uses History.add except [reports.save_all]
 
 // Every route saves in the mode that its request asked for.
 claim before reports.save_all(_, _, mode, _) inside http.run_route {

@@ -132,8 +132,8 @@ pub fn save_all(edit state: State, edit tx: Tx, mode: Mode, take styles: Styles)
   claim result.saved == not mode.preview
 
   // The history is given the same shifts, whoever made the change.
-  claim History.record.calls.size == 1
-  claim before History.record(_, _, at, by, shifts) {
+  claim History.add.calls.size == 1
+  claim before History.add(_, _, at, by, shifts) {
     are_the_shifts(shifts, old state, at, old styles)
       and at == (old tx).now
       and by
@@ -152,7 +152,7 @@ pub fn save_all(edit state: State, edit tx: Tx, mode: Mode, take styles: Styles)
   }
 
   (changed, keys) = effects_on_keys(state, tx.now, styles)
-  state.history.record(tx.new_id(), tx.now, author(tx), keys)
+  state.history.add(tx.new_id(), tx.now, author(tx), keys)
   codes = styles.keys()
   for done, code in codes {
     invariant every later in codes[done..] { identical(styles.get(later), (old styles).get(later)) }

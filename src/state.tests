@@ -112,11 +112,11 @@ test "a key never pays for anyone else's change" {
 test "not even a manager can remove history" {
   var before = State {}
   shift = KeyShift { key: "b", holder: "mill", gained: [:style("boot")], lost: [] }
-  before.history.record("1", Moment.epoch(), :key("a"), [shift])
+  before.history.add("1", Moment.epoch(), :key("a"), [shift])
   expect is_allowed(
     before,
     manager_role,
-    state => state.history.record("2", Moment.epoch(), :key("a"), [shift]),
+    state => state.history.add("2", Moment.epoch(), :key("a"), [shift]),
   )
   expect not is_allowed(before, manager_role, state => state.history = History())
 }
