@@ -19,22 +19,22 @@ pub Page is Json { writes_null = true }
 // A cursor is an edit's number, and how many of its writes were passed. As in the store's own
 // lists, any other text gets the first page.
 fn read_cursor(cursor: Str) -> (Int, Size)? {
-  (number, listed) = cursor.cut('-')
-  (try number.to_int(), try Size.of(try (try listed).to_int()))
+  (number, passed) = cursor.cut('-')
+  (try number.to_int(), try Size.of(try (try passed).to_int()))
 }
+
+fn write_cursor(number: Int, passed: Int) -> Text { "{number}-{passed}" }
 
 // Lists the writes of one key, of one style, of both or of all, the newest edit's first.
 pub fn Record.page(self, key: Text?, style: Code?, cursor: Str, limit: PageSize) -> Page {
-  (first_step, listed) = read_cursor(cursor) else (@last_step, 0)
+  (first_step, passed) = read_cursor(cursor) else (@last_step, 0)
   var writes = List<Write>()
 
   // The first edit may have no writes left, and one more shows whether there's another page.
   for step in @newest_steps(key, style, first_step, limit + 2) {
-    row = @edit_at(step)
-    named = row.named.flat_map(((item, fields)) => fields.map(field => (item, field)))
-    for at in (if step == first_step { listed } else { 0 })..named.size {
-      if writes.size == limit { return Page { writes, next: "{step}-{at}" } }
-      writes.push(@write(step, row, named[at].0, named[at].1))
+    skipped = if step == first_step { passed } else { 0 }
+    if @fill_page(edit writes, limit, step, @edit_at(step), skipped, _ => true) is some(at) {
+      return Page { writes, next: write_cursor(step, at) }
     }
   }
 
@@ -80,17 +80,33 @@ pub fn Record.own_page(
   for found in own_edits.through(first_step).reversed() {
     (step, row) = (found.key(), found.value())
     if row.by != :key(key_id) { panic("an index by key has only that key's edits") }
-    for (at, item, field) in row.shown_writes(is_shown) {
-      if step == first_step and at < passed { continue }
-      if writes.size == limit {
-        return Page { writes, next: "{@number_of(key_id, step)}-{at}" }
-      }
-
-      writes.push(@write(step, row, item, field))
+    skipped = if step == first_step { passed } else { 0 }
+    if @fill_page(edit writes, limit, step, row, skipped, is_shown) is some(at) {
+      return Page { writes, next: write_cursor(@number_of(key_id, step), at) }
     }
   }
 
   Page { writes, next: none }
+}
+
+// Adds an edit's shown writes to a page, from the position `skipped` on. Returns the position of
+// the first that doesn't fit, where the next page begins, or none if they all do.
+fn Record.fill_page(
+  self,
+  edit writes: List<Write>,
+  limit: PageSize,
+  step: Step,
+  row: EditRow,
+  skipped: Int,
+  is_shown: pure fn(ItemId) -> Bool,
+) -> Int? {
+  for (at, item, field) in row.shown_writes(is_shown) {
+    if at < skipped { continue }
+    if writes.size == limit { return at }
+    writes.push(@write(step, row, item, field))
+  }
+
+  none
 }
 
 // Each has its position among all of the edit's writes, so that a cursor keeps its place as items
