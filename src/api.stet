@@ -1,5 +1,6 @@
 // The inputs and errors that several routes share.
 import error
+import format
 import url
 import server/http
 import ./catalog { Problem }
@@ -10,12 +11,18 @@ pub const style_limits = http.Options { max_body: 20 << 20, cpu: 10s, memory: 51
 
 pub type PageSize = Int where 1 <= it <= 100
 
+// The query of a write that takes none.
+pub data NoQuery is http.Query {}
+
+const query_names<T: http.Query>: List<Str> = format.names_of<T, http.InQuery>()
+
 // The library ignores a name in a query that a route doesn't read, and the body of a DELETE. A
 // write mustn't, since its sender may have meant that to ask for a preview. Nor may a list, since
-// that may be a misspelled filter.
-pub fn refuse_unread(request: http.Request, query_names: [Str]) {
+// that may be a misspelled filter. The names that a route takes are the fields of the query that it
+// read, so the two can't disagree.
+pub fn refuse_unread<T: http.Query>(request: http.Request, _query: T) {
   query = request.target().cut('?').1 else ""
-  if url.parse_query(query).any(param => not query_names.has(param.name)) {
+  if url.parse_query(query).any(param => not query_names<T>.has(param.name)) {
     fail error.bad_request(
       "the query has a name that this route doesn't take",
       code: "unknown_name",

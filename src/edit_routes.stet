@@ -37,7 +37,7 @@ fn SentEdit.to_edit(self) -> Edit {
 }
 
 fn submit(caller: SignedIn<Text>, request: Request, mode: Mode, sent: SentEdit) -> Response {
-  api.refuse_unread(request, ["preview"])
+  api.refuse_unread(request, mode)
   proposed = sent.to_edit()
   code = api.only_style(edits.targets(proposed).keys())
   database.write(request, caller, (state, tx) => respond(edit state, edit tx, mode, code, proposed))

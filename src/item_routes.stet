@@ -24,7 +24,7 @@ Wanted is http.Query { null_is_none = false }
 
 fn list(caller: SignedIn<Text>, request: Request, wanted: Wanted) -> Page {
   views.check_may_name_key(caller, wanted.key)
-  api.refuse_unread(request, ["key", "after", "limit"])
+  api.refuse_unread(request, wanted)
   now = Clock.now()
   database.read(request, state => {
     views.page(state, Lens(state, caller, wanted.key, now), wanted.after, wanted.limit)
@@ -44,7 +44,7 @@ data NewItem { id: ItemId, fields: Fields = Map() }
 data NewItems is Json { items: List<NewItem> }
 
 fn add(manager: Staff<Text>, request: Request, mode: Mode, new: NewItems) -> Response {
-  api.refuse_unread(request, ["preview"])
+  api.refuse_unread(request, mode)
   code = api.only_style(new.items.map(item => item.id))
   database.write(request, manager, (state, tx) => {
     assume_manager(tx)
@@ -59,7 +59,7 @@ fn add(manager: Staff<Text>, request: Request, mode: Mode, new: NewItems) -> Res
 }
 
 fn remove(manager: Staff<Text>, request: Request, mode: Mode, path: http.Rest) -> Response {
-  api.refuse_unread(request, ["preview"])
+  api.refuse_unread(request, mode)
   id = error.found(ItemId.read(path.text))
   database.write(request, manager, (state, tx) => {
     assume_manager(tx)

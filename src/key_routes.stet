@@ -54,7 +54,7 @@ type Expiry = Moment where it < start_of_year_10000, "must be in the year 9999 o
 data NewKey is Json { holder: Code, fields: EditableFields, scope: Scope, expires_at: Expiry }
 
 fn issue(manager: Staff<Text>, request: Request, new: NewKey) -> Response {
-  api.refuse_unread(request, [])
+  api.refuse_unread(request, api.NoQuery {})
   token = auth.new_token()
   database.write(request, manager, (state, tx) => {
     if new.expires_at <= tx.now {
@@ -90,7 +90,7 @@ data Page { keys: List<KeyView>, next: Text? }
 Page is Json { writes_null = true }
 
 fn list(_: Staff<Text>, request: Request, wanted: Wanted) -> Page {
-  api.refuse_unread(request, ["after", "limit"])
+  api.refuse_unread(request, wanted)
   now = Clock.now()
   database.read(request, state => {
     page = state.keys.all().page(wanted.after, wanted.limit, (id, key) => view_of(id, key, now))
@@ -109,7 +109,7 @@ fn show_own(caller: SignedIn<Text>) -> KeyView {
 }
 
 fn revoke(manager: Staff<Text>, request: Request, id: Str) -> Response {
-  api.refuse_unread(request, [])
+  api.refuse_unread(request, api.NoQuery {})
   database.write(request, manager, (state, tx) => {
     tx.allow_when_full()
     if not state.keys.update(id, key => { key.is_revoked = true }) { fail error.not_found() }

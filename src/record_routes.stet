@@ -30,7 +30,7 @@ Wanted is http.Query { null_is_none = false }
 
 fn list(caller: SignedIn<Text>, request: Request, wanted: Wanted) -> Page {
   views.check_may_name_key(caller, wanted.key)
-  api.refuse_unread(request, ["key", "style", "after", "limit"])
+  api.refuse_unread(request, wanted)
   now = Clock.now()
   database.read(request, state => {
     if caller.role != manager_role { return own_writes(state, caller, wanted, now) }
@@ -86,7 +86,7 @@ data SentUndo { key: Text, styles: Codes? }
 SentUndo is Json { null_is_none = false }
 
 fn undo(manager: Staff<Text>, request: Request, mode: Mode, sent: SentUndo) -> Response {
-  api.refuse_unread(request, ["preview"])
+  api.refuse_unread(request, mode)
   database.write(request, manager, (state, tx) => {
     assume_manager(tx)
     codes = styles_to_undo(state, sent)
