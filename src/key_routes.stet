@@ -99,7 +99,7 @@ fn list(_: Staff<Text>, request: Request, wanted: Wanted) -> Page {
 }
 
 fn show(_: Staff<Text>, id: Str) -> KeyView {
-  view_of(id, error.found(database.state().keys.get(id)), Clock.now())
+  view_of(id, database.state().issued_key(id), Clock.now())
 }
 
 fn show_own(caller: SignedIn<Text>) -> KeyView {

@@ -14,6 +14,8 @@ import ./scope { is_in_scope }
 import ./state { State, assume_manager, database, manager_role }
 import ./views { Lens }
 
+const never_issued: error.Sentence = "that key was never issued"
+
 const max_items_per_undo = 25_000
 
 // An undo may rewrite 25 of the largest styles, and move all of their items for every key, which
@@ -34,7 +36,7 @@ fn list(caller: SignedIn<Text>, request: Request, wanted: Wanted) -> Page {
   now = Clock.now()
   database.read(request, state => {
     if caller.role != manager_role { return own_writes(state, caller, wanted, now) }
-    if wanted.key is some(id) { check_key(state, id) }
+    if wanted.key is some(id) { _ = state.issued_key(id, never_issued) }
     if wanted.style is some(code) { check_style(state, code) }
     state.record.page(wanted.key, wanted.style, wanted.after, wanted.limit)
   })
@@ -69,10 +71,6 @@ fn own_writes(state: State, holder: SignedIn<Text>, wanted: Wanted, now: Moment)
   )
 }
 
-fn check_key(state: State, id: Str) {
-  if not state.keys.has(id) { fail error.not_found("that key was never issued") }
-}
-
 fn check_style(state: State, code: Code) {
   if not state.styles.has(code) and not state.record.has_style(code) { fail no_such_style() }
 }
@@ -100,7 +98,7 @@ fn undo(manager: Staff<Text>, request: Request, mode: Mode, sent: SentUndo) -> R
 
 // Returns the styles where there are writes to mark, in order.
 fn styles_to_undo(state: State, sent: SentUndo) -> List<Code> {
-  check_key(state, sent.key)
+  _ = state.issued_key(sent.key, never_issued)
   for code in sent.styles else [] { check_style(state, code) }
   codes = if sent.styles is some(named) {
     Set.of(named).keys().sorted()

@@ -95,6 +95,11 @@ pub spec fn State.live_row(self, id: Text, now: Moment) -> Key? {
   if key.is_revoked or key.expires_at <= now { none } else { key }
 }
 
+// Fails with 404 unless the key was issued, though it may have ended since.
+pub fn State.issued_key(self, id: Str, message: error.Sentence = "it wasn't found") -> Key {
+  @keys.get(id) else fail error.not_found(message)
+}
+
 // Fails with 401 if the key has ended since its holder signed in.
 pub fn State.live_key(self, id: Str, now: Moment) -> Key {
   if @keys.get(id) is some(key) and key.is_live(now) { return key }

@@ -27,7 +27,7 @@ pub fn Lens.new(state: State, caller: SignedIn<Text>, key_id: Text?, now: Moment
   check_may_name_key(caller, key_id)
   if caller.role == manager_role {
     id = key_id else return Lens { scope: none }
-    return Lens { scope: error.found(state.keys.get(id)).scope }
+    return Lens { scope: state.issued_key(id).scope }
   }
 
   Lens { scope: state.live_key(caller.id, now).scope }
