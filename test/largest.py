@@ -1,14 +1,7 @@
 #!/usr/bin/env python3
 """Runs the built server at all of its limits at once, and checks that its data outlasts a kill."""
-import json
-import os
-import subprocess
-import time
-import urllib.error
-import urllib.request
-from datetime import datetime, timedelta, timezone
+from harness import call, change, condition, edit, issue, new_server, timed
 
-MANAGER = "a-long-token-for-this-script"
 STYLE = "s" * 32
 COLOR = f"{STYLE}/{'c' * 32}"
 SIZES = [f"{COLOR}/{n:032}" for n in range(998)]
@@ -16,30 +9,7 @@ HIDDEN, SEEN = SIZES[0], SIZES[1:]
 TAGS = [f"tag{n:029}" for n in range(10)]
 TEXTS = [f"text{n:028}" for n in range(50)]
 CHOICES = [f"{n:0100}" for n in range(50)]
-EXPIRY = (datetime.now(timezone.utc) + timedelta(days=1)).isoformat()
-
-
-def start():
-    env = dict(os.environ, MANAGER_TOKENS=f"mia:{MANAGER}")
-    server = subprocess.Popen([os.environ["PROGRAM"]], env=env, stdout=subprocess.PIPE, stderr=log)
-    assert server.stdout.readline(), "the server didn't start"
-    return server
-
-
-def call(status, method, path, body=None, token=MANAGER, label=None):
-    headers = {"authorization": f"Bearer {token}", "content-type": "application/json"}
-    data = None if body is None else json.dumps(body).encode()
-    request = urllib.request.Request(os.environ["URL"] + path, data, headers, method=method)
-    began = time.monotonic()
-    try:
-        reply = urllib.request.urlopen(request, timeout=60)
-    except urllib.error.HTTPError as refusal:
-        reply = refusal
-    text = reply.read()
-    assert reply.status == status, (label or path, reply.status, text[:300])
-    if label:
-        print(f"{label}: {time.monotonic() - began:.2f} s, {len(text):,} bytes", flush=True)
-    return json.loads(text)
+SCOPE = [condition(tag, "one_of", CHOICES) for tag in TAGS]
 
 
 def every(name):
@@ -51,16 +21,6 @@ def every(name):
         cursor = page["next"]
 
 
-def issue(status, holder):
-    scope = [{"field": tag, "op": "one_of", "values": CHOICES} for tag in TAGS]
-    terms = {"holder": holder, "fields": TAGS + TEXTS, "scope": scope, "expires_at": EXPIRY}
-    return call(status, "POST", "/keys", terms)
-
-
-def edit(fields, value, items):
-    return {"changes": {field: {"value": value, "items": items} for field in fields}}
-
-
 def fill():
     """Makes a style of 1,000 nearly full items, one of them hidden, and 50 keys for 10 holders."""
     full = {text: "x" * 327 for text in TEXTS}
@@ -69,35 +29,37 @@ def fill():
     call(201, "POST", "/items", {"items": [style, {"id": COLOR, "fields": full}, hidden]})
     for sizes in SEEN[:-1], SEEN[-1:]:
         items = [{"id": size, "fields": full} for size in sizes]
-        call(201, "POST", "/items", {"items": items}, label="add sizes")
+        timed("add sizes", 201, "POST", "/items", {"items": items})
     assert call(422, "POST", "/items", {"items": [{"id": f"{STYLE}/x"}]})["error"] == "style_too_large"
     for holder in range(10):
-        tokens = [issue(201, f"holder{holder}")["token"] for _ in range(50)]
-        assert issue(409, f"holder{holder}")["error"] == "too_many_keys"
-    assert issue(409, "latecomer")["error"] == "too_many_keys"
+        tokens = [issue(f"holder{holder}", TAGS + TEXTS, SCOPE)["token"] for _ in range(50)]
+        assert issue(f"holder{holder}", TAGS + TEXTS, SCOPE, status=409)["error"] == "too_many_keys"
+    assert issue("latecomer", TAGS + TEXTS, SCOPE, status=409)["error"] == "too_many_keys"
     return tokens[0]
 
 
 def edit_as_holder(token):
-    asked = edit(TEXTS, "y" * 327, [STYLE, COLOR] + SIZES)
-    refusal = call(403, "POST", "/edits", asked, token, "refuse the largest edit")
-    assert refusal["offer"] == edit(TEXTS, "y" * 327, SEEN)
-    assert call(200, "POST", "/edits", refusal["offer"], token, "accept its offer")["changed"] == SEEN
-    assert len(call(200, "GET", "/items?limit=100", None, token, "list items")["items"]) == 100
+    asked = edit(change(TEXTS, "y" * 327, [STYLE, COLOR] + SIZES))
+    refusal, _ = timed("refuse the largest edit", 403, "POST", "/edits", asked, token)
+    assert refusal["offer"] == edit(change(TEXTS, "y" * 327, SEEN))
+    report, _ = timed("accept its offer", 200, "POST", "/edits", refusal["offer"], token)
+    assert report["changed"] == SEEN
+    page, _ = timed("list items", 200, "GET", "/items?limit=100", token=token)
+    assert len(page["items"]) == 100
 
 
 def list_own_writes(token):
     """The largest edit's writes are listed, and then passed over while their items are hidden."""
     cursor, listed = "", []
     for _ in range(3):
-        page = call(200, "GET", f"/edits?limit=100&after={cursor}", None, token, "list own writes")
+        page, _ = timed("list own writes", 200, "GET", f"/edits?limit=100&after={cursor}", token=token)
         listed += [(write["item"], write["field"]) for write in page["writes"]]
         cursor = page["next"]
     assert listed == [(size, text) for size in SEEN[:6] for text in TEXTS]
-    call(200, "POST", "/edits", edit(TAGS[-1:], "other", [STYLE]))
-    page = call(200, "GET", f"/edits?style={STYLE}", None, token, "skip them all")
+    call(200, "POST", "/edits", edit(change(TAGS[-1:], "other", [STYLE])))
+    page, _ = timed("skip them all", 200, "GET", f"/edits?style={STYLE}", token=token)
     assert page == {"writes": [], "next": None}
-    call(200, "POST", "/edits", edit(TAGS[-1:], CHOICES[1], [STYLE]))
+    call(200, "POST", "/edits", edit(change(TAGS[-1:], CHOICES[1], [STYLE])))
 
 
 def offer_many_colors(token):
@@ -109,22 +71,20 @@ def offer_many_colors(token):
     items += [{"id": color, "fields": {text: "x" * 327 for text in TEXTS}} for color in colors]
     items += [{"id": f"{color}/{'h' * 32}", "fields": own} for color in colors]
     call(201, "POST", "/items", {"items": items})
-    refusal = call(403, "POST", "/edits", edit(TEXTS, "y" * 327, colors), token, "offer 499 colors")
-    assert refusal["offer"] == edit(TEXTS[:25], "y" * 327, colors)
-    assert call(200, "POST", "/edits", refusal["offer"], token, "accept them")["changed"] == colors
+    asked = edit(change(TEXTS, "y" * 327, colors))
+    refusal, _ = timed("offer 499 colors", 403, "POST", "/edits", asked, token)
+    assert refusal["offer"] == edit(change(TEXTS[:25], "y" * 327, colors))
+    report, _ = timed("accept them", 200, "POST", "/edits", refusal["offer"], token)
+    assert report["changed"] == colors
 
 
 def send_huge_value(token):
     """Other writers wait for an edit, so its cost mustn't be its size times the items it reaches."""
 
     def seconds_to_refuse(size, style):
-        asked = edit(TAGS[:1] + TEXTS[:1], "y" * size, [style])
-        times = []
-        for _ in range(3):
-            began = time.monotonic()
-            call(403, "POST", "/edits", asked, token)
-            times.append(time.monotonic() - began)
-        return min(times)
+        asked = edit(change(TAGS[:1] + TEXTS[:1], "y" * size, [style]))
+        label = f"refuse {size:,} bytes for {style}"
+        return min(timed(label, 403, "POST", "/edits", asked, token)[1] for _ in range(3))
 
     apart = seconds_to_refuse(9_000_000, "no-such-style") + seconds_to_refuse(20_000, STYLE)
     together = seconds_to_refuse(9_000_000, STYLE)
@@ -133,30 +93,24 @@ def send_huge_value(token):
 
 
 def move_every_key():
-    report = call(200, "POST", "/edits", edit(TAGS[-1:], "other", [STYLE]), label="move every key")
+    report, _ = timed("move every key", 200, "POST", "/edits", edit(change(TAGS[-1:], "other", [STYLE])))
     assert [key["lost"] for key in report["keys"]] == [[STYLE, COLOR] + SEEN] * 500
-    call(200, "POST", "/edits", edit(TAGS[-1:], CHOICES[1], [STYLE]), label="move them back")
+    timed("move them back", 200, "POST", "/edits", edit(change(TAGS[-1:], CHOICES[1], [STYLE])))
 
 
-log = open("server.log", "w")
-server = start()
-try:
+with new_server() as server:
     token = fill()
     edit_as_holder(token)
     send_huge_value(token)
     move_every_key()
-    server.kill()
-    server.wait()
-    server = start()
-    item = call(200, "GET", f"/items/{SEEN[-1]}", None, token, "read an item after a kill")
+    server.kill_and_restart()
+    item, _ = timed("read an item after a kill", 200, "GET", f"/items/{SEEN[-1]}", token=token)
     assert item["fields"][TEXTS[0]] == {"value": "y" * 327, "from": "size"}
     moves = [(len(entry["gained"]), len(entry["lost"])) for entry in every("history")]
     assert moves == [(999, 0)] * 500 + [(0, 999)] * 500
     assert len({key["id"] for key in every("keys")}) == 500
     list_own_writes(token)
-    assert len(call(200, "DELETE", f"/items/{STYLE}", label="remove the style")["keys"]) == 500
+    report, _ = timed("remove the style", 200, "DELETE", f"/items/{STYLE}")
+    assert len(report["keys"]) == 500
     offer_many_colors(token)
-    server.terminate()
-    assert server.wait(timeout=30) == 0
-finally:
-    server.kill()
+    assert server.stop() == 0

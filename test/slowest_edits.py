@@ -1,18 +1,8 @@
 #!/usr/bin/env python3
 """Sends the built server the holders' edits that take it longest. Other writers wait for each."""
-import json
-import os
 import random
-import subprocess
-import time
-import urllib.error
-import urllib.request
-from contextlib import contextmanager
-from datetime import datetime, timedelta, timezone
-from tempfile import TemporaryDirectory
 
-MANAGER = "a-long-token-for-this-script"
-EXPIRY = (datetime.now(timezone.utc) + timedelta(days=1)).isoformat()
+from harness import call, change, condition, edit, issue, new_server, timed
 
 # Codes and listed values are as long as they may be, and differ only at their ends.
 STYLE = "s" * 32
@@ -23,59 +13,14 @@ CHOICES = [f"{n:0100}" for n in range(25_000)]
 rng = random.Random(0)
 
 
-@contextmanager
-def new_server():
-    with TemporaryDirectory(dir=".") as folder, open("server.log", "a") as log:
-        env = dict(os.environ, MANAGER_TOKENS=f"mia:{MANAGER}", DATA=os.path.abspath(folder))
-        server = subprocess.Popen([os.environ["PROGRAM"]], env=env, stdout=subprocess.PIPE, stderr=log)
-        try:
-            assert server.stdout.readline(), "the server didn't start"
-            yield
-        finally:
-            server.kill()
-            server.wait()
-
-
-def post(status, path, body, token=MANAGER):
-    headers = {"authorization": f"Bearer {token}", "content-type": "application/json"}
-    request = urllib.request.Request(os.environ["URL"] + path, json.dumps(body).encode(), headers)
-    try:
-        reply = urllib.request.urlopen(request, timeout=60)
-    except urllib.error.HTTPError as refusal:
-        reply = refusal
-    text = reply.read()
-    assert reply.status == status, (path, reply.status, text[:300])
-    return json.loads(text)
-
-
-def timed(label, status, path, body, token):
-    began = time.monotonic()
-    reply = post(status, path, body, token)
-    seconds = time.monotonic() - began
-    print(f"{label}: {seconds:.2f} s", flush=True)
-    return reply, seconds
-
-
 def add(items):
     rows = [{"id": item, "fields": fields} for item, fields in items.items()]
     for start in range(0, len(rows), 500):
-        post(201, "/items", {"items": rows[start : start + 500]})
-
-
-def condition(field, op, values):
-    return {"field": field, "op": op, "values": values}
+        call(201, "POST", "/items", {"items": rows[start : start + 500]})
 
 
 def excluding(field, values):
     return [condition(field, "none_of", values[at : at + 50]) for at in range(0, len(values), 50)]
-
-
-def issue(holder, fields, scope):
-    return post(201, "/keys", {"holder": holder, "fields": fields, "scope": scope, "expires_at": EXPIRY})
-
-
-def edit(**changes):
-    return {"changes": {field: {"value": value, "items": items} for field, (value, items) in changes.items()}}
 
 
 @new_server()
@@ -88,12 +33,13 @@ def refuse_with_large_keys(brands_excluded_by):
     for key in range(49):
         issue("agency", ["description"], excluding("brand", brands_excluded_by(key)))
 
-    asked = edit(brand=("b1", ["t"]), description=("New", ["t"]))
+    asked = edit(change(["brand"], "b1", ["t"]), change(["description"], "New", ["t"]))
     for path in "/edits?preview=true", "/edits":
-        refusal, seconds = timed("refuse with 50 large keys", 403, path, asked, token)
-        assert refusal["error"] == "out_of_scope" and refusal["offer"] == edit(description=("New", ["t"]))
+        refusal, seconds = timed("refuse with 50 large keys", 403, "POST", path, asked, token)
+        assert refusal["error"] == "out_of_scope"
+        assert refusal["offer"] == edit(change(["description"], "New", ["t"]))
         assert seconds < 1
-    post(200, "/edits", refusal["offer"], token)
+    call(200, "POST", "/edits", refusal["offer"], token)
 
 
 @new_server()
@@ -120,10 +66,10 @@ def search_for_each_color():
     def can_preview(brand):
         return set.intersection(*(excluded for excluded in lists if brand in excluded)) != {brand}
 
-    asked = edit(brand=("unlisted", COLORS), description=("New", COLORS))
-    refusal, seconds = timed("search for each of 499 colors", 403, "/edits", asked, token)
+    asked = edit(change(["brand"], "unlisted", COLORS), change(["description"], "New", COLORS))
+    refusal, seconds = timed("search for each of 499 colors", 403, "POST", "/edits", asked, token)
     offered = [color for color, brand in zip(COLORS, brands) if can_preview(brand)]
-    assert refusal["offer"] == edit(description=("New", offered)) and 100 < len(offered) < 400
+    assert refusal["offer"] == edit(change(["description"], "New", offered)) and 100 < len(offered) < 400
     assert seconds < 1
 
 
@@ -149,22 +95,22 @@ def edit_at_every_limit():
         scope.append(condition(tag, "one_of", CHOICES[:1] + CHOICES[51:100]))
         issue(f"holder{key // 50}", texts, scope)
 
-    asked = edit(**{field: ("y" * 16_384, SIZES) for field in SIZE_FIELDS})
-    refusal, _ = timed("refuse the longest values", 403, "/edits", asked, token)
+    asked = edit(change(SIZE_FIELDS, "y" * 16_384, SIZES))
+    refusal, _ = timed("refuse the longest values", 403, "POST", "/edits", asked, token)
     assert refusal["error"] == "item_too_large" and refusal["offer"] is None
 
     # A machine's speed varies, so the yardstick is a refusal, which looks at no other holder's keys.
-    rewritten = {field: (CHOICES[1], SIZES) for field in texts}
-    refused = edit(**rewritten, **{tag: ("unlisted", SIZES[-1:])})
-    accepted = edit(**rewritten, **{tag: (CHOICES[1], [STYLE])})
+    rewritten = change(texts, CHOICES[1], SIZES)
+    refused = edit(rewritten, change([tag], "unlisted", SIZES[-1:]))
+    accepted = edit(rewritten, change([tag], CHOICES[1], [STYLE]))
     refusing, previewing = [], []
     for _ in range(3):
-        refusal, seconds = timed("refuse an edit at every limit", 403, "/edits", refused, token)
-        assert refusal["offer"] == edit(**rewritten)
+        refusal, seconds = timed("refuse an edit at every limit", 403, "POST", "/edits", refused, token)
+        assert refusal["offer"] == edit(rewritten)
         refusing.append(seconds)
-        previewing.append(timed("preview one", 200, "/edits?preview=true", accepted, token)[1])
+        previewing.append(timed("preview one", 200, "POST", "/edits?preview=true", accepted, token)[1])
     assert min(previewing) < 8 * min(refusing)
-    assert len(timed("save it", 200, "/edits", accepted, token)[0]["changed"]) == 1_000
+    assert len(timed("save it", 200, "POST", "/edits", accepted, token)[0]["changed"]) == 1_000
 
 
 @new_server()
@@ -174,15 +120,16 @@ def edit_after_many_undos():
     scope = [condition("season", "one_of", ["spring"])]
     fresh, undone = (issue("agency", SIZE_FIELDS, scope) for _ in range(2))
     for count in range(2_000):
-        post(200, "/edits", edit(**{SIZE_FIELDS[count % 50]: ("Bad", [STYLE])}), undone["token"])
-        post(200, "/undo", {"key": undone["id"]})
+        bad = edit(change([SIZE_FIELDS[count % 50]], "Bad", [STYLE]))
+        call(200, "POST", "/edits", bad, undone["token"])
+        call(200, "POST", "/undo", {"key": undone["id"]})
     add({item: {} for item in COLORS[:1] + SIZES})
 
     after_none, after_many = [], []
     for value in "abc":
         for key, times, label in (fresh, after_none, "no"), (undone, after_many, "2,000"):
-            asked = edit(**{field: (value + label, SIZES) for field in SIZE_FIELDS})
-            times.append(timed(f"edit after {label} undos", 200, "/edits", asked, key["token"])[1])
+            asked = edit(change(SIZE_FIELDS, value + label, SIZES))
+            times.append(timed(f"edit after {label} undos", 200, "POST", "/edits", asked, key["token"])[1])
     assert min(after_many) < 3 * min(after_none)
 
 
