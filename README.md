@@ -1,73 +1,99 @@
 # Keys to the Catalog
 
-An HTTP service for a product catalog, which agencies and suppliers edit with temporary keys.
+This is an HTTP service for a fashion site's product catalog. It lets a manager give an agency or a
+supplier a temporary key, such as one for the descriptions of next spring's shoes, and be sure that
+the key can change nothing else.
 
-A **style** has **colors**, and a color has **sizes**. All three are items, named like `runner`,
-`runner/red` and `runner/red/38`, and each inherits the fields that it doesn't set. A **key** names
-the fields that it may edit, and its **scope** is conditions on an item's fields. A holder's edit is
-judged by everything that it would change. It's accepted whole, or refused with a narrower offer.
-Managers are shown which keys gain or lose items through each change. Every edit is recorded. A holder
-can look up what their key wrote, and a manager can undo a key's work without losing anyone else's.
+That takes care, because products inherit from each other. A **style** has **colors**, and a color
+has **sizes**. All three are **items**, named like `runner`, `runner/red` and `runner/red/38`, and
+each inherits the fields that it doesn't set. So one edit can reach many items.
+
+A **key** names the fields that its **holder** may edit, and its **scope** is a list of conditions
+that an item has to meet. The service judges a holder's edit by everything that it would change. It
+accepts the edit whole, or refuses it and may **offer** a narrower one.
+
+The service also keeps two logs. The **history** shows managers which keys gained or lost items
+through each change. The **record** has what every edit wrote, so that a holder can look up their
+key's work, and a manager can undo it without losing anyone else's.
 
 ## Run it
 
-    stet build
-    export MANAGER=$(openssl rand -hex 16)
-    MANAGER_TOKENS=mia:$MANAGER tmp/main &
+Run these commands in Bash, from the top of the project. They build the server, start it with a
+manager named mia, and wait until it's ready.
 
-`MANAGER_TOKENS` is `name:token` pairs, separated by commas. The server listens on `HOST` and `PORT`
-(127.0.0.1:8080), and keeps its data in the folder `DATA` (data/).
+    stet build
+    MANAGER=$(openssl rand -hex 16)
+    MANAGER_TOKENS=mia:$MANAGER tmp/main > server.log 2>&1 &
+    curl -s -o /dev/null --retry 5 --retry-connrefused 127.0.0.1:8080/healthz
+
+`MANAGER_TOKENS` lists the managers as `name:token` pairs, separated by commas. The server listens
+on `HOST` and `PORT`, which are 127.0.0.1 and 8080 by default. It keeps its data in the folder that
+`DATA` names, or else in data/.
 
 ## Try it
 
-Add a spring shoe, one of whose colors is held back for the autumn, and issue a key for the
-descriptions of spring shoes. Its token is shown only this once.
+This example goes on in the same shell, and expects a server with no data yet. Each comment shows a
+reply, with "…" for the parts that are left out. First, define a helper that calls the server, and
+one that picks a value out of a reply.
 
     call() { curl -s -w '\n' -H "authorization: Bearer $1" "127.0.0.1:8080$2" ${3:+--json} ${3:+"$3"}; }
+    pick() { sed 's/.*"'"$1"'":"\([^"]*\)".*/\1/'; }
+
+The manager adds a spring shoe, one of whose colors is held back for the autumn.
 
     call $MANAGER /items '{"items": [
       {"id": "runner", "fields": {"category": "shoes", "season": "spring", "description": "Light"}},
       {"id": "runner/red"}, {"id": "runner/red/38"},
       {"id": "runner/moss", "fields": {"season": "autumn"}}, {"id": "runner/moss/38"}]}'
+    # {"saved":true,"changed":["runner","runner/moss","runner/moss/38","runner/red","runner/red/38"],
+    #  "keys":[]}
 
-    KEY=$(call $MANAGER /keys '{"holder": "agency", "fields": ["description"],
-      "expires_at": "2030-01-01T00:00:00Z",
+They issue a key for the descriptions of spring shoes. The agency signs in with its token, which is
+shown only this once, and managers refer to it by its id.
+
+    ISSUED=$(call $MANAGER /keys '{"holder": "agency", "fields": ["description"],
+      "expires_at": "2099-01-01T00:00:00Z",
       "scope": [{"field": "category", "op": "one_of", "values": ["shoes"]},
-                {"field": "season", "op": "one_of", "values": ["spring"]}]}' |
-      sed 's/.*"token":"\([^"]*\)".*/\1/')
+                {"field": "season", "op": "one_of", "values": ["spring"]}]}')
+    AGENCY=$(echo "$ISSUED" | pick token)
+    KEY_ID=$(echo "$ISSUED" | pick id)
 
-Editing the style would reach the autumn color, so that gets 403 and an offer, which can be sent
-back as it is. Read an offer first, though, since it may keep some fields and drop others, and the
-service can't know which belong together. If you send a price of 16000 and the currency "JPY" for a
-style that costs 100 EUR, you may be offered just the price, which would make it 16000 EUR.
+The agency edits the style's description. That would reach the autumn color, so it gets 403 and an
+offer.
 
-    call $KEY /edits '{"changes": {"description": {"value": "Soft", "items": ["runner"]}}}'
+    call $AGENCY /edits '{"changes": {"description": {"value": "Soft", "items": ["runner"]}}}'
     # {"error":"out_of_scope","message":"…",
     #  "offer":{"changes":{"description":{"value":"Soft","items":["runner/red"]}}}}
 
-    call $KEY /edits '{"changes": {"description": {"value": "Soft", "items": ["runner/red"]}}}'
+The agency reads the offer, and sends it back as it is.
+
+    call $AGENCY /edits '{"changes": {"description": {"value": "Soft", "items": ["runner/red"]}}}'
     # {"saved":true,"changed":["runner/red","runner/red/38"]}
 
-The manager asks what would happen if that color went back to its style's season:
+The manager asks what would happen if the autumn color went back to its style's season.
 
     call $MANAGER '/edits?preview=true' '{"changes": {"season": {"value": null, "items": ["runner/moss"]}}}'
     # {"saved":false,"changed":["runner/moss","runner/moss/38"],
     #  "keys":[{"key":"…","holder":"agency","gained":["runner/moss","runner/moss/38"],"lost":[]}]}
 
-The manager sees what the agency wrote, and takes it back:
+The manager sees what the agency wrote, and takes it back.
 
     call $MANAGER '/edits?style=runner'
-    # {"writes":[{"at":"…","by":{"key":"ID"},"item":"runner/red","field":"description",
+    # {"writes":[{"at":"…","by":{"key":"…"},"item":"runner/red","field":"description",
     #             "was":null,"now":"Soft","undone":null}],"next":null}
 
-    call $MANAGER /undo '{"key": "ID"}'
+    call $MANAGER /undo '{"key": "'$KEY_ID'"}'
     # {"saved":true,"changed":["runner/red","runner/red/38"],"keys":[],"undone":1}
 
-The agency looks up what its key wrote, what was there before, and what was taken back:
+The agency looks up what its key wrote, what was there before, and what was taken back.
 
-    call $KEY /edits
-    # {"writes":[{"at":"…","by":{"key":"ID"},"item":"runner/red","field":"description",
+    call $AGENCY /edits
+    # {"writes":[{"at":"…","by":{"key":"…"},"item":"runner/red","field":"description",
     #             "was":null,"now":"Soft","undone":{"at":"…","by":{"manager":"mia"}}}],"next":null}
+
+When you've finished, stop the server.
+
+    kill $!
 
 ## Routes
 
@@ -111,6 +137,9 @@ NOTES.md has the finer rules and the limits on sizes.
 
 ## What a key doesn't prevent
 
+- **Reading an offer too quickly.** An offer may keep some fields and drop others, and the service
+  can't know which belong together. If you send a price of 16000 and the currency "JPY" for a style
+  that costs 100 EUR, you may be offered just the price, which would make it 16000 EUR.
 - **Learning that something hidden exists.** By previewing each field on each color, or from an
   offer, a holder can tell which colors have something hidden that inherits it. One who guesses the
   code of a hidden style is refused more slowly than for one that doesn't exist, by under 0.1 ms for
