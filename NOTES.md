@@ -31,9 +31,6 @@
 ## Other rules
 
 ### Scopes and edits
-- A holder can read every field of an item in scope, including values that it inherits from a style
-  or color that they can't see. The key's `fields` limit only what they can write.
-- Values are text, and are compared exactly, so "Spring" isn't "spring".
 - An item that lacks a field meets no condition on it, not even `none_of`.
 - An item counts as changed if a field's value changes, or the place that it comes from. So giving a
   color its own copy of the style's value changes its sizes too.
@@ -74,18 +71,18 @@
     each as its bytes plus 100;
   - toward the record's bytes, each write's `was` and `now` plus 100;
   - toward the history's bytes, 100 for each entry, plus 10 for each item in `gained` and in `lost`;
-  - as one of the history's 100,000 changes, if it adds any entries.
+  - as one of the history's changes, if it adds any entries.
 
 ### The history, the record and undoing
 - The history has the changes to items that moved one for a key that was live then. It's never
   pruned.
 - A saved edit records a write for each field and item that it names, even if the value stays the
-  same. Adding or removing items records none, and nor does an undo, a refusal, a preview or a
-  repeat. The record is never pruned, and has no edits from before it was introduced.
+  same. Adding items records none, and nor does an undo, a refusal, a preview or a repeat. The
+  record is never pruned, and has no edits from before it was introduced.
 - An undo marks each of a key's writes that isn't marked yet. Each of those fields then gets the
   `now` of its newest write that isn't undone, or else the `was` of its oldest write.
-- Writes from before an item was last removed are listed and marked, but count for nothing. A holder
-  is shown their writes on an item again if it comes back into scope, even as a new item with its id.
+- An undo marks the writes from before an item was last removed too, but they count for nothing.
+- A holder is shown their writes on an item again if it comes back into their key's scope.
 - An undo is one change, so its reply and the history have one entry for each key that it affects.
   It undoes a style that's named twice once, and can't itself be undone.
 - `undo_too_large` counts the items that are now in the styles where there are writes to mark. It

@@ -117,38 +117,55 @@ When you've finished, stop the server.
   items that `changed`, and tell a manager which `keys` gained or lost any.
 - A write or a list gets 400 `unknown_name` if its query has a name that the route doesn't take,
   such as a misspelled `preview` or filter, or `preview` on a key's route. A `DELETE` that has a
-  body gets 400 too.
+  body gets 400 too. Other reads ignore the query.
 - A list takes `limit` (up to 100) and `after`, which is the previous page's `next`. It ends when
   `next` is null.
 - A refused edit's `error` is `out_of_scope`, `field_not_allowed`, `widens_scope` or
-  `item_too_large`. Its `offer` is null if no part of it can be offered.
-- A key's edits may add 32 MiB to the catalog, 128 MiB to the record and 128 MiB to the history.
-  After the one that reaches any of those, they get 409 `key_used_up`, and a manager has to issue a
-  new key.
+  `item_too_large`. Its `offer` is a narrower edit, or null.
+- A key has four limits. Its edits may add 32 MiB to the catalog, 128 MiB to the record, 128 MiB to
+  the history, and 100,000 changes to the history. After the edit that reaches any of those, the key
+  is used up. Its edits then get 409 `key_used_up`, and a manager has to issue a new key.
 - A holder's `GET /edits` has just the writes of the key that they're using, even once it's used up.
   It leaves out those on items that have since left the key's scope or been removed, which a manager
   can still look up.
 - An undo leaves each field as if the key's writes had never been made, so a manager keeps one of
   its texts by setting that again first. It gets 422 `undo_too_large` if its styles have over 25,000
-  items, and 422 `item_too_large` if it would overfill an item. Then nothing is undone.
+  items, and 422 `item_too_large` if it would overfill an item. Then nothing is undone. An undo
+  doesn't revoke the key.
 - A write that repeats an `idempotency-key` header isn't done twice.
 
 NOTES.md has the finer rules and the limits on sizes.
 
-## What a key doesn't prevent
+## What to watch out for
 
-- **Reading an offer too quickly.** An offer may keep some fields and drop others, and the service
-  can't know which belong together. If you send a price of 16000 and the currency "JPY" for a style
-  that costs 100 EUR, you may be offered just the price, which would make it 16000 EUR.
-- **Learning that something hidden exists.** By previewing each field on each color, or from an
-  offer, a holder can tell which colors have something hidden that inherits it. One who guesses the
-  code of a hidden style is refused more slowly than for one that doesn't exist, by under 0.1 ms for
-  46 items and by tens of milliseconds at the size limits. None of that shows a hidden value.
-- **Pinning a field.** With a key for spring that can edit `season`, a holder can give a color its
+**When you issue a key**
+- Values are compared exactly, so a key for any brand but "nike" covers "Nike".
+- A holder reads every field of an item in scope, such as a cost, even one that it inherits from a
+  hidden style. The key's `fields` limit only what they can write.
+- A holder can pin a field. With a key for spring that can edit `season`, they can give a color its
   own "spring". It then stays theirs when a manager moves the style to autumn. To rule that out,
   don't let a key edit a field that its scope tests.
-- **Collusion.** Holders are told apart by the name on the key, so two who work together can move
-  items to each other.
+- Holders are told apart by the name on the key, so two who work together can move items to each
+  other.
+- A holder can learn that something hidden exists, though not its values. Previews and offers show
+  which colors have something hidden that inherits a field. A guess at a hidden style's code is
+  refused more slowly than one that doesn't exist, by under 0.1 ms for 46 items and by tens of
+  milliseconds at the size limits.
+- Expiry goes by the server's clock, so an expired key works again if that's set back. Only revoking
+  is final.
+
+**When your edit is refused**
+- Read an offer before you send it back. It may keep some fields and drop others, and the service
+  can't know which belong together. If you send a price of 16000 and the currency "JPY" for a style
+  that costs 100 EUR, you may be offered just the price, which would make it 16000 EUR.
+- A null offer doesn't always mean that no part of the edit would be accepted. An offer is withheld
+  if it might give a hidden item away, so it can be worth previewing each field by itself.
+
+**When you undo or remove**
+- An undo is of one key. A holder's second key can keep a text through it, by setting that text
+  again, or block it, by filling the room that an old value needs. So undo each of their keys.
+- A removal isn't in the record, and can't be undone. If a new item is given the same id, the
+  removed item's writes are listed under it.
 
 ## What's proved
 
