@@ -164,120 +164,97 @@ NOTES.md has the finer rules and the limits on sizes.
 **When you undo or remove**
 - An undo is of one key. A holder's second key can keep a text through it, by setting that text
   again, or block it, by filling the room that an old value needs. So undo each of their keys.
-- A removal isn't in the record, and can't be undone. If a new item is given the same id, the
-  removed item's writes are listed under it.
+- A removal isn't listed in the record, and can't be undone. If a new item is given the same id,
+  the removed item's writes are listed under it.
 
 ## What's proved
 
-The numbers are those of the rules in NOTES.md. An item's fields are proved to be its own, or else
-its color's, or else its style's, and the rest is stated in those terms.
+Stet's compiler proves these for every catalog, key and edit, and not just for examples. The numbers
+are those of the rules in NOTES.md.
 
-**A holder's edits (1 to 3)**
-- An accepted edit does just what was asked. Each field that it changes, directly or by inheritance,
-  is one of the key's, on an item that's in scope both before and after.
-- It brings no item into the scope of any live key that has the same holder.
-- No route saves a holder's change to the catalog that breaks those rules about scopes and fields,
-  or whose key has expired or been revoked. The store also checks this on every write.
-- An edit that meets those rules is accepted, unless:
-  - it names a field that the key lacks, or an item outside its scope;
-  - it clears a field on an item whose parent is outside the scope;
-  - an item would be too large, or the key is used up. When those limits are reached is only tested.
+- **A holder stays within their key (1 and 3).** Their edit is saved only while the key is live, and
+  does just what was asked. Every field that it changes, directly or by inheritance, is one of the
+  key's, on an item that's in scope both before and after.
+- **A holder can't widen their own scope (2).** Their edit brings no item under any of their live
+  keys.
+- **A refused edit changes nothing (4),** and the reason in a holder's 403 is a real fault of it.
+- **A holder is shown only items in scope (5),** whether they read one, list items, list their
+  writes, have an edit accepted or get an offer. A refusal can give away only that an edit would
+  reach something hidden.
+- **An offer is safe to send back (6).** Whatever it changes, the whole edit would have changed too,
+  and to the same value. It's accepted if the style and the holder's keys are as they were, unless
+  the key is used up.
+- **A manager's report is exact (7).** It has just the items that changed, and just the live keys
+  that gain or lose items, each with those items. The same gains and losses go into the history,
+  whoever made the change.
+- **A key stops at its three limits on bytes (8).** Once it's counted as having reached one, no
+  route saves its changes to the catalog or the history.
+- **Every saved edit is in the record (11),** once, with its author, its time and each old and new
+  value.
+- **An undo loses nobody else's work (9).** It never puts a field back past a write that isn't
+  undone, and it adds and removes no item.
 
-**Refusals and previews (4 and 15)**
-- An edit that's refused leaves the items, the keys, the history and the record untouched.
-- A holder's 403 gives as its `error` a fault that the edit really has. It may have others too.
-- Any route that changes items tells the store to discard the change if its request is a preview,
-  and the reply's `saved` says so. That the store does discard it is only tested. So is a refusal to
-  add or remove items.
-- No route writes, and none of the four lists is read, before the request has been checked for names
-  that the route doesn't take. What that check refuses is only tested, and so is that a list's 401
-  or 403 comes first.
+## What's only tested
 
-**What a holder is shown (5)**
-- A page has exactly the next items in their live key's scope, in order and with their true fields.
-  Its cursor is its last item, and is null just when no more are in scope. A read finds an item just
-  if it's in scope, and otherwise treats it as one that doesn't exist.
-- The reply to an accepted or previewed edit names only items in scope, and no key. A repeat under
-  an `idempotency-key` gets that reply again, whatever is in scope by then.
-- A verdict or an offer can give away only that an edit would reach a hidden item. How long a reply
-  takes isn't covered. Take two styles that look the same through a key, and send both one edit:
-  - If both accept it, it changes the same items, and they still look the same.
-  - If only one refuses it, then it reaches a hidden item there.
-  - If both refuse it, they give the same reason. They give the same offer too, unless some other
-    edit would be accepted in one and refused in the other.
+- Reading requests, signing in and writing replies are only tested. So are the refusal of a name
+  that a route doesn't take (15), and the checks on a manager's new or removed items.
+- That the store saves a change whole or not at all, even across a crash (10), is only tested. So is
+  that it discards a preview or a refused undo, and doesn't carry out a repeat twice.
+- That an offer is made when it should be, has all that it should, in order, and fits in a request
+  is only tested.
+- The limit of 100,000 changes is only tested. So are how many bytes a style or a write counts as,
+  that counts outlast a restart, and that neither a key nor an item is refused short of its limits.
+- That an undo restores all and only the fields that the key wrote is only tested. So are its count,
+  the limits that refuse it, and rule 9 over a whole series of edits, removals and undos.
+- The order, filters and pages of the history and the record are only tested (13). So is that a
+  holder's list has all of their writes, and that its cursors and 404s give nothing away.
+- Nothing is proved about time or memory (14).
 
-**Offers (6)**
-- An offer names only items in scope, and only fields of the key's, with the values that were sent.
-- Whatever it changes, directly or by inheritance, the whole edit would have changed too, and to the
-  same value.
-- It's accepted if it's sent back while the style and the holder's keys are as they were, unless the
-  key has been used up.
-- It's only tested that an offer is made when it should be, names all the items that it should, in
-  order, and fits in a request.
+## What's checked as it runs
 
-**Reports and history (7)**
-- A report's `changed` is exactly the items that were added, removed or changed.
-- A manager's report has each live key that gains or loses an item, once, with its holder and
-  exactly those items. It has no other key.
-- The same is recorded in the history, with its author and time, whoever made the change. An entry
-  reads back as it was recorded. Paging and filtering the history are only tested.
+The store checks these on every write, and saves nothing if one fails:
+- Only a manager changes keys or undoes writes, and a key is never altered or restored.
+- The history and the record are only added to. An item's own value changes only to the one that the
+  record gives, and an item is removed only if the record notes that, for the sake of later undos.
+- A style is well formed. It has only its own items, each with its parent and none too large.
+- A holder's change stays within their key, which hasn't yet reached a limit on bytes. The key is
+  charged just what the change adds to the catalog, and nothing for anyone else's.
 
-**Allowances (8)**
-- No route saves a change to the catalog or an entry in the history by a key that has used its
-  32 MiB, recorded 128 MiB of writes or added 128 MiB of history. Adding up the writes is only
-  tested.
-- Each entry in the history counts as 100 bytes, plus 10 for each item gained or lost, against just
-  the key that made the change. A manager's change counts against no key.
-- A holder's accepted edit uses just what it grows the style by, and none if it shrinks it. It uses
-  no other key's allowance, and a manager's change uses none. How a style is weighed is only tested.
-- A refused edit uses none. That previews and repeats use none, and that the count outlasts a
-  restart, are only tested.
+A holder's list also checks, on every call, that each write was made with the key in use (12).
 
-**The record and undoing (9 to 11)**
-- A saved edit adds one entry to the record, with its author and time. That has a write for just the
-  fields and items that it names, each with the item's own value before and the value that was sent.
-  It alters no earlier write or mark, and a preview adds nothing. A manager's list of the record,
-  with its order, filters and pages, is only tested.
-- Undoing a key in a style marks all that the key has written there so far, and nothing else.
-- An undo never puts a field back past anyone's write that isn't undone. A field that it restores
-  gets the `now` of its newest write that isn't undone, or else the `was` of its oldest. Only writes
-  since the item was last removed count.
-- That it restores just the fields that the key wrote, in all of the styles asked for, is only
-  tested. So are the number `undone` and the limits that refuse an undo.
-- An undo adds and removes no item, alters no key and gives no allowance back.
-- An undo is saved as one change, whose report is the reply and is exact as above, across all of its
-  styles. That the store saves a change whole or not at all, and discards a refused undo's marks, is
-  only tested. So is rule 9 as a whole, over any series of edits, removals and undos.
+## For programmers
 
-**A holder's list of writes (5, 12 and 13)**
-- Each write in it is on an item that's in their live key's scope now. It has the time, author,
-  `was` and `now` that were recorded, and is marked just if it has been undone.
-- It's refused if they name a key, or theirs has expired or been revoked.
-- The server checks on every call that each write was made with the key in use.
-- That no write is missing is only tested. So are the order, the pages, `?style=`, a mark's time and
-  name, and that a cursor or a 404 gives nothing away.
+`stet prove --thorough` runs the proofs, and `stet test --thorough --scripts` runs the tests.
+AGENTS.md says where things are.
 
-**Where the proofs stop.** Reading a request, signing in, and the few lines of each handler that
-pass its inputs on and write the answer as JSON, are only tested. So is the new style that a
-manager's route hands over to be saved. The proofs take the library's word for how the store's
-tables and indexes work. Those of pages, offers, refusals' reasons and two styles that look the same
-rely on each style's being well formed, which is checked at run time.
+### More about the proofs
 
-Nothing is proved about time or memory, so rule 14 is only tested. An edit that needed over 10 s of
-CPU would get 422 `over_cpu` and save nothing, but the slowest that's known takes under 3 s.
+`stet prove --list-claims` prints the exact claims. They also say the following.
+- An item's field is its own, or else its color's, or else its style's.
+- An edit that keeps rules 1 to 3 is accepted, unless it names a field that the key lacks or an item
+  outside it, clears a field whose parent is outside it, overfills an item or finds the key used up.
+- A page of items has exactly the next ones in scope, in order and with their true fields. Its
+  cursor is its last item, and is null just when no more are in scope.
+- If two styles look the same through a key and both accept an edit, it changes the same items, and
+  they still look the same. If both refuse it, they give the same reason. They give the same offer
+  too, unless some other edit would be accepted in one and refused in the other.
+- A preview tells the store to discard its change, and adds nothing to the record. No route writes,
+  and none of the four lists is read, before the check for unknown names has passed.
+- A holder's edit counts what it grows the style by, and each of its entries in the history, against
+  just their own key. A manager's change counts toward neither of those limits.
+- An undo marks all that the key has written in a style, and nothing else. A field that it restores
+  gets the `now` of its newest write that isn't undone, or else the `was` of its oldest. It's saved
+  as one change, with an exact report.
+- An entry of the history, or a write in a holder's list, is shown as it was stored. Such a write is
+  marked just if it has been undone.
 
-## What's checked at run time
+The proofs take the library's word for how the store's tables and indexes work. Those of pages,
+offers and refusals rely on each style's being well formed, which is checked as it runs. They don't
+cover how long a reply takes, or a repeat under an `idempotency-key`, which gets its first reply
+whatever is in scope by then. Nor do they cover the few lines of each handler that pass its inputs
+on, or the new style that a manager's route hands over to be saved.
 
-The store checks on every write that only a manager changes keys, that a key is never altered or
-restored, and that history is only added to. It also checks that a style is well formed: it has only
-its own items, each with its parent and none too large. And it checks that a holder's change uses
-just as much of their own key's allowance as it adds to the catalog, and that nothing else uses any.
-
-It checks too that no write or mark in the record is altered or removed, and that only a manager
-adds marks. An item's own value may change only to the one that the record gives, and an item may be
-removed only if the record notes that.
-
-## What's tested
+### More about the tests
 
 - A plain model says what each of 4,500 random edits should get, including the exact offer, and of
   1,000 more whose offers turn on the values that keys list. Another 3,000 steps, which also add and
@@ -288,11 +265,13 @@ removed only if the record notes that.
 - Another 4,800 steps mix edits, removals, additions and undos. After each, every item has to be
   what the model gets by replaying all but the undone edits. One holder's list of writes, in pages
   of 1 to 7, has to be the model's too.
-- Other tests cover sign-in, races, the edges of allowances, and crashes during an edit or an undo.
+- Other tests cover sign-in, races, the edges of a key's limits, and crashes during an edit or an
+  undo. test/readme.py runs the example above.
 - test/largest.py runs the server at its size limits, and test/slowest_edits.py times the holders'
   edits that keep other writers waiting longest. The slowest refusal that's known takes about half a
   second, with its exact offer. With 500 keys of ten conditions each, an edit that moves 1,000 full
-  items for all of them takes 1 to 3 s, and its preview nearly as long.
+  items for all of them takes 1 to 3 s, and its preview nearly as long. One that needed over 10 s of
+  CPU would get 422 `over_cpu`, and save nothing.
 - A holder's list has to pass over their writes on hidden items. Measured by hand, the most that a
   key can have takes 0.1 s as 27 large edits, and 3 to 6 s as 1,340,000 small ones. Other requests
   go on meanwhile.
