@@ -90,7 +90,8 @@ pub fn Record.own_page(
 }
 
 // Adds an edit's shown writes to a page, from the position `skipped` on. Returns the position of
-// the first that doesn't fit, where the next page begins, or none if they all do.
+// the first that doesn't fit, where the next page begins, or none if they all do. Positions count
+// all of the edit's writes, so that a cursor keeps its place as items enter or leave the scope.
 fn Record.fill_page(
   self,
   edit writes: List<Write>,
@@ -100,30 +101,20 @@ fn Record.fill_page(
   skipped: Int,
   is_shown: pure fn(ItemId) -> Bool,
 ) -> Int? {
-  for (at, item, field) in row.shown_writes(is_shown) {
-    if at < skipped { continue }
-    if writes.size == limit { return at }
-    writes.push(@write(step, row, item, field))
+  var first = 0
+  for (item, fields) in row.named {
+    if first + fields.size > skipped and is_shown(item) {
+      for at, field in fields {
+        if first + at < skipped { continue }
+        if writes.size == limit { return first + at }
+        writes.push(@write(step, row, item, field))
+      }
+    }
+
+    first += fields.size
   }
 
   none
-}
-
-// Each has its position among all of the edit's writes, so that a cursor keeps its place as items
-// enter or leave the scope.
-fn EditRow.shown_writes(self, is_shown: pure fn(ItemId) -> Bool) -> List<(Int, ItemId, Code)> {
-  claim every (_, item, _) in result { is_shown(item) }
-
-  var shown = List<(Int, ItemId, Code)>(), passed = 0
-  for (item, fields) in @named {
-    if is_shown(item) {
-      for at, field in fields { shown.push((passed + at, item, field)) }
-    }
-
-    passed += fields.size
-  }
-
-  shown
 }
 
 // How many edits a key had made by this step.
