@@ -386,13 +386,12 @@ pub proof fn fair_edits_are_accepted(known: Known, code: Code, style: Style, off
 
   prove every id, _ in style.items { still_fits(style, offer, id) } by {
     if known.seen.has(id) {
+      // A fair edit leaves each seen item with room, and it names no other.
       prove known.is_harmless(style, offer, id)
     } else {
       unnamed_item_fits(style, offer, id)
     }
   }
-
-  prove if edits.apply(offer, style) returns applied { applied is not none }
 
   if edits.apply(offer, style) is some(after) {
     prove every id, _ in style.items {

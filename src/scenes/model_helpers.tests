@@ -1,6 +1,5 @@
 // What the comparisons with the model share. They translate its values into requests and replies.
 import json
-import server/scenarios
 import ../model
 import ./helpers { Issued, add_items, change, condition, edit_of, issue, manager }
 
